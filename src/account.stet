@@ -1,0 +1,183 @@
+// One supplier's invoices and credits, and how a run nets them against each other.
+import time { Date }
+
+pub type Money = Decimal(2)
+pub type Amount = Money where it > 0
+
+// An invoice that's `held` looks like the earlier one whose number it gives.
+pub type Status = open | held(like: Text) | rejected | settled(run: Int)
+
+pub data Invoice { date: Date, due: Date, amount: Amount, status: Status = :open }
+
+pub data Credit { date: Date, amount: Amount, used: Money = 0 }
+  where 0 <= used <= amount, "a credit is used beyond its amount"
+
+// What one run does for one supplier. `credits` has the part of each credit that it uses, and
+// `paid` is zero if those cover the invoices.
+pub data Settlement {
+  supplier: Text,
+  invoices: Map<Text, Money>,
+  credits: Map<Text, Money>,
+  paid: Money,
+}
+
+// A run's amounts add up to more than Money can hold.
+pub data TooLarge {}
+
+// Invoices and credits are found by their numbers.
+pub type Account {
+  pub readonly name: Text,
+  pub readonly invoices: Map<Text, Invoice> = Map(),
+  pub readonly credits: Map<Text, Credit> = Map(),
+}
+  claim every method { keeps_history(old self, self) }
+
+// A settled invoice stays as it is, and what's been used of a credit is never given back.
+pub spec fn keeps_history(was: Account, now: Account) -> Bool {
+  (every number, invoice in was.invoices {
+    if invoice.status is :settled(_) { now.invoices.get(number) == invoice }
+  })
+    and (every number, credit in was.credits {
+      if credit.used > 0 {
+        now.credits.get(number) is some(kept)
+          and kept.amount == credit.amount
+          and kept.used >= credit.used
+      }
+    })
+}
+
+// `due` has just the invoices that were open and due, and those are now settled in `run`.
+pub spec fn settles_due(
+  was: Map<Text, Invoice>,
+  now: Map<Text, Invoice>,
+  due: Map<Text, Money>,
+  run: Int,
+  today: Date,
+) -> Bool {
+  every number: Text {
+    if was.get(number) is some(invoice) and invoice.status is :open and invoice.due <= today {
+      due.get(number) == invoice.amount
+        and now.get(number) == Invoice { ..invoice, status: :settled(run) }
+    } else {
+      not due.has(number) and now.get(number) == was.get(number)
+    }
+  }
+}
+
+// Each credit is charged with just what's taken from it, which is no more than it had left.
+pub spec fn charges_credits(
+  was: Map<Text, Credit>,
+  now: Map<Text, Credit>,
+  taken: Map<Text, Money>,
+) -> Bool {
+  every number: Text {
+    if was.get(number) is some(credit) {
+      part = taken.get(number) else 0
+      0 <= part <= credit.amount - credit.used
+        and now.get(number) is some(charged)
+        and charged.amount == credit.amount
+        and charged.used == credit.used + part
+    } else {
+      not taken.has(number) and not now.has(number)
+    }
+  }
+}
+
+pub spec fn unused(credits: Map<Text, Credit>) -> Money {
+  credits.values().sum(credit => credit.amount - credit.used)
+}
+
+// The payment is the invoices less the credits that it lists. It's also the invoices less all the
+// credit that the supplier had, or nothing if that covers them.
+pub spec fn is_netted(settlement: Settlement, credits: Map<Text, Credit>) -> Bool {
+  owed = settlement.invoices.values().sum()
+  settlement.paid == owed - settlement.credits.values().sum()
+    and settlement.paid == max(owed - unused(credits), 0)
+}
+
+pub fn Account.new(name: Str) -> Account { Account { name } }
+
+pub fn Invoice.is_payable(self, today: Date) -> Bool { @status is :open and @due <= today }
+
+pub fn Credit.left(self) -> Money { @amount - @used }
+
+pub fn Account.add_invoice(edit self, number: Str, invoice: Invoice) {
+  require not @invoices.has(number)
+
+  @invoices[number] = invoice
+}
+
+pub fn Account.add_credit(edit self, number: Str, credit: Credit) {
+  require not @credits.has(number)
+
+  @credits[number] = credit
+}
+
+// Settles the open invoices that are due by `today`, against credits first. If there are none, the
+// settlement is empty.
+pub fn Account.settle(edit self, run: Int, today: Date) -> Settlement {
+  claim if succeeds {
+    settles_due(old @invoices, @invoices, result.invoices, run, today)
+  }
+
+  claim if succeeds { charges_credits(old @credits, @credits, result.credits) }
+  claim if succeeds { is_netted(result, old @credits) }
+
+  invoices = settle_due(edit @invoices, run, today)
+  owed = total_of(invoices)
+  (credits, paid) = use_credits(edit @credits, owed)
+  Settlement { supplier: @name, invoices, credits, paid }
+}
+
+// Marks each payable invoice as settled, and returns their amounts.
+fn settle_due(edit invoices: Map<Text, Invoice>, run: Int, today: Date) -> Map<Text, Money> {
+  claim settles_due(old invoices, invoices, result, run, today)
+  claim every _, amount in result { amount > 0 }
+
+  var due = Map<Text, Money>()
+  for number, edit invoice in invoices {
+    invariant every key: Text {
+      if not _rest.has(key) and (old invoices).get(key) is some(was) and was.is_payable(today) {
+        due.get(key) == was.amount
+      } else {
+        not due.has(key)
+      }
+    }
+
+    if invoice.is_payable(today) {
+      due[number] = invoice.amount
+      invoice.status = :settled(run)
+    }
+  }
+
+  due
+}
+
+fn total_of(amounts: Map<Text, Money>) -> Money {
+  claim if succeeds { result == amounts.values().sum() }
+
+  var total: Money = 0
+  for _, amount in amounts { total = total.checked_add(amount) else fail TooLarge {} }
+  total
+}
+
+// Sets credits against `owed` in the order that they were added. Returns the part of each that it
+// used, and what's still owed.
+fn use_credits(edit credits: Map<Text, Credit>, owed: Money) -> (Map<Text, Money>, Money) {
+  require owed >= 0
+  claim charges_credits(old credits, credits, result.0)
+  claim result.1 == owed - result.0.values().sum()
+  claim result.1 == max(owed - unused(old credits), 0)
+
+  var taken = Map<Text, Money>(), rest = owed
+  for number, edit credit in credits {
+    part = min(credit.left(), rest)
+    if part > 0 {
+      taken[number] = part
+      credit.used += part
+      rest -= part
+    }
+  }
+
+  (taken, rest)
+}
