@@ -113,6 +113,10 @@ pub fn Account.add_credit(edit self, number: Str, credit: Credit) {
   @credits[number] = credit
 }
 
+pub fn Account.has_payable(self, today: Date) -> Bool {
+  @invoices.any((_, invoice) => invoice.is_payable(today))
+}
+
 // Settles the open invoices that are due by `today`, against credits first. If there are none, the
 // settlement is empty.
 pub fn Account.settle(edit self, run: Int, today: Date) -> Settlement {
@@ -121,7 +125,7 @@ pub fn Account.settle(edit self, run: Int, today: Date) -> Settlement {
   }
 
   claim if succeeds { charges_credits(old @credits, @credits, result.credits) }
-  claim if succeeds { is_netted(result, old @credits) }
+  claim if succeeds { is_netted(result, old @credits) and result.supplier == old @name }
 
   invoices = settle_due(edit @invoices, run, today)
   owed = total_of(invoices)

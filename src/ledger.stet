@@ -1,0 +1,129 @@
+// Every supplier's account, and the runs that have settled their invoices.
+import time { Date }
+import unicode
+import ./account { Account, Credit, Invoice, Money, Settlement, TooLarge }
+
+// `settlements` has the suppliers that had invoices due, by their keys.
+pub data Run { number: Int, date: Date, settlements: Map<Text, Settlement>, total: Money }
+
+// What the ledger keeps of a run. Its number is its place in the list, counting from 1.
+pub data PastRun { date: Date, total: Money }
+
+// Accounts are found by `supplier_key`.
+pub type Ledger {
+  pub readonly accounts: Map<Text, Account> = Map(),
+  pub readonly runs: List<PastRun> = [],
+}
+  claim every method { keeps_histories(old self, self) }
+
+spec fn keeps_histories(was: Ledger, now: Ledger) -> Bool {
+  every key, before in was.accounts {
+    now.accounts.get(key) is some(after) and account.keeps_history(before, after)
+  }
+}
+
+// The run has a fair settlement for each supplier with invoices due, and leaves the others alone.
+spec fn settles_all(
+  was: Map<Text, Account>,
+  now: Map<Text, Account>,
+  settlements: Map<Text, Settlement>,
+  run: Int,
+  today: Date,
+) -> Bool {
+  every key: Text {
+    if was.get(key) is some(before) {
+      now.get(key) is some(after) and is_handled(before, after, settlements.get(key), run, today)
+    } else {
+      not settlements.has(key) and not now.has(key)
+    }
+  }
+}
+
+spec fn is_handled(
+  was: Account,
+  now: Account,
+  settlement: Settlement?,
+  run: Int,
+  today: Date,
+) -> Bool {
+  opaque
+
+  if settlement is some(made) {
+    made.supplier == was.name
+      and account.settles_due(was.invoices, now.invoices, made.invoices, run, today)
+      and account.charges_credits(was.credits, now.credits, made.credits)
+      and account.is_netted(made, was.credits)
+  } else {
+    identical(now, was)
+      and every _, invoice in was.invoices { invoice.status is not :open or invoice.due > today }
+  }
+}
+
+// Two spellings name the same supplier if they differ only in case or spacing.
+pub fn supplier_key(name: Str) -> Text { unicode.name_key(name).words().list().join(" ") }
+
+pub fn Ledger.new() -> Ledger { Ledger {} }
+
+pub fn Ledger.add_invoice(edit self, supplier: Str, number: Str, invoice: Invoice) {
+  @accounts
+    .get_or_insert_by(supplier_key(supplier), () => Account(supplier))
+    .add_invoice(number, invoice)
+}
+
+pub fn Ledger.add_credit(edit self, supplier: Str, number: Str, credit: Credit) {
+  @accounts
+    .get_or_insert_by(supplier_key(supplier), () => Account(supplier))
+    .add_credit(number, credit)
+}
+
+// Settles all that's due by `today`. A run with no settlements changes nothing, and isn't recorded.
+// If this fails, some accounts may have been settled, so don't save the ledger.
+pub fn Ledger.make_run(edit self, today: Date) -> Run {
+  claim if succeeds {
+    settles_all(old @accounts, @accounts, result.settlements, result.number, today)
+  }
+
+  claim if succeeds {
+    result.total == result.settlements.values().sum(settlement => settlement.paid)
+  }
+
+  proof maps_go_by_entries()
+
+  number = @runs.size + 1
+  var settlements = Map<Text, Settlement>()
+  for key, edit supplier in @accounts {
+    invariant every other, _ in settlements { (old @accounts).has(other) and not _rest.has(other) }
+    invariant keeps_histories(old self, self)
+    invariant every other, before in old @accounts {
+      if _rest.has(other) { identical(@accounts[other], before) }
+    }
+
+    invariant every other, before in old @accounts {
+      if not _rest.has(other) {
+        is_handled(before, @accounts[other], settlements.get(other), number, today)
+      }
+    }
+
+    spec was = supplier
+    if supplier.has_payable(today) { settlements[key] = supplier.settle(number, today) }
+    prove is_handled(was, supplier, settlements.get(key), number, today)
+  }
+
+  total = total_paid(settlements)
+  if not settlements.is_empty() { @runs.push(PastRun { date: today, total }) }
+
+  Run { number, date: today, settlements, total }
+}
+
+fn total_paid(settlements: Map<Text, Settlement>) -> Money {
+  claim if succeeds {
+    result == settlements.values().sum(settlement => settlement.paid)
+  }
+
+  var total: Money = 0
+  for _, settlement in settlements {
+    total = total.checked_add(settlement.paid) else fail TooLarge {}
+  }
+
+  total
+}
