@@ -1,0 +1,86 @@
+// Finds the earlier invoice or credit that a new one may be a copy of.
+import time { Date }
+import unicode
+import ./account { Money }
+import ./ledger
+
+// The parts of an invoice or a credit that a copy would be likely to share.
+pub data Document { supplier: Text, number: Text, date: Date, amount: Money }
+
+// Two documents look alike if they share a mark.
+type Mark =
+  | number(supplier: Text, number: Text)
+  | digits(supplier: Text, digits: Text, amount: Money)
+  | day(supplier: Text, date: Date, amount: Money)
+  | any_supplier(number: Text, date: Date, amount: Money)  // The supplier's name may be misspelled.
+  | credit(supplier: Text, number: Text, amount: Money)
+
+// For each mark, the supplier and number of the first document that had it.
+pub type Index { first: Map<Mark, Text> = Map() }
+
+pub fn Index.new() -> Index { Index {} }
+
+// Remembers the invoice, and names an earlier one that it looks like.
+pub fn Index.add_invoice(edit self, invoice: Document) -> Text? {
+  supplier = ledger.supplier_key(invoice.supplier)
+  var marks: List<Mark> = [:day(supplier, invoice.date, invoice.amount)]
+  for number in loose_forms(invoice.number) {
+    marks.push(:number(supplier, number))
+    marks.push(:any_supplier(number, invoice.date, invoice.amount))
+    digits = keep_chars(number, c => c.is_digit())
+    if not digits.is_empty() { marks.push(:digits(supplier, digits, invoice.amount)) }
+  }
+
+  @add(invoice, marks)
+}
+
+// Remembers the credit, and names an earlier one that it looks like. That takes a closer match than
+// for an invoice, since such a credit is refused and not held.
+pub fn Index.add_credit(edit self, credit: Document) -> Text? {
+  supplier = ledger.supplier_key(credit.supplier)
+  @add(
+    credit,
+    loose_forms(credit.number).map(number => Mark.credit(supplier, number, credit.amount)),
+  )
+}
+
+fn Index.add(edit self, document: Document, marks: [Mark]) -> Text? {
+  earlier = marks.filter_map(mark => copy @first.get(mark))
+  for mark in marks {
+    _ = @first.get_or_insert_by(mark, () => "{document.number} from {document.supplier}")
+  }
+
+  copy earlier.first()
+}
+
+// A number without its case and punctuation, both with its leading zeros and without. So
+// INV-2027-001 shares one form with inv2027001, and the other with INV 2027/1.
+fn loose_forms(number: Str) -> List<Text> {
+  lower = unicode.name_key(number)
+  [
+    keep_chars(lower, is_letter_or_digit),
+    keep_chars(without_leading_zeros(lower), is_letter_or_digit),
+  ]
+}
+
+fn is_letter_or_digit(c: Char) -> Bool { c.is_digit() or unicode.is_letter(c) }
+
+fn keep_chars(text: Str, keeps: fn(Char) -> Bool) -> Text {
+  var kept = ""
+  for c in text.chars {
+    if keeps(c) { kept.push_char(c) }
+  }
+
+  kept
+}
+
+fn without_leading_zeros(text: Str) -> Text {
+  var kept = "", is_in_number = false
+  for c in text.chars {
+    if c == '0' and not is_in_number { continue }
+    is_in_number = c.is_digit()
+    kept.push_char(c)
+  }
+
+  kept
+}

@@ -1,0 +1,45 @@
+fn document(supplier: Str, number: Str, day: time.Day, amount: Money) -> Document {
+  Document { supplier, number, date: Date.of(2027, 1, day) else panic("no such day"), amount }
+}
+
+// Whether an invoice looks like Acme's INV-2027-010, of January 1, for 100.00.
+fn is_suspected(invoice: Document) -> Bool {
+  var index = Index()
+  expect index.add_invoice(document("Acme", "INV-2027-010", 1, 100)) is none
+  earlier = index.add_invoice(invoice) else return false
+  expect earlier == "INV-2027-010 from Acme"
+  true
+}
+
+test "a number that's typed another way is suspected" {
+  number =
+    each("inv-2027-010", "INV2027010", "INV 2027/10", "INV-2027-010.", "INV-2027-\u{200b}010")
+  expect is_suspected(document("ACME", number, 9, 55))
+}
+
+test "the same amount is suspected with the same date or the same digits" {
+  expect is_suspected(document("Acme", "X", 1, 100))
+  expect is_suspected(document("Acme", "2027-10 copy", 9, 100))
+}
+
+test "the same invoice under another supplier's name is suspected" {
+  expect is_suspected(document("Acme Ltd.", "INV-2027-010", 1, 100))
+  expect not is_suspected(document("Bolt", "INV-2027-010", 1, 101))
+  expect not is_suspected(document("Bolt", "B-1", 1, 100))
+}
+
+test "the next invoice in a series isn't suspected" {
+  expect not is_suspected(
+    document("Acme", each("INV-2027-011", "INV-2027-100", "INV-2027-1"), 9, 100)
+  )
+  expect not is_suspected(document("Acme", "INV-2027-011", 1, 100.01))
+}
+
+test "a credit needs a like number and the same amount, and never looks like an invoice" {
+  var index = Index()
+  expect index.add_invoice(document("Acme", "7", 1, 100)) is none
+  expect index.add_credit(document("Acme", "7", 1, 100)) is none
+  expect index.add_credit(document("Acme", "8", 1, 100)) is none
+  expect index.add_credit(document("Acme", "07", 1, 50)) is none
+  expect index.add_credit(document("Acme", "#007", 2, 100)) == "7 from Acme"
+}
