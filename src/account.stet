@@ -125,7 +125,9 @@ pub fn Account.settle(edit self, run: Int, today: Date) -> Settlement {
   }
 
   claim if succeeds { charges_credits(old @credits, @credits, result.credits) }
-  claim if succeeds { is_netted(result, old @credits) and result.supplier == old @name }
+  claim if succeeds {
+    is_netted(result, old @credits) and result.supplier == old @name
+  }
 
   invoices = settle_due(edit @invoices, run, today)
   owed = total_of(invoices)

@@ -64,6 +64,14 @@ pub fn supplier_key(name: Str) -> Text { unicode.name_key(name).words().list().j
 
 pub fn Ledger.new() -> Ledger { Ledger {} }
 
+pub fn Ledger.invoice(self, supplier: Str, number: Str) -> read Invoice? {
+  (try @accounts.get(supplier_key(supplier))).invoices.get(number)
+}
+
+pub fn Ledger.credit(self, supplier: Str, number: Str) -> read Credit? {
+  (try @accounts.get(supplier_key(supplier))).credits.get(number)
+}
+
 pub fn Ledger.add_invoice(edit self, supplier: Str, number: Str, invoice: Invoice) {
   @accounts
     .get_or_insert_by(supplier_key(supplier), () => Account(supplier))

@@ -1,0 +1,122 @@
+// Reads a CSV of invoices and credits into the ledger.
+import csv
+import system
+import time { Date }
+import unicode
+import ./account { Amount, Credit, Invoice, Money }
+import ./duplicates { Document, Index }
+import ./ledger { Ledger }
+
+type Kind = invoice | credit
+
+data Row { kind: Kind, supplier: Text, number: Text, date: Date, due: Date?, amount: Money }
+Row is csv.Csv
+
+// `known` counts the rows that the ledger had already.
+pub data Summary { invoices: Int = 0, credits: Int = 0, known: Int = 0, held: List<Held> = [] }
+pub data Held { supplier: Text, number: Text, like: Text }
+
+type Problem = blank | unprintable | not_positive | no_due_date | conflict | like_credit(Text)
+
+pub data BadRow { line: Int, problem: Problem }
+
+pub BadRow is Shown {
+  fn text(self) -> LogLine {
+    reason: Text = match @problem {
+      :blank => "the supplier and the number can't be blank"
+      :unprintable => "the supplier and the number can't have control characters"
+      :not_positive => "the amount has to be above zero, even for a credit"
+      :no_due_date => "an invoice needs a due date"
+      :conflict => "this supplier already has that number, with another date or amount"
+      :like_credit(earlier) => "this credit looks like a copy of {earlier}"
+    }
+
+    "line {@line}: {system.unquoted_line(reason)}"
+  }
+}
+
+// If this fails, the rows before the bad one have been added, so don't save the ledger.
+pub fn add_rows(edit ledger: Ledger, text: Str) -> Summary {
+  var index = index_of(ledger), summary = Summary {}
+  var reader = csv.named_reader(text, ',')
+  reader.rename_columns(name => name.trim().lower_ascii())
+  while reader.next() {
+    row = reader.decode<Row>(csv.RecordOptions { trim_cells: true })
+    add_row(edit ledger, edit index, edit summary, row) catch problem {
+      fail BadRow { line: reader.line, problem }
+    }
+  }
+
+  summary
+}
+
+fn index_of(ledger: Ledger) -> Index {
+  var index = Index()
+  for _, supplier in ledger.accounts {
+    for number, invoice in supplier.invoices {
+      _ = index.add_invoice(Document {
+        supplier: supplier.name,
+        number,
+        date: invoice.date,
+        amount: invoice.amount,
+      })
+    }
+
+    for number, credit in supplier.credits {
+      _ = index.add_credit(Document {
+        supplier: supplier.name,
+        number,
+        date: credit.date,
+        amount: credit.amount,
+      })
+    }
+  }
+
+  index
+}
+
+fn add_row(edit ledger: Ledger, edit index: Index, edit summary: Summary, row: Row) {
+  supplier = checked_name(row.supplier)
+  number = checked_name(row.number)
+  amount = Amount.of(row.amount) else fail Problem.not_positive
+  document = Document { supplier, number, date: row.date, amount }
+
+  match row.kind {
+    :invoice => {
+      due = row.due else fail Problem.no_due_date
+      if ledger.invoice(supplier, number) is some(had) {
+        if (had.date, had.due, had.amount) != (row.date, due, amount) { fail Problem.conflict }
+        summary.known += 1
+        return
+      }
+
+      var invoice = Invoice { date: row.date, due, amount }
+      if index.add_invoice(document) is some(like) {
+        invoice.status = :held(like)
+        summary.held.push(Held { supplier, number, like })
+      }
+
+      ledger.add_invoice(supplier, number, invoice)
+      summary.invoices += 1
+    }
+    :credit => {
+      if ledger.credit(supplier, number) is some(had) {
+        if (had.date, had.amount) != (row.date, amount) { fail Problem.conflict }
+        summary.known += 1
+        return
+      }
+
+      if index.add_credit(document) is some(like) { fail Problem.like_credit(like) }
+      ledger.add_credit(supplier, number, Credit { date: row.date, amount })
+      summary.credits += 1
+    }
+  }
+}
+
+// A line break in a name could forge a line of a notice.
+fn checked_name(cell: Str) -> Text {
+  name = unicode.trim(cell)
+  if name.is_empty() { fail Problem.blank }
+  if name.char_list().any(c => c < ' ' or c.is_unsafe_to_print()) { fail Problem.unprintable }
+  name
+}

@@ -1,0 +1,75 @@
+const header = "kind,supplier,number,date,due,amount\n"
+const rows = "invoice,Acme,A-1,2027-01-01,2027-01-05,100.00\ncredit,Acme,C-1,2027-01-02,,30\n"
+
+fn ledger_with_rows() -> Ledger {
+  var ledger = Ledger()
+  expect add_rows(edit ledger, header + rows) == Summary { invoices: 1, credits: 1 }
+  ledger
+}
+
+test "rows that the ledger has are skipped, even once they're settled" {
+  var ledger = ledger_with_rows()
+  _ = ledger.make_run(Date { year: 2027, month: 1, day: 5 })
+  before = copy ledger
+  expect add_rows(edit ledger, header + rows.replace("Acme", "ACME")) == Summary { known: 2 }
+  expect ledger == before
+}
+
+test "a copy of an invoice is held, even once the first is settled" {
+  var ledger = ledger_with_rows()
+  _ = ledger.make_run(Date { year: 2027, month: 1, day: 5 })
+  summary = add_rows(edit ledger, header + "invoice,Acme,a 001,2027-01-03,2027-01-05,90\n")
+  expect summary.held == [Held { supplier: "Acme", number: "a 001", like: "A-1 from Acme" }]
+  expect ledger.invoice("Acme", "a 001")?.status == :held("A-1 from Acme")
+}
+
+test "a spreadsheet's export is read" {
+  var ledger = Ledger()
+  text = "\u{feff}Amount, Kind ,Supplier,Number,Date,Due,Note\r\n"
+    + "5.5,invoice,\"Müller, Sohn\", 007 ,2027-01-01,2027-01-05,x\r\n"
+  _ = add_rows(edit ledger, text)
+  expect ledger.invoice("MÜLLER, SOHN", "007")?.amount == 5.50
+}
+
+table Bad      | row: Str                                        | problem: Problem {
+  blank        | "invoice, ,1,2027-01-01,2027-01-05,1"           | :blank
+  line_break   | "invoice,Acme,\"1\n2\",2027-01-01,2027-01-05,1" | :unprintable
+  zero         | "invoice,Acme,1,2027-01-01,2027-01-05,0"        | :not_positive
+  negative     | "credit,Acme,1,2027-01-01,,-5"                  | :not_positive
+  undated      | "invoice,Acme,1,2027-01-01,,1"                  | :no_due_date
+  other_amount | "invoice,Acme,A-1,2027-01-01,2027-01-05,100.01" | :conflict
+  other_due    | "invoice,Acme,A-1,2027-01-01,2027-01-06,100"    | :conflict
+  other_credit | "credit,Acme,C-1,2027-01-02,,31"                | :conflict
+}
+
+test "a bad row is refused by its line" {
+  bad = each(Bad.all)
+  var ledger = ledger_with_rows()
+  expect add_rows(edit ledger, header + bad.row) fails BadRow(row)
+    and row.line == 2
+    and row.problem == bad.problem
+}
+
+test "a copy of a credit is refused" {
+  var ledger = ledger_with_rows()
+  expect add_rows(edit ledger, header + "credit,Acme,c01,2027-01-03,,30") fails BadRow {
+    line: 2,
+    problem: :like_credit("C-1 from Acme"),
+  }
+}
+
+test "an amount is never rounded or guessed at" {
+  var ledger = Ledger()
+  amount = each("1.005", "\"1,50\"", "$5", "", "99999999999999999999")
+  expect add_rows(
+    edit ledger,
+    "{header}invoice,Acme,1,2027-01-01,2027-01-05,{amount}",
+  ) fails csv.RecordError { column: "amount", .. }
+}
+
+test "damaged input never panics" (position: u16, new_byte: u8?) {
+  var input = copy (header + rows + rows).bytes, ledger = Ledger()
+  at = Int(position) % input.size
+  if new_byte is some(byte) { input[at] = byte } else { input.truncate(at) }
+  _ = add_rows(edit ledger, input.utf8_lossy()) catch _ {}
+}
