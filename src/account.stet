@@ -1,4 +1,5 @@
 // One supplier's invoices and credits, and how a run nets them against each other.
+import json { Json }
 import time { Date }
 
 pub type Money = Decimal(2)
@@ -27,10 +28,12 @@ pub data TooLarge {}
 // Invoices and credits are found by their numbers.
 pub type Account {
   pub readonly name: Text,
-  pub readonly invoices: Map<Text, Invoice> = Map(),
-  pub readonly credits: Map<Text, Credit> = Map(),
+  pub readonly invoices: Map<Text, Invoice>,
+  pub readonly credits: Map<Text, Credit>,
 }
   claim every method { keeps_history(old self, self) }
+
+pub Account is Json
 
 // A settled invoice stays as it is, and what's been used of a credit is never given back.
 pub spec fn keeps_history(was: Account, now: Account) -> Bool {
@@ -95,7 +98,7 @@ pub spec fn is_netted(settlement: Settlement, credits: Map<Text, Credit>) -> Boo
     and settlement.paid == max(owed - unused(credits), 0)
 }
 
-pub fn Account.new(name: Str) -> Account { Account { name } }
+pub fn Account.new(name: Str) -> Account { Account { name, invoices: Map(), credits: Map() } }
 
 pub fn Invoice.is_payable(self, today: Date) -> Bool { @status is :open and @due <= today }
 

@@ -1,4 +1,5 @@
 // Every supplier's account, and the runs that have settled their invoices.
+import json { Json }
 import time { Date }
 import unicode
 import ./account { Account, Credit, Invoice, Money, Settlement, TooLarge }
@@ -10,11 +11,10 @@ pub data Run { number: Int, date: Date, settlements: Map<Text, Settlement>, tota
 pub data PastRun { date: Date, total: Money }
 
 // Accounts are found by `supplier_key`.
-pub type Ledger {
-  pub readonly accounts: Map<Text, Account> = Map(),
-  pub readonly runs: List<PastRun> = [],
-}
+pub type Ledger { pub readonly accounts: Map<Text, Account>, pub readonly runs: List<PastRun> }
   claim every method { keeps_histories(old self, self) }
+
+pub Ledger is Json { is_saved = true }
 
 spec fn keeps_histories(was: Ledger, now: Ledger) -> Bool {
   every key, before in was.accounts {
@@ -62,7 +62,9 @@ spec fn is_handled(
 // Two spellings name the same supplier if they differ only in case or spacing.
 pub fn supplier_key(name: Str) -> Text { unicode.name_key(name).words().list().join(" ") }
 
-pub fn Ledger.new() -> Ledger { Ledger {} }
+pub fn run_name(number: Int) -> Text { "run-{number.zero_pad(6)}" }
+
+pub fn Ledger.new() -> Ledger { Ledger { accounts: Map(), runs: [] } }
 
 pub fn Ledger.invoice(self, supplier: Str, number: Str) -> read Invoice? {
   (try @accounts.get(supplier_key(supplier))).invoices.get(number)
