@@ -3,10 +3,13 @@
 ## Open questions
 - **What does the collector expect in a file?** SPEC.md gives no format, so it's a CSV of our own.
   It has one currency, and names each supplier without bank details, which the collector has to know.
+- **Does the collector leave hidden files alone?** It has to. A file is staged in the outbox under a
+  name that begins with a dot, since only a rename within one folder is atomic across a power cut on
+  every disk. A collector that takes those also takes outbox/.payrun, and runs are then refused.
 - **Does the collector sync before it acts?** A power cut in the instant after the rename can undo
   it. If the collector had already passed the file on, with nothing synced, no trace is left on this
   machine. So an interrupted run is always finished with the same name and bytes, and never built
-  again. The collector should sync its removal before it acts, or refuse a name that it has seen.
+  again. The collector should sync the outbox before it acts, or refuse a name that it has seen.
 - **What makes an invoice a suspected duplicate?** SPEC.md doesn't say. We hold one whose number, or
   whose date and amount, look like those of an earlier invoice from the same supplier.
 - **What becomes of invoices that credits cover in full?** They're settled against those credits. The

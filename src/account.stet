@@ -25,6 +25,12 @@ pub data Settlement {
 // A run's amounts add up to more than Money can hold.
 pub data TooLarge {}
 
+pub TooLarge is Shown {
+  fn text(self) -> LogLine {
+    "the invoices that are due add up to more than can be counted"
+  }
+}
+
 // Invoices and credits are found by their numbers.
 pub type Account {
   pub readonly name: Text,

@@ -1,38 +1,119 @@
-// The folder that holds the ledger.
+// The folder that holds the ledger, and the order in which a run's steps are taken and recovered.
 import error
 import io
 import json
-import ./ledger { Ledger }
+import time { Date }
+import ./documents
+import ./handoff { intent_file, ledger_file }
+import ./ledger { Ledger, Run, run_name }
 
-const ledger_file = "ledger.json"
-
-// Open books, which no other run can use until they're dropped.
-pub type Books { folder: io.Folder, _lock: io.Lock, pub readonly ledger: Ledger }
+// Open books, which no other command can use until they're dropped.
+pub type Books {
+  folder: io.Folder,
+  _lock: io.Lock,
+  pub readonly ledger: Ledger,  // It has just the runs that have been released.
+  pub readonly waiting: Date? = none,  // The date of a run that's staged, but wasn't released.
+  pub readonly was_recovered: Bool = false,  // Opening finished a run that had been released.
+}
 
 pub fn create(path: Path) {
   folder = io.Folder.open_or_create(path)
   _lock = folder.lock()
+  for name in [ledger_file, intent_file] {
+    if folder.exists(name) { fail folder.error(name, :exists) }
+  }
+
+  handoff.make_folders(folder)
   folder.save_new(ledger_file, json.encode(Ledger()))
 }
 
+// Brings the ledger and the notices into agreement with what has been released. It never releases
+// anything itself.
 pub fn open(path: Path) -> Books {
   folder = io.Folder.open_to_edit(path)
   lock = folder.lock()
-
-  // A run that was killed may have left a change that can be seen, but wouldn't outlast a power
-  // cut.
-  folder.sync()
-
   ledger = read_ledger(folder, ledger_file)
-  Books { folder, _lock: lock, ledger }
+  number = ledger.next_run()
+  if not handoff.has_intent(folder) {
+    handoff.clear_staged(folder, number)
+    return Books { folder, _lock: lock, ledger }
+  }
+
+  next = read_ledger(folder, intent_file)
+  if next.runs.size != number {
+    fail error.other("{folder.name_of(intent_file)} doesn't follow from the ledger")
+  }
+
+  if handoff.is_staged(folder, number) {
+    return Books { folder, _lock: lock, ledger, waiting: next.runs[number - 1].date }
+  }
+
+  handoff.finish(folder, number)
+  Books { folder, _lock: lock, ledger: next, was_recovered: true }
 }
 
 // Saves what `change` does to the ledger, or nothing if it fails.
 pub fn Books.change<T: Owned, E>(take self, change: fn(edit Ledger) -> T fails E) -> T {
+  @refuse_if_waiting()
   var changed = take @ledger
   result = change(edit changed)
   @folder.save(ledger_file, json.encode(changed))
   result
+}
+
+// Makes a run of all that's due, and releases it. Returns none if nothing is due.
+pub fn Books.pay(take self, today: Date) -> Run? {
+  @refuse_if_waiting()
+  var next = take @ledger
+  run = next.make_run(today)
+  if run.settlements.is_empty() { return none }
+
+  handoff.check_destinations(@folder, run.number)
+  handoff.stage(@folder, run, next)
+  {
+    handoff.record_intent(@folder)
+    if run.total > 0 { handoff.release(@folder, run.number) }
+    handoff.finish(@folder, run.number)
+  } catch e {
+    fail unfinished(run.number, e)
+  }
+
+  run
+}
+
+// Releases the waiting run's own file. Returns none if there's no such run.
+pub fn Books.resume(edit self) -> Run? {
+  date = try @waiting
+  var next = copy @ledger
+  run = next.make_run(date)
+  file = handoff.staged_file(run.number)
+  if documents.payment_file(run) != @folder.read_text(file)
+      or next != read_ledger(@folder, intent_file) {
+    fail error.other("{@folder.name_of(file)} no longer matches the ledger, so cancel the run")
+  }
+
+  handoff.check_destinations(@folder, run.number)
+  {
+    handoff.release(@folder, run.number)
+    handoff.finish(@folder, run.number)
+  } catch e {
+    fail unfinished(run.number, e)
+  }
+
+  @ledger = next
+  @waiting = none
+  run
+}
+
+// The intent was worked out from the ledger as it is, and will replace it.
+fn Books.refuse_if_waiting(self) {
+  if @waiting is not none {
+    fail error.other("{run_name(@ledger.next_run())} is staged, so first pay it or cancel it")
+  }
+}
+
+fn unfinished(run: Int, cause: io.Error) -> error.Error {
+  error.other("{cause}. {run_name(run)} may have been released, and `status` will say")
 }
 
 fn read_ledger(folder: io.Folder, name: Str) -> Ledger {

@@ -66,6 +66,8 @@ pub fn run_name(number: Int) -> Text { "run-{number.zero_pad(6)}" }
 
 pub fn Ledger.new() -> Ledger { Ledger { accounts: Map(), runs: [] } }
 
+pub fn Ledger.next_run(self) -> Int { @runs.size + 1 }
+
 pub fn Ledger.invoice(self, supplier: Str, number: Str) -> read Invoice? {
   (try @accounts.get(supplier_key(supplier))).invoices.get(number)
 }
@@ -99,7 +101,7 @@ pub fn Ledger.make_run(edit self, today: Date) -> Run {
 
   proof maps_go_by_entries()
 
-  number = @runs.size + 1
+  number = @next_run()
   var settlements = Map<Text, Settlement>()
   for key, edit supplier in @accounts {
     invariant every other, _ in settlements { (old @accounts).has(other) and not _rest.has(other) }

@@ -2,39 +2,73 @@
 import cli
 import io
 import system
-import ./books
+import time { Date }
+import zone
+import ./books { Books }
 import ./intake
+import ./ledger { run_name }
 import ./reports
 
 // Pays suppliers' due invoices, less their credits, by handing a payment file to a collector.
 data Options {
-  books: cli.File,  // the folder that holds the ledger
+  books: cli.File,  // the folder that holds the ledger, and the outbox that the collector empties
   command: Command,
 }
 
 type Command =
   | init                 // start new books
   | add(file: cli.File)  // add the invoices and credits in a CSV file
+  | pay(When)            // release a payment file for all that's due
+  | status               // list the runs, and whether each was released
   | invoices             // list every invoice, as CSV
   | credits              // list every credit, as CSV
 
+data When {
+  date: Date?,  // the date of the run, in place of today
+}
+
 Options is cli.Cli { books as "BOOKS", command as "COMMAND" }
+When is cli.Cli { date as "--date YYYY-MM-DD" }
 
 fn run(path: Path, command: Command) {
   match command {
     :init => books.create(path)
     :add(file) => {
       text = io.read_text(file.path())
-      print(
-        reports.imported(
-          books.open(path).change((edit ledger) => intake.add_rows(edit ledger, text))
-        )
-      )
+      summary = open(path).change((edit ledger) => intake.add_rows(edit ledger, text))
+      print(reports.imported(summary))
     }
-    :invoices => print(reports.invoices(books.open(path).ledger))
-    :credits => print(reports.credits(books.open(path).ledger))
+    :pay(when) => pay(path, when.date else today())
+    :status => print(reports.status(open(path)))
+    :invoices => print(reports.invoices(open(path).ledger))
+    :credits => print(reports.credits(open(path).ledger))
   }
 }
+
+fn pay(path: Path, date: Date) {
+  var opened = open(path)
+  resumed = opened.resume()
+  if resumed is some(earlier) { print(reports.released(earlier)) }
+
+  if opened.pay(date) is some(made) {
+    print(reports.released(made))
+  } else if resumed is none {
+    print("nothing is due\n")
+  }
+}
+
+fn open(path: Path) -> Books {
+  opened = books.open(path)
+  if opened.was_recovered {
+    io.print_error(
+      "payrun: {run_name(opened.ledger.runs.size)} was interrupted, and is now finished"
+    )
+  }
+
+  opened
+}
+
+fn today() -> Date { zone.local(system.time_zone()).to_local(Clock.now()).date }
 
 fn print(text: Str) { io.write_stdout(text) }
 

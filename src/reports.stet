@@ -1,7 +1,8 @@
 // What the commands print.
 import csv
+import ./books { Books }
 import ./intake
-import ./ledger { Ledger, run_name }
+import ./ledger { Ledger, Run, run_name }
 
 pub fn imported(summary: intake.Summary) -> Text {
   var text = "added {summary.invoices.with_noun("invoice", "invoices")} and "
@@ -11,6 +12,31 @@ pub fn imported(summary: intake.Summary) -> Text {
   }
 
   text
+}
+
+pub fn released(run: Run) -> Text {
+  payments = run.settlements.count((_, made) => made.paid > 0)
+  notices = run.settlements.size.with_noun("notice", "notices")
+  name = run_name(run.number)
+  if payments == 0 {
+    return "settled {name} by credits alone: no file, {notices}\n"
+  }
+
+  "released {name}: {run.total} in {payments.with_noun("payment", "payments")}, {notices}\n"
+}
+
+pub fn status(books: Books) -> Text {
+  var text = ""
+  for at, run in books.ledger.runs {
+    outcome: Text = if run.total > 0 { "released, {run.total}" } else { "settled by credits alone" }
+    text += "{run_name(at + 1)} {run.date} {outcome}\n"
+  }
+
+  if books.waiting is some(date) {
+    text += "{run_name(books.ledger.next_run())} {date} staged, not released\n"
+  }
+
+  if text.is_empty() { "no runs yet\n" } else { text }
 }
 
 pub fn invoices(ledger: Ledger) -> Text {

@@ -1,0 +1,119 @@
+// The steps on disk that hand a run to the collector. Each is durable before the next begins.
+//
+// 1. `stage` writes the payment file, the notices and the next ledger under hidden names.
+// 2. `record_intent` renames that ledger to intent.json.
+// 3. `release` renames the payment file to the name that's collected. The run has now happened.
+// 4. `finish` renames the notices into place, and intent.json to ledger.json.
+//
+// While there's an intent, only step 3 takes the staged file away. So it's still there exactly if
+// it hasn't been released, whatever the collector has done since.
+//
+// Everything is staged in the folder that it's for. On some disks, a power cut during a move
+// between two folders leaves both names, and a file that's been collected would still look staged.
+import error
+import io
+import json
+import ./documents
+import ./ledger { Ledger, Run, run_name }
+
+pub const ledger_file = "ledger.json"
+pub const intent_file = "intent.json"
+
+// This goes missing if the outbox is replaced or unmounted, or if the collector takes hidden files.
+// Any of those would take a staged file away too.
+const marker = "outbox/.payrun"
+
+const staged_ledger = ".ledger.staged"
+
+pub fn staged_file(run: Int) -> Text { "outbox/.{run_name(run)}.staged" }
+
+fn released_file(run: Int) -> Text { "outbox/{run_name(run)}.csv" }
+
+fn staged_notices(run: Int) -> Text { "notices/.{run_name(run)}.staged" }
+
+fn released_notices(run: Int) -> Text { "notices/{run_name(run)}" }
+
+pub fn make_folders(folder: io.Folder) {
+  for name in ["outbox", "notices"] { folder.make_folders(name) }
+  folder.save(marker, "Leave this file here. It shows payrun that hidden files aren't collected.\n")
+}
+
+fn check_marker(folder: io.Folder) {
+  if not folder.exists(marker) {
+    fail error.other("{folder.name_of(marker)} has gone, so a staged file could go unreleased too")
+  }
+}
+
+// Refuses a run that couldn't be recovered, or that seems to have been made already.
+pub fn check_destinations(folder: io.Folder, run: Int) {
+  check_marker(folder)
+  for path in [released_file(run), released_notices(run)] {
+    if folder.exists(path) {
+      fail error.other("{folder.name_of(path)} isn't in the ledger, which may be an old copy")
+    }
+  }
+}
+
+pub fn stage(folder: io.Folder, run: Run, next: Ledger) {
+  notices = staged_notices(run.number)
+  folder.make_folders(notices)
+  for notice in documents.notices(run) {
+    write_new(folder, "{notices}/{notice.file_name}", notice.text).close()
+  }
+
+  folder.sync_tree(notices)
+
+  if documents.payment_file(run) is some(text) {
+    write_new(folder, staged_file(run.number), text).sync()
+  }
+
+  folder.sync("outbox")
+  folder.stage(ledger_file, json.encode(next), at: staged_ledger)
+}
+
+fn write_new(folder: io.Folder, path: Str, text: Str) -> io.File {
+  file = folder.create_new(path, replacing: none)
+  file.add(text)
+  file
+}
+
+pub fn record_intent(folder: io.Folder) { folder.rename(staged_ledger, intent_file) }
+
+pub fn has_intent(folder: io.Folder) -> Bool {
+  // A killed run may have left a change that can be seen, but that a power cut would undo.
+  folder.sync()
+  folder.exists(intent_file)
+}
+
+// Whether the intended run's file has yet to be released. A run that pays nobody has no file, so
+// its intent alone decides it.
+pub fn is_staged(folder: io.Folder, run: Int) -> Bool {
+  folder.sync("outbox")  // The answer has to outlast a power cut.
+  if folder.exists(staged_file(run)) { return true }
+  check_marker(folder)
+  false
+}
+
+pub fn release(folder: io.Folder, run: Int) {
+  // Not `rename_new`, which on some disks links and then unlinks. A crash between those would leave
+  // a released file looking staged.
+  folder.rename(staged_file(run), released_file(run))
+}
+
+pub fn finish(folder: io.Folder, run: Int) {
+  if folder.exists(staged_notices(run)) {
+    folder.rename(staged_notices(run), released_notices(run))
+  } else {
+    folder.sync("notices")  // A killed run renamed them, and may not have synced that.
+  }
+
+  folder.rename(intent_file, ledger_file)
+}
+
+// Removes what a run left before it recorded its intent. With an intent, this would make an
+// unreleased file look released.
+pub fn clear_staged(folder: io.Folder, run: Int) {
+  for path in [staged_file(run), staged_notices(run), Text(staged_ledger)] {
+    if folder.exists(path) { folder.remove_tree(path) }
+  }
+}
