@@ -1,11 +1,11 @@
 // The folder that holds the ledger, and the order in which a run's steps are taken and recovered.
-import error
 import io
 import json
 import time { Date }
 import ./documents
 import ./handoff { intent_file, ledger_file }
 import ./ledger { Ledger, Run, run_name }
+import ./refusal { Refusal }
 
 // Open books, which no other command can use until they're dropped.
 pub type Books {
@@ -41,7 +41,7 @@ pub fn open(path: Path) -> Books {
 
   next = read_ledger(folder, intent_file)
   if next.runs.size != number {
-    fail error.other("{folder.name_of(intent_file)} doesn't follow from the ledger")
+    fail Refusal { reason: "{folder.name_of(intent_file)} doesn't follow from the ledger" }
   }
 
   if handoff.is_staged(folder, number) {
@@ -89,7 +89,9 @@ pub fn Books.resume(edit self) -> Run? {
   file = handoff.staged_file(run.number)
   if documents.payment_file(run) != @folder.read_text(file)
       or next != read_ledger(@folder, intent_file) {
-    fail error.other("{@folder.name_of(file)} no longer matches the ledger, so cancel the run")
+    fail Refusal {
+      reason: "{@folder.name_of(file)} no longer matches the ledger, so cancel the run",
+    }
   }
 
   handoff.check_destinations(@folder, run.number)
@@ -108,16 +110,18 @@ pub fn Books.resume(edit self) -> Run? {
 // The intent was worked out from the ledger as it is, and will replace it.
 fn Books.refuse_if_waiting(self) {
   if @waiting is not none {
-    fail error.other("{run_name(@ledger.next_run())} is staged, so first pay it or cancel it")
+    fail Refusal {
+      reason: "{run_name(@ledger.next_run())} is staged, so first pay it or cancel it",
+    }
   }
 }
 
-fn unfinished(run: Int, cause: io.Error) -> error.Error {
-  error.other("{cause}. {run_name(run)} may have been released, and `status` will say")
+fn unfinished(run: Int, cause: io.Error) -> Refusal {
+  Refusal { reason: "{cause}. {run_name(run)} may have been released, and `status` will say" }
 }
 
 fn read_ledger(folder: io.Folder, name: Str) -> Ledger {
   json.decode_saved<Ledger>(folder.read(name)) catch json.Error(e) {
-    fail error.other("{folder.name_of(name)} is damaged: {e}")
+    fail Refusal { reason: "{folder.name_of(name)} is damaged: {e}" }
   }
 }

@@ -10,11 +10,11 @@
 //
 // Everything is staged in the folder that it's for. On some disks, a power cut during a move
 // between two folders leaves both names, and a file that's been collected would still look staged.
-import error
 import io
 import json
 import ./documents
 import ./ledger { Ledger, Run, run_name }
+import ./refusal { Refusal }
 
 pub const ledger_file = "ledger.json"
 pub const intent_file = "intent.json"
@@ -40,7 +40,9 @@ pub fn make_folders(folder: io.Folder) {
 
 fn check_marker(folder: io.Folder) {
   if not folder.exists(marker) {
-    fail error.other("{folder.name_of(marker)} has gone, so a staged file could go unreleased too")
+    fail Refusal {
+      reason: "{folder.name_of(marker)} has gone, so a staged file could go unreleased too",
+    }
   }
 }
 
@@ -49,7 +51,9 @@ pub fn check_destinations(folder: io.Folder, run: Int) {
   check_marker(folder)
   for path in [released_file(run), released_notices(run)] {
     if folder.exists(path) {
-      fail error.other("{folder.name_of(path)} isn't in the ledger, which may be an old copy")
+      fail Refusal {
+        reason: "{folder.name_of(path)} isn't in the ledger, which may be an old copy",
+      }
     }
   }
 }

@@ -1,6 +1,9 @@
 // These tests run the real main on a simulated machine.
+import sim
+import tasks
 import server/scenarios {
-  CommandResult, check_all_or_nothing, main_host, remove_file, read_file, run_command, write_file,
+  HostProcess, power_loss, start_command, check_all_or_nothing, check_concurrent, main_host,
+  remove_file, read_file, run_command, write_file,
 }
 
 const header = "kind,supplier,number,date,due,amount\n"
@@ -154,4 +157,161 @@ test "an old copy of the ledger doesn't pay again" with scenarios {
 
 test "whatever fails, a run is made whole or not at all" with scenarios {
   with_books(() => check_all_or_nothing("books {pay_january}", reads: lists))
+}
+
+// Takes the released files away as a collector does, durably, and returns what they held.
+fn collect() -> List<Text> {
+  main_host().run_function(() => {
+    var taken = List<Text>()
+    {
+      for name in io.list_names("books/outbox").filter(name => not name.starts_with(".")) {
+        text = io.read_text("books/outbox/{name}")
+        io.remove("books/outbox/{name}")
+        taken.push(text)
+      }
+    } catch e {
+      panic("the collector failed: {e}")
+    }
+
+    taken
+  })
+}
+
+// Checks that the books say that January's run happened exactly if the collector has its file.
+fn check_agreement(collected: [Text]) {
+  expect collected.size <= 1 and collected.all(file => file == january_file)
+  listed = run_command("books invoices")
+  expect listed.exit_code == 0
+  expect listed.stdout.count(",settled,") == 3 * collected.size
+  expect payrun("credits").contains("30.05,30.05,0.00") == (collected.size == 1)
+
+  notices = files_in("notices").filter(path => not path.contains("/."))
+  expect notices.size == 2 * collected.size
+  if notices.first() is some(acme) {
+    expect read_file(acme) is some(text) and text.ends_with("Amount paid  120.05\n")
+  }
+}
+
+test "whatever fails, the books agree with the collector, which gets the file once" with scenarios {
+  with_books(() => {
+    simulate(() => _ = run_command("books {pay_january}"))
+
+    var collected = collect()
+    check_agreement(collected)
+    power_loss()
+    check_agreement(collected)
+
+    _ = payrun(pay_january)
+    collected += collect()
+    expect collected.size == 1
+    check_agreement(collected)
+  })
+}
+
+const most_operations = 150
+
+// Pauses January's run before one of its file operations, and calls `meanwhile`. Returns false if
+// the run ended before that operation.
+fn interrupt_run(operation: Int, meanwhile: concurrent fn(HostProcess)) -> Bool {
+  process = start_command("books {pay_january}")
+  (_, paused) = sim.pause_at_file_operation(
+    operation,
+    1m,
+    () => process.wait_for_exit(2m),
+    _ => meanwhile(process),
+  )
+  paused is not none
+}
+
+test "a run is killed at each step, and the power fails after the recovery" with scenarios {
+  with_books(() => {
+    operation = each(1..=most_operations)
+    was_killed = interrupt_run(operation, process => process.signal(:kill))
+    if operation == most_operations { expect not was_killed }  // So no operation was left out.
+
+    // Nothing but the recovery itself syncs what the killed run left.
+    was_released = run_command("books status").stdout.contains("released, 120.05")
+    power_loss()
+    collected = collect()
+    expect was_released == (collected.size == 1)
+    check_agreement(collected)
+  })
+}
+
+// Leaves January's run as a crash just before its release would.
+fn stage_without_release() {
+  before = read_file("books/ledger.json") else panic("there's a ledger")
+  _ = payrun(pay_january)
+  main_host().run_function(() => {
+    {
+      io.rename("books/ledger.json", "books/intent.json")
+      io.save("books/ledger.json", before)
+      io.rename("books/outbox/run-000001.csv", "books/outbox/.run-000001.staged")
+      io.rename("books/notices/run-000001", "books/notices/.run-000001.staged")
+    } catch e {
+      panic("{e}")
+    }
+  })
+}
+
+test "only pay releases a staged run, with its own date, and then goes on" with scenarios {
+  with_books(() => {
+    stage_without_release()
+    expect payrun("status") == "run-000001 2027-01-07 staged, not released\n"
+    expect refusal("add january.csv") == "run-000001 is staged, so first pay it or cancel it"
+    check_agreement(collect())
+
+    expect payrun("pay --date 2027-02-04").lines().size == 2
+    [first, second] = collect() else panic("there are two files")
+    expect first == january_file and second.ends_with("total,run-000002,2027-02-04,,,7.00\n")
+  })
+}
+
+test "a staged file that's been edited isn't released" with scenarios {
+  with_books(() => {
+    stage_without_release()
+    write_file("books/outbox/.run-000001.staged", january_file.replace("120.05", "920.05"))
+    expect refusal(pay_january).contains("no longer matches the ledger")
+    check_agreement(collect())
+  })
+}
+
+test "nothing is staged for a collector that takes hidden files" with scenarios {
+  with_books(() => {
+    remove_file("books/outbox/.payrun")
+    expect refusal(pay_january).contains(".payrun has gone")
+    expect files_in("outbox").is_empty()
+  })
+}
+
+test "an outbox that's been wiped isn't taken for a release" with scenarios {
+  with_books(() => {
+    stage_without_release()
+    remove_file("books/outbox/.payrun")
+    remove_file("books/outbox/.run-000001.staged")
+    expect refusal("status").contains(".payrun has gone")
+  })
+}
+
+table Concurrent | arguments: Str {
+  pay            | "books pay --date 2027-01-07"
+  add            | "books add more.csv"
+  list           | "books invoices"
+}
+
+test "two commands at once act as if one ran after the other" with scenarios {
+  with_books(() => {
+    write_file("more.csv", "{header}invoice,Cog,1,2027-01-01,2027-01-02,5\n")
+    check_concurrent(each(Concurrent.all).arguments, each(Concurrent.all).arguments)
+  })
+}
+
+test "three runs at once release one file" with scenarios {
+  with_books(() => {
+    codes = simulate(
+      only: [],
+      () => tasks.map_index(3, _ => run_command("books {pay_january}").exit_code),
+    )
+    expect codes == [0, 0, 0] and collect() == [january_file]
+  })
 }
