@@ -61,6 +61,13 @@ pub fn Books.change<T: Owned, E>(take self, change: fn(edit Ledger) -> T fails E
   result
 }
 
+// Returns the run that `pay` would make.
+pub fn Books.preview(take self, today: Date) -> Run {
+  @refuse_if_waiting()
+  var next = take @ledger
+  next.make_run(today)
+}
+
 // Makes a run of all that's due, and releases it. Returns none if nothing is due.
 pub fn Books.pay(take self, today: Date) -> Run? {
   @refuse_if_waiting()
@@ -105,6 +112,18 @@ pub fn Books.resume(edit self) -> Run? {
   @ledger = next
   @waiting = none
   run
+}
+
+// Withdraws the waiting run, and returns its number, which the next run will have instead.
+pub fn Books.cancel(take self) -> Int {
+  if @waiting is none {
+    fail Refusal { reason: "no run is staged, and a released one can't be canceled" }
+  }
+
+  number = @ledger.next_run()
+  handoff.withdraw_intent(@folder)
+  handoff.clear_staged(@folder, number)
+  number
 }
 
 // The intent was worked out from the ledger as it is, and will replace it.

@@ -83,6 +83,8 @@ fn write_new(folder: io.Folder, path: Str, text: Str) -> io.File {
 
 pub fn record_intent(folder: io.Folder) { folder.rename(staged_ledger, intent_file) }
 
+pub fn withdraw_intent(folder: io.Folder) { folder.remove(intent_file) }
+
 pub fn has_intent(folder: io.Folder) -> Bool {
   // A killed run may have left a change that can be seen, but that a power cut would undo.
   folder.sync()

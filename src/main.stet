@@ -18,17 +18,19 @@ data Options {
 type Command =
   | init                 // start new books
   | add(file: cli.File)  // add the invoices and credits in a CSV file
-  | pay(When)            // release a payment file for all that's due
+  | pay(PayOptions)      // release a payment file for all that's due
+  | cancel               // withdraw a run that was staged but not released
   | status               // list the runs, and whether each was released
   | invoices             // list every invoice, as CSV
   | credits              // list every credit, as CSV
 
-data When {
-  date: Date?,  // the date of the run, in place of today
+data PayOptions {
+  date: Date?,    // the date of the run, in place of today
+  dry_run: Bool,  // show what would be paid, and release nothing
 }
 
 Options is cli.Cli { books as "BOOKS", command as "COMMAND" }
-When is cli.Cli { date as "--date YYYY-MM-DD" }
+PayOptions is cli.Cli { date as "--date YYYY-MM-DD" }
 
 fn run(path: Path, command: Command) {
   match command {
@@ -38,7 +40,15 @@ fn run(path: Path, command: Command) {
       summary = open(path).change((edit ledger) => intake.add_rows(edit ledger, text))
       print(reports.imported(summary))
     }
-    :pay(when) => pay(path, when.date else today())
+    :pay(options) => {
+      date = options.date else today()
+      if options.dry_run {
+        print(reports.preview(open(path).preview(date)))
+      } else {
+        pay(path, date)
+      }
+    }
+    :cancel => print("canceled {run_name(open(path).cancel())}\n")
     :status => print(reports.status(open(path)))
     :invoices => print(reports.invoices(open(path).ledger))
     :credits => print(reports.credits(open(path).ledger))
@@ -53,7 +63,7 @@ fn pay(path: Path, date: Date) {
   if opened.pay(date) is some(made) {
     print(reports.released(made))
   } else if resumed is none {
-    print("nothing is due\n")
+    print(reports.nothing_due)
   }
 }
 

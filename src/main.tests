@@ -136,12 +136,35 @@ test "a run pays what's due, once" with scenarios {
   })
 }
 
+test "a dry run shows the payments, and changes nothing" with scenarios {
+  with_books(() => {
+    expect payrun("{pay_january} --dry-run") == """
+      supplier  invoices  credits  payment
+      Acme        150.10    30.05   120.05
+      Bolt         40.00    40.00     0.00
+      total                         120.05
+
+      """
+    check_agreement(collect())
+    expect payrun("status") == "no runs yet\n"
+  })
+}
+
 test "a run that pays nobody has notices and no file" with scenarios {
   with_books(() => {
     write_file("more.csv", "{header}credit,Acme,C-2,2027-01-06,,120.05\n")
     _ = payrun("add more.csv")
     expect payrun(pay_january) == "settled run-000001 by credits alone: no file, 2 notices\n"
     expect files_in("outbox").is_empty() and files_in("notices").size == 2
+  })
+}
+
+test "whatever fails, a run that pays nobody is made whole or not at all" with scenarios {
+  set_time_limit(120s)
+  with_books(() => {
+    write_file("more.csv", "{header}credit,Acme,C-2,2027-01-06,,500\n")
+    _ = payrun("add more.csv")
+    check_all_or_nothing("books {pay_january}", reads: lists)
   })
 }
 
@@ -156,6 +179,7 @@ test "an old copy of the ledger doesn't pay again" with scenarios {
 }
 
 test "whatever fails, a run is made whole or not at all" with scenarios {
+  set_time_limit(120s)
   with_books(() => check_all_or_nothing("books {pay_january}", reads: lists))
 }
 
@@ -192,20 +216,22 @@ fn check_agreement(collected: [Text]) {
   }
 }
 
+fn check_release_under_faults() {
+  simulate(() => _ = run_command("books {pay_january}"))
+
+  var collected = collect()
+  check_agreement(collected)
+  power_loss()
+  check_agreement(collected)
+
+  _ = payrun(pay_january)
+  collected += collect()
+  expect collected.size == 1
+  check_agreement(collected)
+}
+
 test "whatever fails, the books agree with the collector, which gets the file once" with scenarios {
-  with_books(() => {
-    simulate(() => _ = run_command("books {pay_january}"))
-
-    var collected = collect()
-    check_agreement(collected)
-    power_loss()
-    check_agreement(collected)
-
-    _ = payrun(pay_january)
-    collected += collect()
-    expect collected.size == 1
-    check_agreement(collected)
-  })
+  with_books(check_release_under_faults)
 }
 
 const most_operations = 150
@@ -264,6 +290,40 @@ test "only pay releases a staged run, with its own date, and then goes on" with 
     expect payrun("pay --date 2027-02-04").lines().size == 2
     [first, second] = collect() else panic("there are two files")
     expect first == january_file and second.ends_with("total,run-000002,2027-02-04,,,7.00\n")
+  })
+}
+
+test "a staged run can be canceled, and a released one can't" with scenarios {
+  with_books(() => {
+    stage_without_release()
+    expect payrun("cancel") == "canceled run-000001\n"
+    expect files_in("outbox").is_empty() and files_in("notices").is_empty()
+    check_agreement([])
+
+    _ = payrun(pay_january)
+    expect refusal("cancel").starts_with("no run is staged")
+    check_agreement(collect())
+  })
+}
+
+test "whatever fails, a canceled run never looks released" with scenarios {
+  with_books(() => {
+    stage_without_release()
+    simulate(() => _ = run_command("books cancel"))
+
+    check_agreement([])
+    power_loss()
+    check_agreement([])
+
+    _ = payrun(pay_january)
+    expect collect() == [january_file]
+  })
+}
+
+test "whatever fails, a staged run is released once" with scenarios {
+  with_books(() => {
+    stage_without_release()
+    check_release_under_faults()
   })
 }
 

@@ -1,8 +1,11 @@
 // What the commands print.
 import csv
+import unicode
 import ./books { Books }
 import ./intake
 import ./ledger { Ledger, Run, run_name }
+
+pub const nothing_due = "nothing is due\n"
 
 pub fn imported(summary: intake.Summary) -> Text {
   var text = "added {summary.invoices.with_noun("invoice", "invoices")} and "
@@ -23,6 +26,19 @@ pub fn released(run: Run) -> Text {
   }
 
   "released {name}: {run.total} in {payments.with_noun("payment", "payments")}, {notices}\n"
+}
+
+pub fn preview(run: Run) -> Text {
+  if run.settlements.is_empty() { return nothing_due }
+
+  var rows: List<List<Text>> = [["supplier", "invoices", "credits", "payment"]]
+  for _, made in run.settlements {
+    owed = made.invoices.values().sum()
+    rows.push([made.supplier, "{owed}", "{owed - made.paid}", "{made.paid}"])
+  }
+
+  rows.push(["total", "", "", "{run.total}"])
+  unicode.format_table(rows, [:left, :right, :right, :right])
 }
 
 pub fn status(books: Books) -> Text {
