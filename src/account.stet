@@ -22,6 +22,21 @@ pub data Settlement {
   paid: Money,
 }
 
+// What a person can do to an invoice or a credit that no run has used.
+pub type Correction = approve | reject | remove_invoice | remove_credit
+
+pub table CantCorrect | reason: LogLine {
+  no_invoice          | "that supplier has no such invoice"
+  no_credit           | "that supplier has no such credit"
+  no_supplier         | "there's no such supplier"
+  settled             | "that invoice has been settled, so it can't be changed"
+  used                | "that credit has been used, so it can't be removed"
+}
+
+pub CantCorrect is Shown {
+  fn text(self) -> LogLine { @reason }
+}
+
 // A run's amounts add up to more than Money can hold.
 pub data TooLarge {}
 
@@ -120,6 +135,36 @@ pub fn Account.add_credit(edit self, number: Str, credit: Credit) {
   require not @credits.has(number)
 
   @credits[number] = credit
+}
+
+pub fn Account.correct(edit self, number: Str, correction: Correction) {
+  // Nothing but its own approval lets a held invoice be paid.
+  claim every other, invoice in @invoices {
+    if invoice.status is :open and (old @invoices).get(other) != invoice {
+      other == number and correction is :approve
+    }
+  }
+
+  match correction {
+    :approve | :reject => {
+      @check_unsettled(number)
+      @invoices[number].status = if correction is :approve { :open } else { :rejected }
+    }
+    :remove_invoice => {
+      @check_unsettled(number)
+      @invoices.retain((other, _) => other != number)
+    }
+    :remove_credit => {
+      credit = @credits.get(number) else fail CantCorrect.no_credit
+      if credit.used > 0 { fail CantCorrect.used }
+      @credits.retain((other, _) => other != number)
+    }
+  }
+}
+
+fn Account.check_unsettled(self, number: Str) {
+  invoice = @invoices.get(number) else fail CantCorrect.no_invoice
+  if invoice.status is :settled(_) { fail CantCorrect.settled }
 }
 
 pub fn Account.has_payable(self, today: Date) -> Bool {

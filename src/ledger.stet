@@ -2,7 +2,7 @@
 import json { Json }
 import time { Date }
 import unicode
-import ./account { Account, Credit, Invoice, Money, Settlement, TooLarge }
+import ./account { Account, CantCorrect, Correction, Credit, Invoice, Money, Settlement, TooLarge }
 
 // `settlements` has the suppliers that had invoices due, by their keys.
 pub data Run { number: Int, date: Date, settlements: Map<Text, Settlement>, total: Money }
@@ -86,6 +86,11 @@ pub fn Ledger.add_credit(edit self, supplier: Str, number: Str, credit: Credit) 
   @accounts
     .get_or_insert_by(supplier_key(supplier), () => Account(supplier))
     .add_credit(number, credit)
+}
+
+pub fn Ledger.correct(edit self, supplier: Str, number: Str, correction: Correction) {
+  edit found = @accounts.get(supplier_key(supplier)) else fail CantCorrect.no_supplier
+  found.correct(number, correction)
 }
 
 // Settles all that's due by `today`. A run with no settlements changes nothing, and isn't recorded.

@@ -4,6 +4,7 @@ import io
 import system
 import time { Date }
 import zone
+import ./account { Correction }
 import ./books { Books }
 import ./intake
 import ./ledger { run_name }
@@ -16,13 +17,20 @@ data Options {
 }
 
 type Command =
-  | init                 // start new books
+  | init  // start new books
   | add(file: cli.File)  // add the invoices and credits in a CSV file
-  | pay(PayOptions)      // release a payment file for all that's due
-  | cancel               // withdraw a run that was staged but not released
-  | status               // list the runs, and whether each was released
-  | invoices             // list every invoice, as CSV
-  | credits              // list every credit, as CSV
+  | approve(supplier: Text, number: Text)  // let a held or rejected invoice be paid
+  | reject(supplier: Text, number: Text)  // keep an invoice from being paid
+  | remove(supplier: Text, number: Text, RemoveOptions)  // take back a mistaken invoice or credit
+  | pay(PayOptions)  // release a payment file for all that's due
+  | cancel  // withdraw a run that was staged but not released
+  | status  // list the runs, and whether each was released
+  | invoices  // list every invoice, as CSV
+  | credits  // list every credit, as CSV
+
+data RemoveOptions {
+  credit: Bool,  // the number is a credit's
+}
 
 data PayOptions {
   date: Date?,    // the date of the run, in place of today
@@ -30,6 +38,7 @@ data PayOptions {
 }
 
 Options is cli.Cli { books as "BOOKS", command as "COMMAND" }
+RemoveOptions is cli.Cli
 PayOptions is cli.Cli { date as "--date YYYY-MM-DD" }
 
 fn run(path: Path, command: Command) {
@@ -39,6 +48,11 @@ fn run(path: Path, command: Command) {
       text = io.read_text(file.path())
       summary = open(path).change((edit ledger) => intake.add_rows(edit ledger, text))
       print(reports.imported(summary))
+    }
+    :approve(supplier, number) => correct(path, supplier, number, :approve)
+    :reject(supplier, number) => correct(path, supplier, number, :reject)
+    :remove(supplier, number, options) => {
+      correct(path, supplier, number, if options.credit { :remove_credit } else { :remove_invoice })
     }
     :pay(options) => {
       date = options.date else today()
@@ -53,6 +67,10 @@ fn run(path: Path, command: Command) {
     :invoices => print(reports.invoices(open(path).ledger))
     :credits => print(reports.credits(open(path).ledger))
   }
+}
+
+fn correct(path: Path, supplier: Str, number: Str, correction: Correction) {
+  open(path).change((edit ledger) => ledger.correct(supplier, number, correction))
 }
 
 fn pay(path: Path, date: Date) {
