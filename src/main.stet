@@ -6,6 +6,7 @@ import time { Date }
 import zone
 import ./account { Correction }
 import ./books { Books }
+import ./handoff
 import ./intake
 import ./ledger { run_name }
 import ./reports
@@ -40,6 +41,52 @@ data PayOptions {
 Options is cli.Cli { books as "BOOKS", command as "COMMAND" }
 RemoveOptions is cli.Cli
 PayOptions is cli.Cli { date as "--date YYYY-MM-DD" }
+
+// No command records an intent before its run is staged.
+claim before handoff.record_intent(_) { handoff.stage returned _ }
+
+// No file is released without an intent, from this command or from one that was interrupted.
+claim before handoff.release(_, number) {
+  (handoff.record_intent returned _
+      and any handoff.stage(_, made, _) returned _ { made.number == number })
+    or (handoff.has_intent returned true and handoff.is_staged(_, number) returned true)
+}
+
+// No invoice is listed as settled, and no notice appears, before the run's file has gone, unless
+// the run pays nobody.
+claim before handoff.finish(_, number) {
+  handoff.release(_, number) returned _
+    or handoff.is_staged(_, number) returned false
+    or any handoff.stage(_, made, _) returned _ { made.number == number and made.total <= 0 }
+}
+
+// A staged file is never cleared away while there's an intent, since it would look released.
+claim before handoff.clear_staged(_, _) {
+  handoff.record_intent never called
+    and (last handoff.has_intent returned false or handoff.withdraw_intent returned _)
+}
+
+// The intent of a released run is never withdrawn, since its invoices would be paid again.
+claim before handoff.withdraw_intent(_) {
+  last handoff.is_staged returned true and handoff.release never called
+}
+
+// Apart from making the books and saving the ledger, only these steps change any file.
+claim never uses files except [
+  files.read,
+  io.Folder.open_to_edit,
+  io.Folder.lock,
+  books.create,
+  books.Books.change,
+  handoff.has_intent,
+  handoff.is_staged,
+  handoff.stage,
+  handoff.record_intent,
+  handoff.release,
+  handoff.finish,
+  handoff.withdraw_intent,
+  handoff.clear_staged,
+]
 
 fn run(path: Path, command: Command) {
   match command {
