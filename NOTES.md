@@ -23,3 +23,32 @@
 5. An invoice isn't paid before it's due, or while it's held as a suspected duplicate.
 6. After any crash, an invoice is listed as paid, and its supplier has a notice, exactly if its file
    was released, even if the collector has taken the file away.
+
+## Other rules
+- Suppliers' names match whatever their case and spacing, and the first spelling is the one shown.
+- An invoice or a credit is known by its supplier and its exact number. Adding it again does nothing.
+  Adding it with other dates or another amount is refused, until the first is taken out by `remove`.
+- One bad row refuses its whole file. Amounts are above zero, even for credits, and are never
+  rounded. Names and numbers can't be blank or have control characters. Other columns are ignored.
+- An invoice is held if an earlier one, even a settled or rejected one, has any of these. Numbers are
+  compared without their case, punctuation and leading zeros.
+  - The same supplier and number.
+  - The same supplier and amount, with the same date or the same digits in its number.
+  - The same number, date and amount, from any supplier.
+- A credit with an earlier one's supplier and amount, and a number like its own, is refused.
+- An invoice is due on its due date. Today is by the machine's time zone, and `--date` may be any day.
+- Credits are used in the order that they were added, whatever their dates, and only against invoices
+  that are due.
+- A rejected invoice can be approved later. A settled invoice or a used credit can't be changed.
+- A supplier who isn't paid has no rows in the file. A run that pays nobody has notices and no file.
+  If nothing is due, there's no run.
+- Only `pay` releases a file. It first releases a staged run, with that run's own date, and then pays
+  whatever else is due. While a run is staged, changes to the ledger and dry runs are refused.
+- A canceled run's number goes to the next run.
+- A run is refused if its file or its notices already exist, as after an old ledger is restored. That
+  can't be noticed once both have been taken away.
+- While outbox/.payrun is missing, no run starts, and a missing staged file isn't taken as released.
+  Mend the collector or the mount, and make the file again. If the collector never got the staged
+  file, first delete intent.json.
+- Commands on the same books wait for each other. Each needs to write there, since it may recover.
+- outbox/ and notices/ can't be symbolic links. Give the collector a link to the outbox, or mount it.
