@@ -49,9 +49,9 @@ the file with one rename. The next command, whichever it is, then finds one of t
 So never delete a staged file by hand.
 
 ## What's proved
-Of the ledger and the amounts:
+Of the ledger in memory, and of any run that isn't refused:
 - A run settles exactly the invoices that are open and due by its date, so none that's held, rejected
-  or already settled. No change to the ledger alters or removes a settled invoice.
+  or already settled. No run, addition or correction alters or removes a settled invoice.
 - A run takes no more from a credit than it has left, and records just what it took. What's been
   used is never given back.
 - A supplier's payment is their due invoices less all their unused credit, or nothing if that covers
@@ -66,6 +66,7 @@ Of the order of the steps, in every command:
 
 ## What's only tested
 - That the text of the file and of the notices has those amounts, so that they add up to the cent.
+- That a run which should succeed does, and that the ledger is saved and read back as it was.
 - Reading CSV, matching suppliers' names and spotting duplicates.
 - What each step does on disk, and so that no invoice is in two released files across crashes. A
   simulation tries kills, power cuts and disk errors, with a collector, and commands at the same time.
