@@ -102,6 +102,7 @@ pub fn Books.resume(edit self) -> Run? {
   }
 
   handoff.check_destinations(@folder, run.number)
+  handoff.mend_notices(@folder, run)
   {
     handoff.release(@folder, run.number)
     handoff.finish(@folder, run.number)

@@ -81,6 +81,31 @@ fn write_new(folder: io.Folder, path: Str, text: Str) -> io.File {
   file
 }
 
+// Makes an interrupted run's staged notices what `stage` left, whatever has been done to them
+// since. Those that are intact stay, so this usually needs no room on the disk.
+pub fn mend_notices(folder: io.Folder, run: Run) {
+  staged = staged_notices(run.number)
+  var missing = Map.of(documents.notices(run), notice => (notice.file_name, notice.text))
+  folder.make_folders(staged)
+  for entry in folder.list(staged) {
+    path = "{staged}/{entry.name}"
+    if missing.get(entry.name) is some(text)
+        and entry.stat.kind is :file
+        and folder.read(path) == text.bytes {
+      _ = missing.swap_remove(entry.name)
+    } else {
+      folder.remove_tree(path)
+    }
+  }
+
+  // Each gets its name only once it's synced, or it could look intact and still be lost.
+  for name, text in missing { folder.save("{staged}/{name}", text) }
+
+  // A killed command may have mended them, and not synced that.
+  folder.sync(staged)
+  folder.sync("notices")
+}
+
 pub fn record_intent(folder: io.Folder) { folder.rename(staged_ledger, intent_file) }
 
 pub fn withdraw_intent(folder: io.Folder) { folder.remove(intent_file) }

@@ -81,6 +81,7 @@ claim never uses files except [
   handoff.has_intent,
   handoff.is_staged,
   handoff.stage,
+  handoff.mend_notices,
   handoff.record_intent,
   handoff.release,
   handoff.finish,

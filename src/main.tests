@@ -106,6 +106,32 @@ const january_file = """
 
   """
 
+const january_notices: List<Text> = [
+  """
+    Payment notice 000001-0001
+    To: Acme
+    Date: 2027-01-07
+
+    Invoice A-1  100.10
+    Invoice A-2   50.00
+    Credit C-1   -30.05
+    Amount paid  120.05
+
+    """,
+  """
+    Payment notice 000001-0002
+    To: Bolt
+    Date: 2027-01-07
+
+    Invoice B-1   40.00
+    Credit C-1   -40.00
+    Amount paid    0.00
+
+    Your credits cover these invoices, so no payment was made.
+
+    """,
+]
+
 // The files below a folder of the books, staged or not, without the outbox's marker.
 fn files_in(folder: Str) -> List<Text> {
   all = main_host().edit_disk((edit disk) => disk.files.keys())
@@ -250,9 +276,7 @@ fn check_agreement(collected: [Text]) {
 
   notices = files_in("notices").filter(path => not path.contains("/."))
   expect notices.size == 2 * collected.size
-  if notices.first() is some(acme) {
-    expect read_file(acme) is some(text) and text.ends_with("Amount paid  120.05\n")
-  }
+  if not notices.is_empty() { expect notices.filter_map(read_file) == january_notices }
 }
 
 fn check_release_under_faults() {
@@ -303,19 +327,20 @@ test "a run is killed at each step, and the power fails after the recovery" with
   })
 }
 
+// Changes the machine's files, as a person at its shell would.
+fn by_hand(change: fn() fails io.Error) {
+  main_host().run_function(() => change() catch e { panic("{e}") })
+}
+
 // Leaves January's run as a crash just before its release would.
 fn stage_without_release() {
   before = read_file("books/ledger.json") else panic("there's a ledger")
   _ = payrun(pay_january)
-  main_host().run_function(() => {
-    {
-      io.rename("books/ledger.json", "books/intent.json")
-      io.save("books/ledger.json", before)
-      io.rename("books/outbox/run-000001.csv", "books/outbox/.run-000001.staged")
-      io.rename("books/notices/run-000001", "books/notices/.run-000001.staged")
-    } catch e {
-      panic("{e}")
-    }
+  by_hand(() => {
+    io.rename("books/ledger.json", "books/intent.json")
+    io.save("books/ledger.json", before)
+    io.rename("books/outbox/run-000001.csv", "books/outbox/.run-000001.staged")
+    io.rename("books/notices/run-000001", "books/notices/.run-000001.staged")
   })
 }
 
@@ -372,6 +397,53 @@ test "a staged file that's been edited isn't released" with scenarios {
     write_file("books/outbox/.run-000001.staged", january_file.replace("120.05", "920.05"))
     expect refusal(pay_january).contains("no longer matches the ledger")
     check_agreement(collect())
+  })
+}
+
+// What may be done to January's staged notices between a crash and the next command.
+type Damage = one_deleted | all_deleted | folder_deleted | edited | not_text | not_file | stray
+
+fn damage_notices(damage: Damage) {
+  staged: Path = "books/notices/.run-000001.staged"
+  acme: Path = "{staged}/000001-0001-acme.txt"
+  by_hand(() => match damage {
+    :one_deleted => io.remove(acme)
+    :all_deleted => io.remove_tree(staged)
+    :folder_deleted => io.remove_tree("books/notices")
+    :edited => io.save(acme, january_notices[0].replace("120.05", "920.05"))
+    :not_text => io.save(acme, [0xff])
+    :not_file => {
+      io.remove(acme)
+      io.make_folders(acme)
+    }
+    :stray => io.save("{staged}/000001-0003-cog.txt", "Amount paid 5.00\n")
+  })
+}
+
+test "a staged run's notices are mended before its file is released" with scenarios {
+  with_books(() => {
+    stage_without_release()
+    damage_notices(each(Damage.all))
+    expect payrun(pay_january) == "released run-000001: 120.05 in 1 payment, 2 notices\n"
+    collected = collect()
+    expect collected.size == 1
+    check_agreement(collected)
+  })
+}
+
+test "whatever fails, a run whose notices were deleted is released with them" with scenarios {
+  set_time_limit(120s)
+  with_books(() => {
+    stage_without_release()
+    damage_notices(:folder_deleted)
+    simulate(() => _ = run_command("books {pay_january}"))
+
+    // The power fails only after this, so it can't rely on what the first left unsynced.
+    expect run_command("books {pay_january}").exit_code == 0
+    power_loss()
+    collected = collect()
+    expect collected.size == 1
+    check_agreement(collected)
   })
 }
 
