@@ -39,16 +39,30 @@ pub fn open(path: Path) -> Books {
     return Books { folder, _lock: lock, ledger }
   }
 
-  next = read_ledger(folder, intent_file)
-  if next.runs.size != number {
+  intent = read_ledger(folder, intent_file)
+  if intent.runs.size != number {
     fail Refusal { reason: "{folder.name_of(intent_file)} doesn't follow from the ledger" }
   }
 
+  date = intent.runs[number - 1].date
   if handoff.is_staged(folder, number) {
-    return Books { folder, _lock: lock, ledger, waiting: next.runs[number - 1].date }
+    return Books { folder, _lock: lock, ledger, waiting: date }
   }
 
-  handoff.finish(folder, number)
+  var next = ledger
+  run = next.make_run(date)
+  if next != intent {
+    fail Refusal {
+      reason: "{run_name(number)} was released, but {folder.name_of(intent_file)} no longer matches the ledger",
+    }
+  }
+
+  if not handoff.has_released_notices(folder, number) {
+    handoff.mend_notices(folder, run)
+    handoff.release_notices(folder, number)
+  }
+
+  handoff.finish(folder)
   Books { folder, _lock: lock, ledger: next, was_recovered: true }
 }
 
@@ -80,7 +94,8 @@ pub fn Books.pay(take self, today: Date) -> Run? {
   {
     handoff.record_intent(@folder)
     if run.total > 0 { handoff.release(@folder, run.number) }
-    handoff.finish(@folder, run.number)
+    handoff.release_notices(@folder, run.number)
+    handoff.finish(@folder)
   } catch e {
     fail unfinished(run.number, e)
   }
@@ -105,7 +120,8 @@ pub fn Books.resume(edit self) -> Run? {
   handoff.mend_notices(@folder, run)
   {
     handoff.release(@folder, run.number)
-    handoff.finish(@folder, run.number)
+    handoff.release_notices(@folder, run.number)
+    handoff.finish(@folder)
   } catch e {
     fail unfinished(run.number, e)
   }

@@ -3,7 +3,8 @@
 // 1. `stage` writes the payment file, the notices and the next ledger under hidden names.
 // 2. `record_intent` renames that ledger to intent.json.
 // 3. `release` renames the payment file to the name that's collected. The run has now happened.
-// 4. `finish` renames the notices into place, and intent.json to ledger.json.
+// 4. `release_notices` renames the notices into place.
+// 5. `finish` renames intent.json to ledger.json.
 //
 // While there's an intent, only step 3 takes the staged file away. So it's still there exactly if
 // it hasn't been released, whatever the collector has done since.
@@ -131,15 +132,19 @@ pub fn release(folder: io.Folder, run: Int) {
   folder.rename(staged_file(run), released_file(run))
 }
 
-pub fn finish(folder: io.Folder, run: Int) {
-  if folder.exists(staged_notices(run)) {
-    folder.rename(staged_notices(run), released_notices(run))
-  } else {
-    folder.sync("notices")  // A killed run renamed them, and may not have synced that.
-  }
-
-  folder.rename(intent_file, ledger_file)
+pub fn release_notices(folder: io.Folder, run: Int) {
+  folder.rename(staged_notices(run), released_notices(run))
 }
+
+// Whether an interrupted run got as far as its notices. That the staged ones have gone doesn't show
+// it, since they may have been deleted.
+pub fn has_released_notices(folder: io.Folder, run: Int) -> Bool {
+  if not folder.exists(released_notices(run)) { return false }
+  folder.sync("notices")  // A killed run renamed them, and may not have synced that.
+  not folder.exists(staged_notices(run))
+}
+
+pub fn finish(folder: io.Folder) { folder.rename(intent_file, ledger_file) }
 
 // Removes what a run left before it recorded its intent. With an intent, this would make an
 // unreleased file look released.

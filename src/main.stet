@@ -52,12 +52,20 @@ claim before handoff.release(_, number) {
     or (handoff.has_intent returned true and handoff.is_staged(_, number) returned true)
 }
 
-// No invoice is listed as settled, and no notice appears, before the run's file has gone, unless
-// the run pays nobody.
-claim before handoff.finish(_, number) {
+// The run's file was released or found gone, or the run pays nobody.
+spec fn has_gone(number: Int) -> Bool {
   handoff.release(_, number) returned _
     or handoff.is_staged(_, number) returned false
     or any handoff.stage(_, made, _) returned _ { made.number == number and made.total <= 0 }
+}
+
+// No notice appears before the run's file has gone.
+claim before handoff.release_notices(_, number) { has_gone(number) }
+
+// No invoice is listed as settled before the run's file has gone and its notices have appeared.
+claim before handoff.finish(_) {
+  (last handoff.release_notices(_, number) returned _ and has_gone(number))
+    or (last handoff.has_released_notices(_, number) returned true and has_gone(number))
 }
 
 // A staged file is never cleared away while there's an intent, since it would look released.
@@ -84,6 +92,8 @@ claim never uses files except [
   handoff.mend_notices,
   handoff.record_intent,
   handoff.release,
+  handoff.has_released_notices,
+  handoff.release_notices,
   handoff.finish,
   handoff.withdraw_intent,
   handoff.clear_staged,

@@ -2,8 +2,8 @@
 import sim
 import tasks
 import server/scenarios {
-  HostProcess, power_loss, start_command, check_all_or_nothing, check_concurrent, main_host,
-  remove_file, read_file, run_command, write_file,
+  CommandResult, HostProcess, power_loss, start_command, check_all_or_nothing, check_concurrent,
+  main_host, remove_file, read_file, run_command, write_file,
 }
 
 const header = "kind,supplier,number,date,due,amount\n"
@@ -444,6 +444,78 @@ test "whatever fails, a run whose notices were deleted is released with them" wi
     collected = collect()
     expect collected.size == 1
     check_agreement(collected)
+  })
+}
+
+// Leaves January's run as a crash just after its release would.
+fn release_without_finish() {
+  stage_without_release()
+  by_hand(() => io.rename("books/outbox/.run-000001.staged", "books/outbox/run-000001.csv"))
+}
+
+const recovered = "payrun: run-000001 was interrupted, and is now finished\n"
+
+test "a released run's notices are mended before they appear" with scenarios {
+  with_books(() => {
+    release_without_finish()
+    collected = collect()
+    damage_notices(each(Damage.all))
+    expect run_command("books status")
+      == CommandResult { stdout: "run-000001 2027-01-07 released, 120.05\n", stderr: recovered }
+    check_agreement(collected)
+  })
+}
+
+test "whatever fails, a released run gets back its deleted notices" with scenarios {
+  set_time_limit(120s)
+  with_books(() => {
+    release_without_finish()
+    collected = collect()
+    damage_notices(:folder_deleted)
+    simulate(() => _ = run_command("books status"))
+
+    expect run_command("books status").exit_code == 0
+    power_loss()
+    check_agreement(collected)
+  })
+}
+
+test "notices that have appeared aren't written again" with scenarios {
+  with_books(() => {
+    release_without_finish()
+    by_hand(() => io.rename("books/notices/.run-000001.staged", "books/notices/run-000001"))
+    remove_file("books/notices/run-000001/000001-0001-acme.txt")  // It's been sent.
+    expect run_command("books status").stderr == recovered
+    expect files_in("notices") == ["books/notices/run-000001/000001-0002-bolt.txt"]
+  })
+}
+
+test "an empty folder isn't taken for the notices" with scenarios {
+  with_books(() => {
+    release_without_finish()
+    damage_notices(:one_deleted)
+    by_hand(() => io.make_folders("books/notices/run-000001"))
+    check_agreement(collect())
+  })
+}
+
+// Has the intent say that its run's invoices are still open. Returns what it said before.
+fn edit_intent() -> Text {
+  intent = read_file("books/intent.json") else panic("there's an intent")
+  write_file("books/intent.json", intent.replace(`{"settled":1}`, `"open"`))
+  intent
+}
+
+test "an intent that's been edited since the release doesn't become the ledger" with scenarios {
+  with_books(() => {
+    release_without_finish()
+    collected = collect()
+    intent = edit_intent()
+    expect refusal(pay_january).ends_with("intent.json no longer matches the ledger")
+    expect refusal("cancel").starts_with("run-000001 was released, but ")
+
+    write_file("books/intent.json", intent)
+    check_agreement(collected + collect())
   })
 }
 
