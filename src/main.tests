@@ -35,6 +35,10 @@ fn refusal(arguments: Str) -> Text {
   ran.stderr.trim_prefix("payrun: ").trim()
 }
 
+fn read_ledger() -> Text {
+  read_file("books/ledger.json") else panic("there's a ledger")
+}
+
 fn with_empty_books(scene: fn()) {
   scenarios.run(main, autostart: false, files: [("january.csv", january)], () => {
     _ = payrun("init")
@@ -235,7 +239,7 @@ test "whatever fails, a run that pays nobody is made whole or not at all" with s
 
 test "an old copy of the ledger doesn't pay again" with scenarios {
   with_books(() => {
-    backup = read_file("books/ledger.json") else panic("there's a ledger")
+    backup = read_ledger()
     _ = payrun(pay_january)
     remove_file("books/outbox/run-000001.csv")
     write_file("books/ledger.json", backup)
@@ -334,7 +338,7 @@ fn by_hand(change: fn() fails io.Error) {
 
 // Leaves January's run as a crash just before its release would.
 fn stage_without_release() {
-  before = read_file("books/ledger.json") else panic("there's a ledger")
+  before = read_ledger()
   _ = payrun(pay_january)
   by_hand(() => {
     io.rename("books/ledger.json", "books/intent.json")
@@ -516,6 +520,81 @@ test "an intent that's been edited since the release doesn't become the ledger" 
 
     write_file("books/intent.json", intent)
     check_agreement(collected + collect())
+  })
+}
+
+test "a staged run whose intent has been edited isn't released" with scenarios {
+  with_books(() => {
+    stage_without_release()
+    _ = edit_intent()
+    expect refusal(pay_january).contains("no longer matches the ledger")
+    check_agreement(collect())
+
+    _ = payrun("cancel")
+    _ = payrun(pay_january)
+    expect collect() == [january_file]
+  })
+}
+
+test "an intent has to be just one run ahead of the ledger" with scenarios {
+  with_books(() => {
+    unpaid = read_ledger()
+    _ = payrun(pay_january)
+    paid_once = read_ledger()
+    _ = payrun("pay --date 2027-02-04")
+    paid_twice = read_ledger()
+    expect collect().size == 2
+
+    (ledger, intent) = each((unpaid, paid_twice), (paid_once, paid_once), (paid_twice, paid_once))
+    write_file("books/ledger.json", ledger)
+    write_file("books/intent.json", intent)
+    expect refusal(each("status", "cancel", "pay")).ends_with("doesn't follow from the ledger")
+    expect read_ledger() == ledger and collect().is_empty()
+  })
+}
+
+// Either of these shows that a run with this number has been released.
+table Earlier | path: Str {
+  file        | "books/outbox/run-000001.csv"
+  notice      | "books/notices/run-000001/000001-0001-cog.txt"
+}
+
+test "neither a new run nor a staged one replaces an earlier file or its notices" with scenarios {
+  with_books(() => {
+    if each(false, true) { stage_without_release() }
+    status = payrun("status")
+    earlier = each(Earlier.all)
+    write_file(earlier.path, "earlier")
+
+    expect refusal(pay_january).ends_with("isn't in the ledger, which may be an old copy")
+    expect read_file(earlier.path) == "earlier" and payrun("status") == status
+    expect collect().all(file => file == "earlier")
+  })
+}
+
+test "a staged run holds up every change and dry run" with scenarios {
+  with_books(() => {
+    stage_without_release()
+    command = each("approve Acme a1", "reject Acme A-1", "remove Acme A-1", "pay --dry-run")
+    expect refusal(command) == "run-000001 is staged, so first pay it or cancel it"
+  })
+}
+
+test "a staged run isn't released while the marker is missing" with scenarios {
+  with_books(() => {
+    stage_without_release()
+    remove_file("books/outbox/.payrun")
+    expect refusal(pay_january).contains(".payrun has gone")
+    check_agreement(collect())
+  })
+}
+
+test "books aren't started over a run whose ledger has been lost" with scenarios {
+  with_books(() => {
+    stage_without_release()
+    remove_file("books/ledger.json")
+    expect refusal("init").ends_with("already exists")
+    expect read_file("books/ledger.json") is none
   })
 }
 
