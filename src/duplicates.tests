@@ -25,6 +25,7 @@ test "the same amount is suspected with the same date or the same digits" {
 test "the same invoice under another supplier's name is suspected" {
   expect is_suspected(document("Acme Ltd.", "INV-2027-010", 1, 100))
   expect not is_suspected(document("Bolt", "INV-2027-010", 1, 101))
+  expect not is_suspected(document("Bolt", "INV-2027-010", 2, 100))
   expect not is_suspected(document("Bolt", "B-1", 1, 100))
 }
 
@@ -40,6 +41,7 @@ test "a credit needs a like number and the same amount, and never looks like an 
   expect index.add_invoice(document("Acme", "7", 1, 100)) is none
   expect index.add_credit(document("Acme", "7", 1, 100)) is none
   expect index.add_credit(document("Acme", "8", 1, 100)) is none
+  expect index.add_credit(document("Bolt", "7", 1, 100)) is none
   expect index.add_credit(document("Acme", "07", 1, 50)) is none
   expect index.add_credit(document("Acme", "#007", 2, 100)) == "7 from Acme"
 }

@@ -1,3 +1,5 @@
+import ./account { Status }
+
 const header = "kind,supplier,number,date,due,amount\n"
 const rows = "invoice,Acme,A-1,2027-01-01,2027-01-05,100.00\ncredit,Acme,C-1,2027-01-02,,30\n"
 
@@ -23,6 +25,26 @@ test "a copy of an invoice is held, even once the first is settled" {
   expect ledger.invoice("Acme", "a 001")?.status == :held("A-1 from Acme")
 }
 
+table Copy       | row: Str {
+  number         | "invoice,Acme,a 001,2027-01-03,2027-01-05,90"
+  date           | "invoice,Acme,X,2027-01-01,2027-01-09,100"
+  digits         | "invoice,Acme,Z-1,2027-01-03,2027-01-09,100"
+  other_supplier | "invoice,Acne,A-1,2027-01-01,2027-01-09,100"
+}
+
+test "each kind of copy is held, whatever has become of the first" {
+  var ledger = Ledger()
+  ledger.add_invoice("Acme", "A-1", Invoice {
+    date: Date { year: 2027, month: 1, day: 1 },
+    due: Date { year: 2027, month: 1, day: 5 },
+    amount: 100,
+    status: each(Status.open, Status.held("A-0"), Status.rejected, Status.settled(1)),
+  })
+
+  [held] = add_rows(edit ledger, header + each(Copy.all).row).held else panic("it's held")
+  expect ledger.invoice(held.supplier, held.number)?.status == :held("A-1 from Acme")
+}
+
 test "a spreadsheet's export is read" {
   var ledger = Ledger()
   text = "\u{feff}Amount, Kind ,Supplier,Number,Date,Due,Note\r\n"
@@ -39,7 +61,9 @@ table Bad      | row: Str                                        | problem: Prob
   undated      | "invoice,Acme,1,2027-01-01,,1"                  | :no_due_date
   other_amount | "invoice,Acme,A-1,2027-01-01,2027-01-05,100.01" | :conflict
   other_due    | "invoice,Acme,A-1,2027-01-01,2027-01-06,100"    | :conflict
+  other_date   | "invoice,Acme,A-1,2027-01-02,2027-01-05,100"    | :conflict
   other_credit | "credit,Acme,C-1,2027-01-02,,31"                | :conflict
+  credit_date  | "credit,Acme,C-1,2027-01-03,,30"                | :conflict
 }
 
 test "a bad row is refused by its line" {
@@ -50,8 +74,9 @@ test "a bad row is refused by its line" {
     and row.problem == bad.problem
 }
 
-test "a copy of a credit is refused" {
+test "a copy of a credit is refused, even once the first is used up" {
   var ledger = ledger_with_rows()
+  if each(false, true) { _ = ledger.make_run(Date { year: 2027, month: 1, day: 5 }) }
   expect add_rows(edit ledger, header + "credit,Acme,c01,2027-01-03,,30") fails BadRow {
     line: 2,
     problem: :like_credit("C-1 from Acme"),
