@@ -32,14 +32,14 @@ pub fn create(path: Path) {
 pub fn open(path: Path) -> Books {
   folder = io.Folder.open_to_edit(path)
   lock = folder.lock()
-  ledger = read_ledger(folder, ledger_file)
+  ledger = read_ledger(folder)
   number = ledger.next_run()
   if not handoff.has_intent(folder) {
     handoff.clear_staged(folder, number)
     return Books { folder, _lock: lock, ledger }
   }
 
-  intent = read_ledger(folder, intent_file)
+  intent = read_intent(folder)
   if intent.runs.size != number {
     fail Refusal { reason: "{folder.name_of(intent_file)} doesn't follow from the ledger" }
   }
@@ -109,8 +109,7 @@ pub fn Books.resume(edit self) -> Run? {
   var next = copy @ledger
   run = next.make_run(date)
   file = handoff.staged_file(run.number)
-  if documents.payment_file(run) != @folder.read_text(file)
-      or next != read_ledger(@folder, intent_file) {
+  if documents.payment_file(run) != @folder.read_text(file) or next != read_intent(@folder) {
     fail Refusal {
       reason: "{@folder.name_of(file)} no longer matches the ledger, so cancel the run",
     }
@@ -156,7 +155,11 @@ fn unfinished(run: Int, cause: io.Error) -> Refusal {
   Refusal { reason: "{cause}. {run_name(run)} may have been released, and `status` will say" }
 }
 
-fn read_ledger(folder: io.Folder, name: Str) -> Ledger {
+fn read_ledger(folder: io.Folder) -> Ledger { read_saved(folder, ledger_file) }
+
+fn read_intent(folder: io.Folder) -> Ledger { read_saved(folder, intent_file) }
+
+fn read_saved(folder: io.Folder, name: Str) -> Ledger {
   json.decode_saved<Ledger>(folder.read(name)) catch json.Error(e) {
     fail Refusal { reason: "{folder.name_of(name)} is damaged: {e}" }
   }

@@ -60,6 +60,17 @@ pub fn check_destinations(folder: io.Folder, run: Int) {
 }
 
 pub fn stage(folder: io.Folder, run: Run, next: Ledger) {
+  // The file that's staged is this run's, and the ledger is `next`.
+  claim if succeeds and documents.payment_file(run) is some(text) {
+    write_new(_, staged_file(run.number), text) returned _
+  }
+
+  claim if succeeds {
+    any io.Folder.stage(data: bytes, at: name) returned _ {
+      name == staged_ledger and bytes == json.encode(next).bytes
+    }
+  }
+
   notices = staged_notices(run.number)
   folder.make_folders(notices)
   for notice in documents.notices(run) {

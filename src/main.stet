@@ -8,7 +8,7 @@ import ./account { Correction }
 import ./books { Books }
 import ./handoff
 import ./intake
-import ./ledger { run_name }
+import ./ledger { Ledger, run_name }
 import ./reports
 
 // Pays suppliers' due invoices, less their credits, by handing a payment file to a collector.
@@ -42,8 +42,33 @@ Options is cli.Cli { books as "BOOKS", command as "COMMAND" }
 RemoveOptions is cli.Cli
 PayOptions is cli.Cli { date as "--date YYYY-MM-DD" }
 
+// This is the ledger on disk: the one that was read, or the intent once that has replaced it.
+spec fn is_current(ledger: Ledger) -> Bool {
+  if handoff.finish called {
+    last books.read_intent returned intent and ledger == intent
+  } else {
+    last books.read_ledger returned saved and identical(saved, ledger)
+  }
+}
+
+// A run is only ever made from the ledger on disk.
+claim before Ledger.make_run(was, _) { is_current(was) }
+
+// The ledger that's staged is the one that made the staged run, as that run left it.
+claim before handoff.stage(_, staged_run, staged_ledger) {
+  last Ledger.make_run(next, _) returned made
+    and identical(made, staged_run)
+    and identical(next, staged_ledger)
+}
+
 // No command records an intent before its run is staged.
-claim before handoff.record_intent(_) { handoff.stage returned _ }
+claim before handoff.record_intent(_) { last handoff.stage returned _ }
+
+// A command stages one run at most, and never over an intent that's unfinished.
+claim before handoff.stage(_, _, _) {
+  handoff.stage never called
+    and (last handoff.has_intent returned false or handoff.finish returned _)
+}
 
 // No file is released without an intent, from this command or from one that was interrupted.
 claim before handoff.release(_, number) {
