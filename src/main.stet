@@ -6,6 +6,7 @@ import time { Date }
 import zone
 import ./account { Correction }
 import ./books { Books }
+import ./documents
 import ./handoff
 import ./intake
 import ./ledger { Ledger, run_name }
@@ -75,6 +76,43 @@ claim before handoff.release(_, number) {
   (handoff.record_intent returned _
       and any handoff.stage(_, made, _) returned _ { made.number == number })
     or (handoff.has_intent returned true and handoff.is_staged(_, number) returned true)
+}
+
+// No file is released over an earlier one, or while its staged name could go missing unnoticed.
+claim before handoff.release(_, number) { handoff.check_destinations(_, number) returned _ }
+
+// The intent on disk is the ledger that the latest run left, and that run has this number.
+spec fn is_intended(number: Int) -> Bool {
+  last Ledger.make_run(next, _) returned made
+    and made.number == number
+    and (last handoff.stage(_, _, staged) returned _ and identical(staged, next)
+      or (handoff.stage never called and last books.read_intent returned intent and next == intent))
+}
+
+// All of the latest run's notices have been staged or mended, by this command.
+spec fn has_staged_notices() -> Bool {
+  last Ledger.make_run returned made
+    and ((last handoff.stage(_, staged, _) returned _ and identical(staged, made))
+      or (last handoff.mend_notices(_, mended) returned _ and identical(mended, made)))
+}
+
+// Even after a crash, a file or notices are released only if the intent records that run, and its
+// notices are ready.
+claim before handoff.release(_, number) { is_intended(number) and has_staged_notices() }
+claim before handoff.release_notices(_, number) { is_intended(number) and has_staged_notices() }
+
+// An intent becomes the ledger only if it's what its run leaves.
+claim before handoff.finish(_) {
+  last Ledger.make_run returned made and is_intended(made.number)
+}
+
+// A file that an earlier command staged is released only if it was read, and found to be that
+// run's.
+claim before handoff.release(_, number) {
+  handoff.stage returned _
+    or (last Ledger.make_run returned made and any io.Folder.read_text(_, path, _) returned text {
+      path == handoff.staged_file(number) and documents.payment_file(made) == text
+    })
 }
 
 // The run's file was released or found gone, or the run pays nobody.
