@@ -71,7 +71,7 @@ pub fn Books.change<T: Owned, E>(take self, change: fn(edit Ledger) -> T fails E
   @refuse_if_waiting()
   var changed = take @ledger
   result = change(edit changed)
-  @folder.save(ledger_file, json.encode(changed))
+  save_ledger(@folder, changed)
   result
 }
 
@@ -154,6 +154,8 @@ fn Books.refuse_if_waiting(self) {
 fn unfinished(run: Int, cause: io.Error) -> Refusal {
   Refusal { reason: "{cause}. {run_name(run)} may have been released, and `status` will say" }
 }
+
+fn save_ledger(folder: io.Folder, ledger: Ledger) { folder.save(ledger_file, json.encode(ledger)) }
 
 fn read_ledger(folder: io.Folder) -> Ledger { read_saved(folder, ledger_file) }
 

@@ -5,7 +5,7 @@ import time { Date }
 import unicode
 import ./account { Amount, Credit, Invoice, Money }
 import ./duplicates { Document, Index }
-import ./ledger { Ledger }
+import ./ledger { Ledger, only_adds }
 
 type Kind = invoice | credit
 
@@ -37,10 +37,14 @@ pub BadRow is Shown {
 
 // If this fails, the rows before the bad one have been added, so don't save the ledger.
 pub fn add_rows(edit ledger: Ledger, text: Str) -> Summary {
+  claim only_adds(old ledger, ledger)
+
   var index = index_of(ledger), summary = Summary {}
   var reader = csv.named_reader(text, ',')
   reader.rename_columns(name => name.trim().lower_ascii())
   while reader.next() {
+    invariant only_adds(old ledger, ledger)
+
     row = reader.decode<Row>(csv.RecordOptions { trim_cells: true })
     add_row(edit ledger, edit index, edit summary, row) catch problem {
       fail BadRow { line: reader.line, problem }
@@ -76,6 +80,8 @@ fn index_of(ledger: Ledger) -> Index {
 }
 
 fn add_row(edit ledger: Ledger, edit index: Index, edit summary: Summary, row: Row) {
+  claim only_adds(old ledger, ledger)
+
   supplier = checked_name(row.supplier)
   number = checked_name(row.number)
   amount = Amount.of(row.amount) else fail Problem.not_positive

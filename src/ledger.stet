@@ -22,6 +22,20 @@ spec fn keeps_histories(was: Ledger, now: Ledger) -> Bool {
   }
 }
 
+// What adding and correcting may do.
+pub spec fn only_edits(was: Ledger, now: Ledger) -> Bool {
+  keeps_histories(was, now) and identical(now.runs, was.runs)
+}
+
+// Every invoice and credit that was there stays just as it was, so one that's held stays held.
+pub spec fn only_adds(was: Ledger, now: Ledger) -> Bool {
+  identical(now.runs, was.runs) and every key, before in was.accounts {
+    now.accounts.get(key) is some(after)
+      and (every number, invoice in before.invoices { after.invoices.get(number) == invoice })
+      and (every number, credit in before.credits { after.credits.get(number) == credit })
+  }
+}
+
 // The run has a fair settlement for each supplier with invoices due, and leaves the others alone.
 spec fn settles_all(
   was: Map<Text, Account>,

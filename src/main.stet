@@ -68,6 +68,7 @@ claim before handoff.record_intent(_) { last handoff.stage returned _ }
 // A command stages one run at most, and never over an intent that's unfinished.
 claim before handoff.stage(_, _, _) {
   handoff.stage never called
+    and books.save_ledger never called
     and (last handoff.has_intent returned false or handoff.finish returned _)
 }
 
@@ -142,20 +143,34 @@ claim before handoff.withdraw_intent(_) {
   last handoff.is_staged returned true and handoff.release never called
 }
 
-// Apart from making the books and saving the ledger, only these steps change any file.
+// The ledger isn't saved while there's an intent, which would replace it, or along with a run.
+claim before books.save_ledger(_, _) {
+  handoff.stage never called
+    and books.save_ledger never called
+    and (last handoff.has_intent returned false or handoff.finish returned _)
+}
+
+// Saving it never alters a settled invoice, gives back used credit, or adds or forgets a run.
+claim before books.save_ledger(_, now) {
+  if handoff.finish called {
+    last Ledger.make_run(was, _) returned _ and ledger.only_edits(was, now)
+  } else {
+    last books.read_ledger returned was and ledger.only_edits(was, now)
+  }
+}
+
+// Apart from making the books, only these steps change any file.
 claim never uses files except [
   files.read,
   io.Folder.open_to_edit,
   io.Folder.lock,
+  io.Folder.sync,
   books.create,
-  books.Books.change,
-  handoff.has_intent,
-  handoff.is_staged,
+  books.save_ledger,
   handoff.stage,
   handoff.mend_notices,
   handoff.record_intent,
   handoff.release,
-  handoff.has_released_notices,
   handoff.release_notices,
   handoff.finish,
   handoff.withdraw_intent,
