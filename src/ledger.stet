@@ -1,4 +1,6 @@
 // Every supplier's account, and the runs that have settled their invoices.
+part histories
+
 import json { Json }
 import time { Date }
 import unicode
@@ -34,6 +36,18 @@ pub spec fn only_adds(was: Ledger, now: Ledger) -> Bool {
       and (every number, invoice in before.invoices { after.invoices.get(number) == invoice })
       and (every number, credit in before.credits { after.credits.get(number) == credit })
   }
+}
+
+// What a run does. It has the next number, and it's recorded unless it settles nothing.
+pub spec fn is_run(was: Ledger, now: Ledger, run: Run) -> Bool {
+  settles_all(was.accounts, now.accounts, run.settlements, run.number, run.date)
+    and run.number == was.runs.size + 1
+    and now.runs
+      == if run.settlements.is_empty() {
+        was.runs
+      } else {
+        was.runs + [PastRun { date: run.date, total: run.total }]
+      }
 }
 
 // The run has a fair settlement for each supplier with invoices due, and leaves the others alone.
@@ -110,9 +124,7 @@ pub fn Ledger.correct(edit self, supplier: Str, number: Str, correction: Correct
 // Settles all that's due by `today`. A run with no settlements changes nothing, and isn't recorded.
 // If this fails, some accounts may have been settled, so don't save the ledger.
 pub fn Ledger.make_run(edit self, today: Date) -> Run {
-  claim if succeeds {
-    settles_all(old @accounts, @accounts, result.settlements, result.number, today)
-  }
+  claim if succeeds { is_run(old self, self, result) and result.date == today }
 
   claim if succeeds {
     result.total == result.settlements.values().sum(settlement => settlement.paid)
