@@ -145,6 +145,24 @@ pub fn Account.correct(edit self, number: Str, correction: Correction) {
     }
   }
 
+  claim if fails { identical(self, old self) }
+  claim if succeeds {
+    match correction {
+      :approve => @invoices.get(number)?.status == :open
+      :reject => @invoices.get(number)?.status == :rejected
+      :remove_invoice => not @invoices.has(number)
+      :remove_credit => not @credits.has(number)
+    }
+  }
+
+  // It changes nothing else, not even a credit that has the invoice's number.
+  claim every other: Text {
+    (@invoices.get(other) == (old @invoices).get(other)
+        or (other == number and correction is not :remove_credit))
+      and (@credits.get(other) == (old @credits).get(other)
+        or (other == number and correction is :remove_credit))
+  }
+
   match correction {
     :approve | :reject => {
       @check_unsettled(number)

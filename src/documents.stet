@@ -11,6 +11,8 @@ const max_label_bytes = 40
 
 // A supplier who isn't paid has no rows. If nobody is, there's no file.
 pub fn payment_file(run: Run) -> Text? {
+  claim (result is none) == (run.total == 0)
+
   if run.total == 0 { return none }
 
   var file = csv.Writer.for_programs(',', line_ending: :lf)
@@ -33,6 +35,8 @@ pub fn payment_file(run: Run) -> Text? {
 }
 
 pub fn notices(run: Run) -> List<Notice> {
+  claim result.size == run.settlements.size
+
   var all = List<Notice>()
   for at, made in run.settlements.values() {
     reference = reference_of(run, at)

@@ -60,9 +60,15 @@ pub fn check_destinations(folder: io.Folder, run: Int) {
 }
 
 pub fn stage(folder: io.Folder, run: Run, next: Ledger) {
-  // The file that's staged is this run's, and the ledger is `next`.
+  // The file and the notices that are staged are this run's, and the ledger is `next`.
   claim if succeeds and documents.payment_file(run) is some(text) {
     write_new(_, staged_file(run.number), text) returned _
+  }
+
+  claim if succeeds {
+    every notice in documents.notices(run) {
+      write_new(_, "{staged_notices(run.number)}/{notice.file_name}", notice.text) returned _
+    }
   }
 
   claim if succeeds {

@@ -130,6 +130,11 @@ pub fn Ledger.make_run(edit self, today: Date) -> Run {
     result.total == result.settlements.values().sum(settlement => settlement.paid)
   }
 
+  // No payment is negative, so none hides another, and a total of zero means that nobody is paid.
+  claim if succeeds {
+    every _, made in result.settlements { 0 <= made.paid <= result.total }
+  }
+
   proof maps_go_by_entries()
 
   number = @next_run()
