@@ -1,10 +1,10 @@
 // These tests run the real main on a simulated machine.
-import sim
 import tasks
 import server/scenarios {
-  CommandResult, HostProcess, power_loss, start_command, check_all_or_nothing, check_concurrent,
-  main_host, remove_file, read_file, run_command, write_file,
+  CommandResult, power_loss, check_all_or_nothing, check_concurrent, remove_file, read_file,
+  run_command, write_file,
 }
+import ./helpers { by_hand, collect, files_in, interrupt, payrun, refusal }
 
 const header = "kind,supplier,number,date,due,amount\n"
 
@@ -20,20 +20,6 @@ const january = """
   """
 
 const lists: List<Text> = ["books invoices", "books credits"]
-
-// Runs a command that has to succeed, and returns what it printed.
-fn payrun(arguments: Str) -> Text {
-  ran = run_command("books {arguments}")
-  expect ran.stderr == "" and ran.exit_code == 0
-  ran.stdout
-}
-
-// Runs a command that has to be refused, and returns why.
-fn refusal(arguments: Str) -> Text {
-  ran = run_command("books {arguments}")
-  expect ran.exit_code == 1 and ran.stdout == ""
-  ran.stderr.trim_prefix("payrun: ").trim()
-}
 
 fn read_ledger() -> Text {
   read_file("books/ledger.json") else panic("there's a ledger")
@@ -135,12 +121,6 @@ const january_notices: List<Text> = [
 
     """,
 ]
-
-// The files below a folder of the books, staged or not, without the outbox's marker.
-fn files_in(folder: Str) -> List<Text> {
-  all = main_host().edit_disk((edit disk) => disk.files.keys())
-  all.filter(path => path.starts_with("books/{folder}/") and not path.ends_with(".payrun")).sorted()
-}
 
 test "a run pays what's due, once" with scenarios {
   with_books(() => {
@@ -252,24 +232,6 @@ test "whatever fails, a run is made whole or not at all" with scenarios {
   with_books(() => check_all_or_nothing("books {pay_january}", reads: lists))
 }
 
-// Takes the released files away as a collector does, durably, and returns what they held.
-fn collect() -> List<Text> {
-  main_host().run_function(() => {
-    var taken = List<Text>()
-    {
-      for name in io.list_names("books/outbox").filter(name => not name.starts_with(".")) {
-        text = io.read_text("books/outbox/{name}")
-        io.remove("books/outbox/{name}")
-        taken.push(text)
-      }
-    } catch e {
-      panic("the collector failed: {e}")
-    }
-
-    taken
-  })
-}
-
 // Checks that the books say that January's run happened exactly if the collector has its file.
 fn check_agreement(collected: [Text]) {
   expect collected.size <= 1 and collected.all(file => file == january_file)
@@ -303,23 +265,10 @@ test "whatever fails, the books agree with the collector, which gets the file on
 
 const most_operations = 150
 
-// Pauses January's run before one of its file operations, and calls `meanwhile`. Returns false if
-// the run ended before that operation.
-fn interrupt_run(operation: Int, meanwhile: concurrent fn(HostProcess)) -> Bool {
-  process = start_command("books {pay_january}")
-  (_, paused) = sim.pause_at_file_operation(
-    operation,
-    1m,
-    () => process.wait_for_exit(2m),
-    _ => meanwhile(process),
-  )
-  paused is not none
-}
-
 test "a run is killed at each step, and the power fails after the recovery" with scenarios {
   with_books(() => {
     operation = each(1..=most_operations)
-    was_killed = interrupt_run(operation, process => process.signal(:kill))
+    was_killed = interrupt(pay_january, operation, process => process.signal(:kill))
     if operation == most_operations { expect not was_killed }  // So no operation was left out.
 
     // Nothing but the recovery itself syncs what the killed run left.
@@ -329,11 +278,6 @@ test "a run is killed at each step, and the power fails after the recovery" with
     expect was_released == (collected.size == 1)
     check_agreement(collected)
   })
-}
-
-// Changes the machine's files, as a person at its shell would.
-fn by_hand(change: fn() fails io.Error) {
-  main_host().run_function(() => change() catch e { panic("{e}") })
 }
 
 // Leaves January's run as a crash just before its release would.

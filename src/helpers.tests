@@ -1,0 +1,60 @@
+// What the tests do on a simulated machine, whose books are in the folder `books`.
+import io
+import sim
+import server/scenarios { HostProcess, main_host, run_command, start_command }
+
+// Runs a command that has to succeed, and returns what it printed.
+pub fn payrun(arguments: Str) -> Text {
+  ran = run_command("books {arguments}")
+  expect ran.stderr == "" and ran.exit_code == 0
+  ran.stdout
+}
+
+// Runs a command that has to be refused, and returns why.
+pub fn refusal(arguments: Str) -> Text {
+  ran = run_command("books {arguments}")
+  expect ran.exit_code == 1 and ran.stdout == ""
+  ran.stderr.trim_prefix("payrun: ").trim()
+}
+
+// The files below a folder of the books, staged or not, without the outbox's marker.
+pub fn files_in(folder: Str) -> List<Text> {
+  all = main_host().edit_disk((edit disk) => disk.files.keys())
+  all.filter(path => path.starts_with("books/{folder}/") and not path.ends_with(".payrun")).sorted()
+}
+
+// Changes the machine's files, as a person at its shell would.
+pub fn by_hand(change: fn() fails io.Error) {
+  main_host().run_function(() => change() catch e { panic("{e}") })
+}
+
+// Takes the released files away as a collector does, durably, and returns what they held.
+pub fn collect() -> List<Text> {
+  main_host().run_function(() => {
+    var taken = List<Text>()
+    {
+      for name in io.list_names("books/outbox").filter(name => not name.starts_with(".")) {
+        text = io.read_text("books/outbox/{name}")
+        io.remove("books/outbox/{name}")
+        taken.push(text)
+      }
+    } catch e {
+      panic("the collector failed: {e}")
+    }
+
+    taken
+  })
+}
+
+// Pauses a command before one of its file operations, and calls `meanwhile`. Returns false if the
+// command ended before that operation.
+pub fn interrupt(arguments: Str, operation: Int, meanwhile: concurrent fn(HostProcess)) -> Bool {
+  process = start_command("books {arguments}")
+  (_, paused) = sim.pause_at_file_operation(
+    operation,
+    1m,
+    () => process.wait_for_exit(2m),
+    _ => meanwhile(process),
+  )
+  paused is not none
+}
