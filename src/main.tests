@@ -4,6 +4,7 @@ import server/scenarios {
   CommandResult, power_loss, check_all_or_nothing, check_concurrent, remove_file, read_file,
   run_command, write_file,
 }
+import ./drawn
 import ./helpers { by_hand, collect, files_in, interrupt, payrun, refusal }
 
 const header = "kind,supplier,number,date,due,amount\n"
@@ -579,5 +580,26 @@ test "three runs at once release one file" with scenarios {
       () => tasks.map_index(3, _ => run_command("books {pay_january}").exit_code),
     )
     expect codes == [0, 0, 0] and collect() == [january_file]
+  })
+}
+
+test "the rules hold through a whole history of commands and crashes" (seed: Int) with scenarios {
+  set_time_limit(120s)
+  with_empty_books(() => _ = drawn.check_history(seed))
+}
+
+// If a change moves a run's steps away from where the faults are aimed, this notices.
+test "the drawn histories have many runs, and crashes in the middle of them" with scenarios {
+  set_time_limit(120s)
+  with_empty_books(() => {
+    var all = List<drawn.Reach>()
+    for seed in 0..8 {
+      all.push(drawn.check_history(seed))
+      by_hand(() => io.remove_tree("books"))
+      _ = payrun("init")
+    }
+
+    expect all.sum(reach => reach.files) >= 24
+    expect all.sum(reach => reach.staged) >= 16 and all.sum(reach => reach.unfinished) >= 8
   })
 }
