@@ -53,17 +53,18 @@ test "a spreadsheet's export is read" {
   expect ledger.invoice("MÜLLER, SOHN", "007")?.amount == 5.50
 }
 
-table Bad      | row: Str                                        | problem: Problem {
-  blank        | "invoice, ,1,2027-01-01,2027-01-05,1"           | :blank
-  line_break   | "invoice,Acme,\"1\n2\",2027-01-01,2027-01-05,1" | :unprintable
-  zero         | "invoice,Acme,1,2027-01-01,2027-01-05,0"        | :not_positive
-  negative     | "credit,Acme,1,2027-01-01,,-5"                  | :not_positive
-  undated      | "invoice,Acme,1,2027-01-01,,1"                  | :no_due_date
-  other_amount | "invoice,Acme,A-1,2027-01-01,2027-01-05,100.01" | :conflict
-  other_due    | "invoice,Acme,A-1,2027-01-01,2027-01-06,100"    | :conflict
-  other_date   | "invoice,Acme,A-1,2027-01-02,2027-01-05,100"    | :conflict
-  other_credit | "credit,Acme,C-1,2027-01-02,,31"                | :conflict
-  credit_date  | "credit,Acme,C-1,2027-01-03,,30"                | :conflict
+table Bad      | row: Str                                         | problem: Problem {
+  blank        | "invoice, ,1,2027-01-01,2027-01-05,1"            | :blank
+  line_break   | "invoice,Acme,\"1\n2\",2027-01-01,2027-01-05,1"  | :unprintable
+  reversed     | "invoice,Acme\u{202e},1,2027-01-01,2027-01-05,1" | :unprintable
+  zero         | "invoice,Acme,1,2027-01-01,2027-01-05,0"         | :not_positive
+  negative     | "credit,Acme,1,2027-01-01,,-5"                   | :not_positive
+  undated      | "invoice,Acme,1,2027-01-01,,1"                   | :no_due_date
+  other_amount | "invoice,Acme,A-1,2027-01-01,2027-01-05,100.01"  | :conflict
+  other_due    | "invoice,Acme,A-1,2027-01-01,2027-01-06,100"     | :conflict
+  other_date   | "invoice,Acme,A-1,2027-01-02,2027-01-05,100"     | :conflict
+  other_credit | "credit,Acme,C-1,2027-01-02,,31"                 | :conflict
+  credit_date  | "credit,Acme,C-1,2027-01-03,,30"                 | :conflict
 }
 
 test "a bad row is refused by its line" {

@@ -147,6 +147,17 @@ test "a run pays what's due, once" with scenarios {
   })
 }
 
+test "today is by the machine's time zone, so nothing is paid a day early" with scenarios {
+  with_empty_books(() => {
+    write_file("more.csv", "{header}invoice,Cog,1,2027-01-01,2027-03-01,5\n")
+    _ = payrun("add more.csv")
+
+    // It's 09:00 on March 1 in UTC, and still February in Hawaii.
+    expect run_command("TZ=HST10 books pay") == CommandResult { stdout: "nothing is due\n" }
+    expect run_command("TZ=JST-9 books pay").stdout.starts_with("released run-000001: 5.00 ")
+  })
+}
+
 test "a held invoice is paid only once it's approved" with scenarios {
   with_books(() => {
     _ = payrun("reject Acme A-2")
@@ -206,6 +217,7 @@ test "a run that pays nobody has notices and no file" with scenarios {
     _ = payrun("add more.csv")
     expect payrun(pay_january) == "settled run-000001 by credits alone: no file, 2 notices\n"
     expect files_in("outbox").is_empty() and files_in("notices").size == 2
+    expect payrun("status") == "run-000001 2027-01-07 settled by credits alone\n"
   })
 }
 
