@@ -102,6 +102,8 @@ fn write_new(folder: io.Folder, path: Str, text: Str) -> io.File {
 // Makes an interrupted run's staged notices what `stage` left, whatever has been done to them
 // since. Those that are intact stay, so this usually needs no room on the disk.
 pub fn mend_notices(folder: io.Folder, run: Run) {
+  claim if succeeds { io.Folder.sync(_, staged_notices(run.number)) returned _ }
+
   staged = staged_notices(run.number)
   var missing = Map.of(documents.notices(run), notice => (notice.file_name, notice.text))
   folder.make_folders(staged)
@@ -119,9 +121,7 @@ pub fn mend_notices(folder: io.Folder, run: Run) {
   // Each gets its name only once it's synced, or it could look intact and still be lost.
   for name, text in missing { folder.save("{staged}/{name}", text) }
 
-  // A killed command may have mended them, and not synced that.
-  folder.sync(staged)
-  folder.sync("notices")
+  folder.sync(staged)  // A killed command may have mended them, and not synced that.
 }
 
 pub fn record_intent(folder: io.Folder) { folder.rename(staged_ledger, intent_file) }

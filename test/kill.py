@@ -1,5 +1,8 @@
 #!/usr/bin/env python3
-"""Kills the built program at each of a run's real renames and syncs, and then plays the collector."""
+"""Kills the built program at each of a run's real renames and syncs, and then plays the collector.
+
+It does that again with the staged notices deleted after each kill.
+"""
 import itertools
 import os
 import shutil
@@ -55,7 +58,7 @@ assert len(made) == 1 and "rename" in made[0], calls
 expected = collect()
 
 states = set()
-for call in ["renameat", "renameat2", "fsync", "fdatasync"]:
+for call, loses_notices in itertools.product(["renameat", "renameat2", "fsync", "fdatasync"], [False, True]):
     for count in itertools.count(1):
         start_books()
         inject = ["-e", f"inject={call}:signal=KILL:when={count}"]
@@ -65,6 +68,9 @@ for call in ["renameat", "renameat2", "fsync", "fdatasync"]:
         assert count < 100, "the run never succeeds"
         collected = collect()
         states.add((Path("books/intent.json").exists(), len(collected)))
+        if loses_notices:
+            for staged in Path("books/notices").glob(".*.staged"):
+                shutil.rmtree(staged)
         check_agreement(collected)
 
         run(PAY)
