@@ -10,6 +10,9 @@
   it. If the collector had already passed the file on, with nothing synced, no trace is left on this
   machine. So an interrupted run is always finished with the same name and bytes, and never built
   again. The collector should sync the outbox before it acts, or refuse a name that it has seen.
+- **May a notice appear twice?** After a crash, notices that were deleted while staged look just like
+  ones that appeared and whose folder was then taken away. We write them again, with the same names
+  and bytes, since a repeat is better than none. Whatever sends them should leave the run's folder.
 - **What makes an invoice a suspected duplicate?** SPEC.md doesn't say. We hold one whose number, or
   whose date and amount, look like those of an earlier invoice from the same supplier.
 - **What becomes of invoices that credits cover in full?** They're settled against those credits. The
@@ -44,6 +47,11 @@
   If nothing is due, there's no run.
 - Only `pay` releases a file. It first releases a staged run, with that run's own date, and then pays
   whatever else is due. While a run is staged, changes to the ledger and dry runs are refused.
+- An interrupted run's staged notices are mended before they or its file are released. Missing or
+  changed ones are written again without a message, and anything else in their folder is removed.
+- If intent.json isn't what its run makes of ledger.json, a staged run can only be canceled. If the
+  run was released, or the intent isn't one run ahead, every command is refused until the file that
+  was edited or replaced is put back.
 - A canceled run's number goes to the next run.
 - A run is refused if its file or its notices already exist, as after an old ledger is restored. That
   can't be noticed once both have been taken away.

@@ -46,7 +46,8 @@ the file with one rename. The next command, whichever it is, then finds one of t
 | there | there | It wasn't released. `pay` releases that same file, and `cancel` withdraws it. |
 | there | missing | It was released. Its notices appear, and its invoices are listed as settled. |
 
-So never delete a staged file by hand.
+So never delete a staged file by hand. Staged notices matter less: any that were deleted or changed
+after the crash are written again.
 
 ## What's proved
 Of the ledger in memory, and of any run that isn't refused:
@@ -54,24 +55,48 @@ Of the ledger in memory, and of any run that isn't refused:
   or already settled. No run, addition or correction alters or removes a settled invoice.
 - A run takes no more from a credit than it has left, and records just what it took. What's been
   used is never given back.
+- So over any number of runs, with any additions and corrections between them, no invoice is in two
+  runs, and all that they take from a credit adds up to no more than its amount.
 - A supplier's payment is their due invoices less all their unused credit, or nothing if that covers
   them. A run's total is the sum of its payments.
+- Adding a file changes no invoice or credit that's already there. A correction does what it says,
+  and changes none of that supplier's other invoices or credits.
 
-Of the order of the steps, in every command:
+Of the steps that each command takes:
+- A run is made only from the ledger that was read, or from the intent that has just replaced it.
+- A run is staged with the very ledger that it left, and never while there's an intent. Staging is
+  given that run's file, and a notice for each of its suppliers.
 - An intent is recorded only after staging, and a file is released only with an intent.
-- Notices appear and the ledger takes in a run only after its file was released or found gone, unless
-  the run pays nobody.
+- A file is released only if the intent is what its run leaves, that run's notices have just been
+  staged or mended, and the check for an earlier file or notices has passed. A file that an earlier
+  command staged is first compared with its run.
+- Notices appear only after the file was released or found gone, unless the run pays nobody. The
+  ledger takes in a run only after that, once its notices have appeared, and only if the intent is
+  what that run leaves.
 - Staged files are cleared only with no intent, and an intent is withdrawn only if its file was
   found still staged.
+- Apart from `init` and a run, the ledger is saved only with no intent, and with the same runs as
+  were read, no settled invoice altered and no used credit given back.
+
+The proofs stop at the disk. They say which steps are taken, in what order and with what, and not
+what a step leaves there or what a later command reads. They know an invoice by its supplier and its
+exact number, so a copy under another number is a different invoice to them.
 
 ## What's only tested
 - That the text of the file and of the notices has those amounts, so that they add up to the cent.
 - That a run which should succeed does, and that the ledger is saved and read back as it was.
-- Reading CSV, matching suppliers' names and spotting duplicates.
-- What each step does on disk, and so that no invoice is in two released files across crashes. A
-  simulation tries kills, power cuts and disk errors, with a collector, and commands at the same time.
-  test/kill.py kills the real program at its renames and syncs.
+- Reading CSV, matching suppliers' names, spotting duplicates and working out today's date.
+- What each step does on disk, including the lock, the check for an earlier file and the mending of
+  notices, and so that no invoice is in two released files across crashes. A simulation tries kills,
+  power cuts and disk errors, with a collector, and commands at the same time. test/kill.py kills the
+  real program at its renames and syncs.
+- Whole histories. src/drawn.tests draws 80 steps at a time, with several runs, corrections and
+  crashes, and checks all six rules in NOTES.md over the notices and all that the collector took.
 - Size. test/large.py pays 100,000 invoices. With a million, `add` took 7 s and 800 MB, and `pay` 4 s.
 
-Checked at run time: a run whose sums overflow, a staged file that was edited before it's resumed,
-and a ledger that can't be read are each refused.
+## What's checked at run time
+Each of these is refused: a run whose sums overflow, a ledger that can't be read, a run whose file or
+notices already exist, and an interrupted run whose staged file or intent no longer matches the
+ledger. For such a run, the proofs above show that the comparison is always made. Nothing checks for
+edits by hand to ledger.json between runs, to staged files while `pay` is running, or to notices that
+have appeared.

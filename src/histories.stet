@@ -1,5 +1,5 @@
-// Rules 1 and 2 over a ledger's whole life. The claims in main.stet show that each ledger on disk
-// follows from the one before it in one of the two ways that `is_history` allows.
+// Rules 1 and 2 over a ledger's whole life. The claims in main.stet say that each ledger that's
+// saved follows from the one that was read, in one of the two ways that `is_history` allows.
 part of ledger
 
 // A ledger, and the run that led to it, if one did.
