@@ -572,6 +572,32 @@ test "an outbox that's been wiped isn't taken for a release" with scenarios {
   })
 }
 
+// `init` leaves a marker in the folder that the outbox is later mounted over.
+fn while_unmounted(scene: fn()) {
+  by_hand(() => {
+    io.rename("books/outbox", "mounted")
+    io.make_folders("books/outbox")
+    io.copy_file("mounted/.payrun", "books/outbox/.payrun")
+  })
+
+  scene()
+  by_hand(() => {
+    io.remove_tree("books/outbox")
+    io.rename("mounted", "books/outbox")
+  })
+}
+
+test "an outbox that isn't mounted after a crash isn't taken for a release" with scenarios {
+  with_books(() => {
+    stage_without_release()
+    while_unmounted(() => expect refusal("status").contains("isn't mounted"))
+
+    expect payrun("status") == "run-000001 2027-01-07 staged, not released\n"
+    _ = payrun(pay_january)
+    expect collect() == [january_file]
+  })
+}
+
 table Concurrent | arguments: Str {
   pay            | "books pay --date 2027-01-07"
   add            | "books add more.csv"
