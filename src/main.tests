@@ -598,6 +598,38 @@ test "an outbox that isn't mounted after a crash isn't taken for a release" with
   })
 }
 
+// What a command may find in the outbox's place: nothing, an empty folder, or the outbox as it was
+// before the run.
+type StandIn = nothing | empty | earlier
+
+test "wherever a run is killed, no other folder can answer for its outbox" with scenarios {
+  set_time_limit(120s)
+  with_books(() => {
+    stand_in = each(StandIn.all)
+    by_hand(() => if stand_in is not :nothing {
+      io.make_folders("stand-in")
+      if stand_in is :earlier { io.copy_file("books/outbox/.payrun", "stand-in/.payrun") }
+    })
+
+    _ = interrupt(pay_january, each(1..=most_operations), process => process.signal(:kill))
+    by_hand(() => {
+      io.rename("books/outbox", "real")
+      if stand_in is not :nothing { io.rename("stand-in", "books/outbox") }
+    })
+
+    _ = run_command("books status")
+    by_hand(() => {
+      io.remove_tree("books/outbox")
+      io.rename("real", "books/outbox")
+    })
+
+    collected = collect()
+    check_agreement(collected)
+    _ = payrun(pay_january)
+    expect collected + collect() == [january_file]
+  })
+}
+
 table Concurrent | arguments: Str {
   pay            | "books pay --date 2027-01-07"
   add            | "books add more.csv"
