@@ -56,7 +56,9 @@
 - A run is refused if its file or its notices already exist, as after an old ledger is restored. That
   can't be noticed once both have been taken away.
 - While outbox/.payrun is missing, no run starts, and a missing staged file isn't taken as released.
-  Mend the collector or the mount, and make the file again. If the collector never got the staged
-  file, first delete intent.json.
+  Mend the collector or the mount, and make the file again.
+- A staged file that has gone counts as released only if its receipt is there. Otherwise every
+  command is refused until the right outbox is back. If it's lost, ask the collector: if it got the
+  file, make the receipt, and if it didn't, delete intent.json and any receipt for that run.
 - Commands on the same books wait for each other. Each needs to write there, since it may recover.
 - outbox/ and notices/ can't be symbolic links. Give the collector a link to the outbox, or mount it.

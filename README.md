@@ -37,17 +37,19 @@ should sync that folder before it acts on a file, or refuse a name that it has h
 a power cut could undo a release that it has already passed on, and it would get that file again.
 
 ## After a crash
-`pay` stages the file as outbox/.run-000001.staged, records its intent in intent.json, and releases
-the file with one rename. The next command, whichever it is, then finds one of these:
+`pay` stages the file as outbox/.run-000001.staged, records its intent in intent.json, leaves an
+empty receipt as outbox/.run-000001.receipt, and releases the file with one rename. The next command,
+whichever it is, then finds one of these:
 
 | intent.json | The staged file | So |
 |-|-|-|
 | missing | either | Nothing happened, and whatever was staged is cleared away. |
 | there | there | It wasn't released. `pay` releases that same file, and `cancel` withdraws it. |
 | there | missing | It was released. Its notices appear, and its invoices are listed as settled. |
+| there | missing, with no receipt | The outbox may not be mounted, so the command is refused. |
 
-So never delete a staged file by hand. Staged notices matter less: any that were deleted or changed
-after the crash are written again.
+So never delete a staged file or a receipt by hand. Staged notices matter less: any that were
+deleted or changed after the crash are written again.
 
 ## What's proved
 Of the ledger in memory, and of any run that isn't refused:
@@ -66,13 +68,13 @@ Of the steps that each command takes:
 - A run is made only from the ledger that was read, or from the intent that has just replaced it.
 - A run is staged with the very ledger that it left, and never while there's an intent. Staging is
   given that run's file, and a notice for each of its suppliers.
-- An intent is recorded only after staging, and a file is released only with an intent.
+- An intent is recorded only after staging, and a file is released only with an intent and a receipt.
 - A file is released only if the intent is what its run leaves, that run's notices have just been
   staged or mended, and the check for an earlier file or notices has passed. A file that an earlier
   command staged is first compared with its run.
-- Notices appear only after the file was released or found gone, unless the run pays nobody. The
-  ledger takes in a run only after that, once its notices have appeared, and only if the intent is
-  what that run leaves.
+- Notices appear only after the file was released, or found gone with its receipt there, unless the
+  run pays nobody. The ledger takes in a run only after that, once its notices have appeared, and
+  only if the intent is what that run leaves.
 - Staged files are cleared only with no intent, and an intent is withdrawn only if its file was
   found still staged.
 - Apart from `init` and a run, the ledger is saved only with no intent, and with the same runs as

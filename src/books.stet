@@ -57,6 +57,8 @@ pub fn open(path: Path) -> Books {
     }
   }
 
+  if run.total > 0 { handoff.check_receipt(folder, number) }
+
   if not handoff.has_released_notices(folder, number) {
     handoff.mend_notices(folder, run)
     handoff.release_notices(folder, number)
@@ -93,7 +95,11 @@ pub fn Books.pay(take self, today: Date) -> Run? {
   handoff.stage(@folder, run, next)
   {
     handoff.record_intent(@folder)
-    if run.total > 0 { handoff.release(@folder, run.number) }
+    if run.total > 0 {
+      handoff.leave_receipt(@folder, run.number)
+      handoff.release(@folder, run.number)
+    }
+
     handoff.release_notices(@folder, run.number)
     handoff.finish(@folder)
   } catch e {
@@ -117,6 +123,7 @@ pub fn Books.resume(edit self) -> Run? {
 
   handoff.check_destinations(@folder, run.number)
   handoff.mend_notices(@folder, run)
+  handoff.leave_receipt(@folder, run.number)
   {
     handoff.release(@folder, run.number)
     handoff.release_notices(@folder, run.number)
@@ -137,7 +144,7 @@ pub fn Books.cancel(take self) -> Int {
   }
 
   number = @ledger.next_run()
-  handoff.withdraw_intent(@folder)
+  handoff.withdraw_intent(@folder, number)
   handoff.clear_staged(@folder, number)
   number
 }

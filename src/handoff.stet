@@ -2,12 +2,14 @@
 //
 // 1. `stage` writes the payment file, the notices and the next ledger under hidden names.
 // 2. `record_intent` renames that ledger to intent.json.
-// 3. `release` renames the payment file to the name that's collected. The run has now happened.
-// 4. `release_notices` renames the notices into place.
-// 5. `finish` renames intent.json to ledger.json.
+// 3. `leave_receipt` puts an empty, hidden file beside the staged one, which stays there for good.
+// 4. `release` renames the payment file to the name that's collected. The run has now happened.
+// 5. `release_notices` renames the notices into place.
+// 6. `finish` renames intent.json to ledger.json.
 //
-// While there's an intent, only step 3 takes the staged file away. So it's still there exactly if
-// it hasn't been released, whatever the collector has done since.
+// While there's an intent, only step 4 takes the staged file away. So it's still there exactly if
+// it hasn't been released, whatever the collector has done since. The receipt shows that we're
+// looking for it in the right folder.
 //
 // Everything is staged in the folder that it's for. On some disks, a power cut during a move
 // between two folders leaves both names, and a file that's been collected would still look staged.
@@ -20,13 +22,15 @@ import ./refusal { Refusal }
 pub const ledger_file = "ledger.json"
 pub const intent_file = "intent.json"
 
-// This goes missing if the outbox is replaced or unmounted, or if the collector takes hidden files.
-// Any of those would take a staged file away too.
+// This goes missing if the outbox is wiped, or if the collector takes hidden files. Either would
+// take a staged file away too.
 const marker = "outbox/.payrun"
 
 const staged_ledger = ".ledger.staged"
 
 pub fn staged_file(run: Int) -> Text { "outbox/.{run_name(run)}.staged" }
+
+fn receipt(run: Int) -> Text { "outbox/.{run_name(run)}.receipt" }
 
 fn released_file(run: Int) -> Text { "outbox/{run_name(run)}.csv" }
 
@@ -126,7 +130,10 @@ pub fn mend_notices(folder: io.Folder, run: Run) {
 
 pub fn record_intent(folder: io.Folder) { folder.rename(staged_ledger, intent_file) }
 
-pub fn withdraw_intent(folder: io.Folder) { folder.remove(intent_file) }
+pub fn withdraw_intent(folder: io.Folder, run: Int) {
+  folder.remove(receipt(run))  // This comes first, so that only a released run leaves one behind.
+  folder.remove(intent_file)
+}
 
 pub fn has_intent(folder: io.Folder) -> Bool {
   // A killed run may have left a change that can be seen, but that a power cut would undo.
@@ -141,6 +148,23 @@ pub fn is_staged(folder: io.Folder, run: Int) -> Bool {
   if folder.exists(staged_file(run)) { return true }
   check_marker(folder)
   false
+}
+
+// The folder under a mount, or an older copy of the outbox, has no staged file either, and it may
+// well have a marker.
+pub fn check_receipt(folder: io.Folder, run: Int) {
+  claim if succeeds { io.Folder.exists(_, receipt(run)) returned true }
+
+  if not folder.exists(receipt(run)) {
+    fail Refusal {
+      reason: "{folder.name_of(staged_file(run))} has gone with no receipt, as if the outbox isn't mounted",
+    }
+  }
+}
+
+pub fn leave_receipt(folder: io.Folder, run: Int) {
+  if not folder.exists(receipt(run)) { folder.create_new(receipt(run), replacing: none).sync() }
+  folder.sync("outbox")
 }
 
 pub fn release(folder: io.Folder, run: Int) {

@@ -116,11 +116,17 @@ claim before handoff.release(_, number) {
     })
 }
 
-// The run's file was released or found gone, or the run pays nobody.
+// No file is released without the receipt that recovery will look for, and a receipt is left only
+// for the run that's intended.
+claim before handoff.release(_, number) { handoff.leave_receipt(_, number) returned _ }
+claim before handoff.leave_receipt(_, number) { is_intended(number) }
+
+// The run's file was released, or found gone from the folder that has its receipt, or the run pays
+// nobody.
 spec fn has_gone(number: Int) -> Bool {
   handoff.release(_, number) returned _
-    or handoff.is_staged(_, number) returned false
-    or any handoff.stage(_, made, _) returned _ { made.number == number and made.total <= 0 }
+    or (handoff.is_staged(_, number) returned false and handoff.check_receipt(_, number) returned _)
+    or (last Ledger.make_run returned made and made.number == number and made.total <= 0)
 }
 
 // No notice appears before the run's file has gone.
@@ -139,8 +145,8 @@ claim before handoff.clear_staged(_, _) {
 }
 
 // The intent of a released run is never withdrawn, since its invoices would be paid again.
-claim before handoff.withdraw_intent(_) {
-  last handoff.is_staged returned true and handoff.release never called
+claim before handoff.withdraw_intent(_, number) {
+  last handoff.is_staged(_, number) returned true and handoff.release never called
 }
 
 // The ledger isn't saved while there's an intent, which would replace it, or along with a run.
@@ -170,6 +176,7 @@ claim never uses files except [
   handoff.stage,
   handoff.mend_notices,
   handoff.record_intent,
+  handoff.leave_receipt,
   handoff.release,
   handoff.release_notices,
   handoff.finish,

@@ -132,7 +132,7 @@ test "a run pays what's due, once" with scenarios {
       "books/notices/run-000001/000001-0001-acme.txt",
       "books/notices/run-000001/000001-0002-bolt.txt",
     ]
-    expect files_in("outbox") == ["books/outbox/run-000001.csv"]
+    expect files_in("outbox") == ["books/outbox/.run-000001.receipt", "books/outbox/run-000001.csv"]
     expect payrun("invoices").contains("Acme,A-1,2027-01-01,2027-01-05,100.10,settled,run-000001")
     expect payrun("credits").contains("Bolt,C-1,2027-01-02,65.00,40.00,25.00")
 
@@ -302,6 +302,15 @@ fn stage_without_release() {
     io.save("books/ledger.json", before)
     io.rename("books/outbox/run-000001.csv", "books/outbox/.run-000001.staged")
     io.rename("books/notices/run-000001", "books/notices/.run-000001.staged")
+  })
+}
+
+test "a staged run is given its receipt if it was interrupted before that" with scenarios {
+  with_books(() => {
+    stage_without_release()
+    remove_file("books/outbox/.run-000001.receipt")
+    check_release_under_faults()
+    expect read_file("books/outbox/.run-000001.receipt") == ""
   })
 }
 
