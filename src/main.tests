@@ -240,6 +240,17 @@ test "an old copy of the ledger doesn't pay again" with scenarios {
   })
 }
 
+test "an old copy of the ledger doesn't pay again once the notices have gone too" with scenarios {
+  with_books(() => {
+    backup = read_ledger()
+    _ = payrun(pay_january)
+    expect collect() == [january_file]
+    by_hand(() => io.remove_tree("books/notices/run-000001"))
+    write_file("books/ledger.json", backup)
+    expect refusal(pay_january).contains("may be an old copy")
+  })
+}
+
 test "whatever fails, a run is made whole or not at all" with scenarios {
   set_time_limit(120s)
   with_books(() => check_all_or_nothing("books {pay_january}", reads: lists))
