@@ -251,6 +251,58 @@ test "an old copy of the ledger doesn't pay again once the notices have gone too
   })
 }
 
+// All that can be left to show that there were runs. An earlier build left no receipts.
+type Trace = receipts | latest_file | latest_notices
+
+fn leave_only(trace: Trace, latest: Str) {
+  by_hand(() => {
+    for name in io.list_names("books/outbox") {
+      is_kept = name == ".payrun"
+        or (trace is :receipts and name.ends_with(".receipt"))
+        or (trace is :latest_file and name == "{latest}.csv")
+      if not is_kept { io.remove("books/outbox/{name}") }
+    }
+
+    for name in io.list_names("books/notices") {
+      if trace is not :latest_notices or name != latest { io.remove_tree("books/notices/{name}") }
+    }
+  })
+}
+
+test "no earlier ledger releases a file, while any trace of a later one is left" with scenarios {
+  with_empty_books(() => {
+    // The credit covers the first invoice, so the first run has no file.
+    write_file(
+      "days.csv",
+      """
+        {header}credit,Cog,C,2027-01-01,,15
+        invoice,Cog,1,2027-01-01,2027-01-01,10
+        invoice,Cog,2,2027-01-02,2027-01-02,20
+        invoice,Cog,3,2027-01-03,2027-01-03,30
+        """,
+    )
+    _ = payrun("add days.csv")
+    var backups = List<Text>()
+    for day in 1..=3 {
+      backups.push(read_ledger())
+      _ = payrun("pay --date 2027-01-0{day}")
+    }
+
+    leave_only(each(Trace.all), "run-000003")
+    if backups.get(each(0..=backups.size)) is some(backup) {
+      write_file("books/ledger.json", backup)
+    } else {
+      remove_file("books/ledger.json")
+      _ = payrun("init")
+      _ = payrun("add days.csv")
+    }
+
+    before = files_in("outbox") + files_in("notices")
+    expect refusal(pay_january).ends_with("isn't in the ledger, which may be an old copy")
+    expect files_in("outbox") + files_in("notices") == before
+  })
+}
+
 test "whatever fails, a run is made whole or not at all" with scenarios {
   set_time_limit(120s)
   with_books(() => check_all_or_nothing("books {pay_january}", reads: lists))
