@@ -53,8 +53,9 @@
   run was released, or the intent isn't one run ahead, every command is refused until the file that
   was edited or replaced is put back.
 - A canceled run's number goes to the next run.
-- A run is refused if its file or its notices already exist, as after an old ledger is restored. That
-  can't be noticed once both have been taken away.
+- A run is refused if a receipt, a file or notices exist with its number or a later one, as after an
+  old ledger is restored. Put the latest ledger back. If it's lost, take out by hand all that those
+  runs settled and used, and then remove their receipts, files and notices.
 - While outbox/.payrun is missing, no run starts, and a missing staged file isn't taken as released.
   Mend the collector or the mount, and make the file again.
 - A staged file that has gone counts as released only if its receipt is there. Otherwise every

@@ -97,8 +97,8 @@ exact number, so a copy under another number is a different invoice to them.
 - Size. test/large.py pays 100,000 invoices. With a million, `add` took 7 s and 800 MB, and `pay` 4 s.
 
 ## What's checked at run time
-Each of these is refused: a run whose sums overflow, a ledger that can't be read, a run whose file or
-notices already exist, and an interrupted run whose staged file or intent no longer matches the
-ledger. For such a run, the proofs above show that the comparison is always made. Nothing checks for
-edits by hand to ledger.json between runs, to staged files while `pay` is running, or to notices that
-have appeared.
+Each of these is refused: a run whose sums overflow, a ledger that can't be read, a run from a ledger
+that's older than a receipt, a file or notices, and an interrupted run whose staged file or intent no
+longer matches the ledger. For such a run, the proofs above show that the comparison is always made.
+Nothing checks for edits by hand to ledger.json between runs, to staged files while `pay` is running,
+or to notices that have appeared.

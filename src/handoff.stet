@@ -51,16 +51,29 @@ fn check_marker(folder: io.Folder) {
   }
 }
 
-// Refuses a run that couldn't be recovered, or that seems to have been made already.
+// Refuses a run that couldn't be recovered, or if it or a later one seems to have been made
+// already.
 pub fn check_destinations(folder: io.Folder, run: Int) {
   check_marker(folder)
-  for path in [released_file(run), released_notices(run)] {
-    if folder.exists(path) {
-      fail Refusal {
-        reason: "{folder.name_of(path)} isn't in the ledger, which may be an old copy",
+  for place in ["outbox", "notices"] {
+    names = folder.list_names(place) catch io.Error { reason: :missing, .. } { [] }
+    for name in names {
+      path = "{place}/{name}"
+      if run_shown_by(path) is some(shown) and shown >= run {
+        // A run that's still staged may have its own receipt.
+        if path == receipt(run) and folder.exists(staged_file(run)) { continue }
+        fail Refusal {
+          reason: "{folder.name_of(path)} isn't in the ledger, which may be an old copy",
+        }
       }
     }
   }
+}
+
+// The run whose receipt, released file or notices have this path.
+fn run_shown_by(path: Str) -> Int? {
+  run = try (try path.cut('-').1).cut('.').0.to_int()
+  if [receipt(run), released_file(run), released_notices(run)].has(path) { run } else { none }
 }
 
 pub fn stage(folder: io.Folder, run: Run, next: Ledger) {
