@@ -184,7 +184,13 @@ claim never uses files except [
   handoff.clear_staged,
 ]
 
+// Printing waits for its reader, so none is done while the books may be locked.
+claim never uses books.open except [run]
+
 fn run(path: Path, command: Command) {
+  claim never uses Stdout
+  claim never uses Stderr
+
   match command {
     :init => books.create(path)
     :add(file) => {
