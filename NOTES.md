@@ -61,5 +61,6 @@
 - A staged file that has gone counts as released only if its receipt is there. Otherwise every
   command is refused until the right outbox is back. If it's lost, ask the collector: if it got the
   file, make the receipt, and if it didn't, delete intent.json and any receipt for that run.
-- Commands on the same books wait for each other. Each needs to write there, since it may recover.
+- Commands on the same books wait for each other, but never for another's output to be read. Each
+  needs to write there, since it may recover.
 - outbox/ and notices/ can't be symbolic links. Give the collector a link to the outbox, or mount it.

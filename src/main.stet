@@ -184,10 +184,13 @@ claim never uses files except [
   handoff.clear_staged,
 ]
 
+// What a command has to say, which is printed even if it then fails.
+data Output { recovered: Int? = none, text: Text = "" }
+
 // Printing waits for its reader, so none is done while the books may be locked.
 claim never uses books.open except [run]
 
-fn run(path: Path, command: Command) {
+fn run(path: Path, command: Command, edit output: Output) {
   claim never uses Stdout
   claim never uses Stderr
 
@@ -195,65 +198,74 @@ fn run(path: Path, command: Command) {
     :init => books.create(path)
     :add(file) => {
       text = io.read_text(file.path())
-      summary = open(path).change((edit ledger) => intake.add_rows(edit ledger, text))
-      print(reports.imported(summary))
+      summary = open(path, edit output).change((edit ledger) => intake.add_rows(edit ledger, text))
+      output.text = reports.imported(summary)
     }
-    :approve(supplier, number) => correct(path, supplier, number, :approve)
-    :reject(supplier, number) => correct(path, supplier, number, :reject)
+    :approve(supplier, number) => correct(open(path, edit output), supplier, number, :approve)
+    :reject(supplier, number) => correct(open(path, edit output), supplier, number, :reject)
     :remove(supplier, number, options) => {
-      correct(path, supplier, number, if options.credit { :remove_credit } else { :remove_invoice })
+      correction: Correction = if options.credit { :remove_credit } else { :remove_invoice }
+      correct(open(path, edit output), supplier, number, correction)
     }
     :pay(options) => {
       date = options.date else today()
+      opened = open(path, edit output)
       if options.dry_run {
-        print(reports.preview(open(path).preview(date)))
+        output.text = reports.preview(opened.preview(date))
       } else {
-        pay(path, date)
+        pay(opened, date, edit output)
       }
     }
-    :cancel => print("canceled {run_name(open(path).cancel())}\n")
-    :status => print(reports.status(open(path)))
-    :invoices => print(reports.invoices(open(path).ledger))
-    :credits => print(reports.credits(open(path).ledger))
+    :cancel => output.text = "canceled {run_name(open(path, edit output).cancel())}\n"
+    :status => output.text = reports.status(open(path, edit output))
+    :invoices => output.text = reports.invoices(open(path, edit output).ledger)
+    :credits => output.text = reports.credits(open(path, edit output).ledger)
   }
 }
 
-fn correct(path: Path, supplier: Str, number: Str, correction: Correction) {
-  open(path).change((edit ledger) => ledger.correct(supplier, number, correction))
+fn correct(take opened: Books, supplier: Str, number: Str, correction: Correction) {
+  opened.change((edit ledger) => ledger.correct(supplier, number, correction))
 }
 
-fn pay(path: Path, date: Date) {
-  var opened = open(path)
+fn pay(take opened: Books, date: Date, edit output: Output) {
   resumed = opened.resume()
-  if resumed is some(earlier) { print(reports.released(earlier)) }
+  if resumed is some(earlier) { output.text += reports.released(earlier) }
 
   if opened.pay(date) is some(made) {
-    print(reports.released(made))
+    output.text += reports.released(made)
   } else if resumed is none {
-    print(reports.nothing_due)
+    output.text += reports.nothing_due
   }
 }
 
-fn open(path: Path) -> Books {
+fn open(path: Path, edit output: Output) -> Books {
   opened = books.open(path)
-  if opened.was_recovered {
-    io.print_error(
-      "payrun: {run_name(opened.ledger.runs.size)} was interrupted, and is now finished"
-    )
-  }
-
+  if opened.was_recovered { output.recovered = opened.ledger.runs.size }
   opened
 }
 
 fn today() -> Date { zone.local(system.time_zone()).to_local(Clock.now()).date }
 
-fn print(text: Str) { io.write_stdout(text) }
+// Returns the exit code.
+fn print(output: Output) -> u8 {
+  if output.recovered is some(number) {
+    io.print_error("payrun: {run_name(number)} was interrupted, and is now finished")
+  }
+
+  if output.text.is_empty() { return 0 }
+  io.write_stdout(output.text) catch e { return report("{e}") }
+  0
+}
+
+fn report(problem: Str) -> u8 { io.report(1, "payrun: {system.unquoted_line(problem)}") }
 
 fn main() -> u8 {
   options = cli.read<Options>("payrun") catch e { return cli.report(e) }
-  run(options.books.path(), options.command) catch e {
-    return io.report(1, "payrun: {system.unquoted_line("{e}")}")
+  var output = Output {}
+  run(options.books.path(), options.command, edit output) catch e {
+    _ = print(output)
+    return report("{e}")
   }
 
-  0
+  print(output)
 }

@@ -390,6 +390,19 @@ test "only pay releases a staged run, with its own date, and then goes on" with 
   })
 }
 
+test "a staged run's release is reported, even if the next run is refused" with scenarios {
+  with_books(() => {
+    write_file("more.csv", "{header}invoice,Cog,1,2027-01-01,2027-02-01,92233720368547758.07\n")
+    _ = payrun("add more.csv")
+    stage_without_release()
+    expect run_command("books pay --date 2027-02-04") == CommandResult {
+      exit_code: 1,
+      stdout: "released run-000001: 120.05 in 1 payment, 2 notices\n",
+      stderr: "payrun: the invoices that are due add up to more than can be counted\n",
+    }
+  })
+}
+
 test "a staged run can be canceled, and a released one can't" with scenarios {
   with_books(() => {
     stage_without_release()
