@@ -53,6 +53,18 @@ test "a spreadsheet's export is read" {
   expect ledger.invoice("MÜLLER, SOHN", "007")?.amount == 5.50
 }
 
+test "a no-break space or an invisible character doesn't make another supplier" {
+  var ledger = Ledger()
+  pasted = each("Acme\u{a0}Ltd", "Acme Ltd\u{200b}", "\u{feff}Acme Ltd")
+  summary = add_rows(edit ledger, """
+    {header}invoice,Acme Ltd,1,2027-01-01,2027-01-05,100
+    invoice,{pasted},01,2027-01-02,2027-01-05,100
+    credit,{pasted},C,2027-01-01,,500
+    """)
+  expect summary.held.size == 1
+  expect ledger.make_run(Date { year: 2027, month: 1, day: 5 }).total == 0
+}
+
 table Bad      | row: Str                                         | problem: Problem {
   blank        | "invoice, ,1,2027-01-01,2027-01-05,1"            | :blank
   line_break   | "invoice,Acme,\"1\n2\",2027-01-01,2027-01-05,1"  | :unprintable
