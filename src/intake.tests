@@ -65,6 +65,40 @@ test "a no-break space or an invisible character doesn't make another supplier" 
   expect ledger.make_run(Date { year: 2027, month: 1, day: 5 }).total == 0
 }
 
+fn chars_where(keeps: fn(Char) -> Bool) -> List<Char> {
+  var all = List<Char>()
+  for code in 0..=0x10ffff {
+    if Char.of(u32(code)) is some(c) and keeps(c) { all.push(c) }
+  }
+
+  all
+}
+
+// Whether the row is refused, or else is known to be Acme's A-1.
+fn is_nothing_new(supplier: Str, number: Str) -> Bool {
+  var ledger = Ledger()
+  _ = add_rows(edit ledger, "{header}invoice,Acme Ltd,A-1,2027-01-01,2027-01-05,1")
+  summary = add_rows(
+    edit ledger,
+    "{header}invoice,\"{supplier}\",\"{number}\",2027-01-01,2027-01-05,1",
+  ) catch BadRow(_) {
+    return true
+  }
+
+  summary == Summary { known: 1 }
+}
+
+test "no space or invisible character makes a new supplier, or a name by itself" {
+  for c in chars_where(c => c.is_space() or unicode.is_default_ignorable(c)) {
+    inside: Text = if c.is_space() { "Acme{c}Ltd" } else { "Ac{c}me Ltd" }
+    for supplier in [inside, "{c}Acme Ltd", "Acme {c} Ltd", "Acme Ltd {c}", "{c}", "{c} {c}"] {
+      expect is_nothing_new(supplier, "A-1")
+    }
+
+    expect is_nothing_new("Bolt", "{c}")
+  }
+}
+
 table Bad      | row: Str                                         | problem: Problem {
   blank        | "invoice, ,1,2027-01-01,2027-01-05,1"            | :blank
   line_break   | "invoice,Acme,\"1\n2\",2027-01-01,2027-01-05,1"  | :unprintable
