@@ -28,7 +28,9 @@
    was released, even if the collector has taken the file away.
 
 ## Other rules
-- Suppliers' names match whatever their case and spacing, and the first spelling is the one shown.
+- Suppliers' names match whatever their case, the spaces between their words, and any characters that
+  can't be seen. The first spelling is the one shown. An account that was saved under a key with a
+  no-break space or the like stays apart, and is found by the spelling that opened it.
 - An invoice or a credit is known by its supplier and its exact number. Adding it again does nothing.
   Adding it with other dates or another amount is refused, until the first is taken out by `remove`.
 - One bad row refuses its whole file. Amounts are above zero, even for credits, and are never

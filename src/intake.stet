@@ -122,7 +122,8 @@ fn add_row(edit ledger: Ledger, edit index: Index, edit summary: Summary, row: R
 // A line break in a name could forge a line of a notice.
 fn checked_name(cell: Str) -> Text {
   name = unicode.trim(cell)
-  if name.is_empty() { fail Problem.blank }
-  if name.char_list().any(c => c < ' ' or c.is_unsafe_to_print()) { fail Problem.unprintable }
+  chars = name.char_list()
+  if chars.all(c => c.is_space() or unicode.is_default_ignorable(c)) { fail Problem.blank }
+  if chars.any(c => c < ' ' or c.is_unsafe_to_print()) { fail Problem.unprintable }
   name
 }

@@ -12,7 +12,7 @@ pub data Run { number: Int, date: Date, settlements: Map<Text, Settlement>, tota
 // What the ledger keeps of a run. Its number is its place in the list, counting from 1.
 pub data PastRun { date: Date, total: Money }
 
-// Accounts are found by `supplier_key`.
+// Accounts are found by `key_of`.
 pub type Ledger { pub readonly accounts: Map<Text, Account>, pub readonly runs: List<PastRun> }
   claim every method { keeps_histories(old self, self) }
 
@@ -87,8 +87,23 @@ spec fn is_handled(
   }
 }
 
-// Two spellings name the same supplier if they differ only in case or spacing.
-pub fn supplier_key(name: Str) -> Text { unicode.name_key(name).words().list().join(" ") }
+// Two spellings name the same supplier if they differ only in case, in the spaces between their
+// words, or in characters that can't be seen.
+pub fn supplier_key(name: Str) -> Text {
+  var visible = ""
+  for c in name.chars {
+    if not unicode.is_default_ignorable(c) { visible.push_char(c) }
+  }
+
+  unicode.words(unicode.name_key(visible)).join(" ")
+}
+
+// A saved ledger may have an account whose key keeps such characters, or spaces that aren't ASCII.
+// The spelling that opened it still has to find it, or its credits would go unused.
+fn Ledger.key_of(self, supplier: Str) -> Text {
+  literal = unicode.name_key(supplier).words().list().join(" ")
+  if @accounts.has(literal) { literal } else { supplier_key(supplier) }
+}
 
 pub fn run_name(number: Int) -> Text { "run-{number.zero_pad(6)}" }
 
@@ -97,27 +112,25 @@ pub fn Ledger.new() -> Ledger { Ledger { accounts: Map(), runs: [] } }
 pub fn Ledger.next_run(self) -> Int { @runs.size + 1 }
 
 pub fn Ledger.invoice(self, supplier: Str, number: Str) -> read Invoice? {
-  (try @accounts.get(supplier_key(supplier))).invoices.get(number)
+  (try @accounts.get(@key_of(supplier))).invoices.get(number)
 }
 
 pub fn Ledger.credit(self, supplier: Str, number: Str) -> read Credit? {
-  (try @accounts.get(supplier_key(supplier))).credits.get(number)
+  (try @accounts.get(@key_of(supplier))).credits.get(number)
 }
 
 pub fn Ledger.add_invoice(edit self, supplier: Str, number: Str, invoice: Invoice) {
   @accounts
-    .get_or_insert_by(supplier_key(supplier), () => Account(supplier))
+    .get_or_insert_by(@key_of(supplier), () => Account(supplier))
     .add_invoice(number, invoice)
 }
 
 pub fn Ledger.add_credit(edit self, supplier: Str, number: Str, credit: Credit) {
-  @accounts
-    .get_or_insert_by(supplier_key(supplier), () => Account(supplier))
-    .add_credit(number, credit)
+  @accounts.get_or_insert_by(@key_of(supplier), () => Account(supplier)).add_credit(number, credit)
 }
 
 pub fn Ledger.correct(edit self, supplier: Str, number: Str, correction: Correction) {
-  edit found = @accounts.get(supplier_key(supplier)) else fail CantCorrect.no_supplier
+  edit found = @accounts.get(@key_of(supplier)) else fail CantCorrect.no_supplier
   found.correct(number, correction)
 }
 

@@ -81,6 +81,36 @@ test "books are never started over, or read as empty" with scenarios {
   })
 }
 
+// An earlier build saved this, with each ~ a no-break space. It took these for two suppliers.
+const saved_ledger = `{"accounts":{"acme~ltd":{"name":"Acme~Ltd","invoices":{`
+  + `"A-1":{"date":"2027-01-01","due":"2027-01-02","amount":100.00,"status":{"settled":1}},`
+  + `"a1":{"date":"2027-01-01","due":"2027-01-02","amount":100.00,`
+  + `"status":{"held":"A-1 from Acme~Ltd"}}},`
+  + `"credits":{"C-1":{"date":"2027-01-01","amount":130.50,"used":100.00}}},`
+  + `"acme ltd":{"name":"Acme Ltd","invoices":{`
+  + `"B":{"date":"2027-01-01","due":"2027-02-02","amount":7.00,"status":"rejected"}},`
+  + `"credits":{}}},"runs":[{"date":"2027-01-07","total":0.00}]}`
+
+test "a saved ledger is read, and each account is found by its own spelling" with scenarios {
+  with_empty_books(() => {
+    write_file("books/ledger.json", saved_ledger.replace("~", "\u{a0}"))
+    write_file(
+      "more.csv",
+      """
+        {header}invoice,Acme\u{a0}Ltd,A-1,2027-01-01,2027-01-02,100
+        invoice,ACME\u{a0}LTD,A-2,2027-01-03,2027-01-04,50
+        invoice,Acme Ltd,A-2,2027-01-04,2027-01-04,50
+        """,
+    )
+    expect payrun("add more.csv").replace("\u{a0}", "~") == """
+      added 2 invoices and 0 credits, and skipped 1 already known
+      held A-2 from Acme Ltd, which looks like A-2 from ACME~LTD
+
+      """
+    expect payrun(pay_january) == "released run-000002: 19.50 in 1 payment, 1 notice\n"
+  })
+}
+
 test "whatever fails, a file is added whole or not at all" with scenarios {
   with_empty_books(() => check_all_or_nothing("books add january.csv", reads: lists))
 }
