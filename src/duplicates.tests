@@ -45,3 +45,11 @@ test "a credit needs a like number and the same amount, and never looks like an 
   expect index.add_credit(document("Acme", "07", 1, 50)) is none
   expect index.add_credit(document("Acme", "#007", 2, 100)) == "7 from Acme"
 }
+
+test "digits that aren't ASCII are part of a number" {
+  expect is_suspected(document("Acme", "INV-２０２７-０１０", 9, 55))
+
+  var index = Index()
+  expect index.add_credit(document("Acme", "CN-١", 1, 100)) is none
+  expect index.add_credit(document("Acme", "CN-٢", 2, 100)) is none
+}
