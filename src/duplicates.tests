@@ -1,3 +1,5 @@
+import ./helpers { chars_where }
+
 fn document(supplier: Str, number: Str, day: time.Day, amount: Money) -> Document {
   Document { supplier, number, date: Date.of(2027, 1, day) else panic("no such day"), amount }
 }
@@ -52,4 +54,24 @@ test "digits that aren't ASCII are part of a number" {
   var index = Index()
   expect index.add_credit(document("Acme", "CN-١", 1, 100)) is none
   expect index.add_credit(document("Acme", "CN-٢", 2, 100)) is none
+}
+
+fn are_alike(first: Str, second: Str) -> Bool {
+  var index = Index()
+  _ = index.add_credit(document("Acme", first, 1, 100))
+  index.add_credit(document("Acme", second, 2, 100)) is not none
+}
+
+test "every script's digits count by their value, and every visible letter or numeral counts" {
+  for c in chars_where(unicode.is_digit) {
+    for value in 0..=9 {
+      expect are_alike("N-{c}5", "N-{value}5") == (unicode.digit_value(c) == value)
+    }
+
+    expect are_alike("N-{c}5", "N-5") == (unicode.digit_value(c) == 0)
+  }
+
+  for c in chars_where(c => unicode.category(c).label[0] is 'L' | 'N') {
+    expect are_alike("N-5{c}", "N-5") == unicode.is_default_ignorable(c)
+  }
 }

@@ -1,4 +1,4 @@
-// What the tests do on a simulated machine, whose books are in the folder `books`.
+// What the tests share. Most of it acts on a simulated machine, whose books are in `books`.
 import io
 import sim
 import server/scenarios { HostProcess, main_host, run_command, start_command }
@@ -57,4 +57,13 @@ pub fn interrupt(arguments: Str, operation: Int, meanwhile: concurrent fn(HostPr
     _ => meanwhile(process),
   )
   paused is not none
+}
+
+pub fn chars_where(keeps: fn(Char) -> Bool) -> List<Char> {
+  var all = List<Char>()
+  for code in 0..=0x10ffff {
+    if Char.of(u32(code)) is some(c) and keeps(c) { all.push(c) }
+  }
+
+  all
 }

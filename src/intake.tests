@@ -1,4 +1,5 @@
 import ./account { Status }
+import ./helpers { chars_where }
 
 const header = "kind,supplier,number,date,due,amount\n"
 const rows = "invoice,Acme,A-1,2027-01-01,2027-01-05,100.00\ncredit,Acme,C-1,2027-01-02,,30\n"
@@ -63,15 +64,6 @@ test "a no-break space or an invisible character doesn't make another supplier" 
     """)
   expect summary.held.size == 1
   expect ledger.make_run(Date { year: 2027, month: 1, day: 5 }).total == 0
-}
-
-fn chars_where(keeps: fn(Char) -> Bool) -> List<Char> {
-  var all = List<Char>()
-  for code in 0..=0x10ffff {
-    if Char.of(u32(code)) is some(c) and keeps(c) { all.push(c) }
-  }
-
-  all
 }
 
 // Whether the row is refused, or else is known to be Acme's A-1.
