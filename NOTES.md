@@ -36,7 +36,7 @@
 - One bad row refuses its whole file. Amounts are above zero, even for credits, and are never
   rounded. Names and numbers can't be blank or have control characters. Other columns are ignored.
 - An invoice is held if an earlier one, even a settled or rejected one, has any of these. Numbers are
-  compared without their case, punctuation and leading zeros.
+  compared without their case, punctuation and leading zeros, and with any script's digits as 0 to 9.
   - The same supplier and number.
   - The same supplier and amount, with the same date or the same digits in its number.
   - The same number, date and amount, from any supplier.

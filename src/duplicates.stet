@@ -56,14 +56,23 @@ fn Index.add(edit self, document: Document, marks: [Mark]) -> Text? {
 // A number without its case and punctuation, both with its leading zeros and without. So
 // INV-2027-001 shares one form with inv2027001, and the other with INV 2027/1.
 fn loose_forms(number: Str) -> List<Text> {
-  lower = unicode.name_key(number)
-  [
-    keep_chars(lower, is_letter_or_digit),
-    keep_chars(without_leading_zeros(lower), is_letter_or_digit),
-  ]
+  lower = with_ascii_digits(unicode.name_key(number))
+  [keep_chars(lower, is_significant), keep_chars(without_leading_zeros(lower), is_significant)]
 }
 
-fn is_letter_or_digit(c: Char) -> Bool { c.is_digit() or unicode.is_letter(c) }
+fn is_significant(c: Char) -> Bool {
+  (unicode.is_letter(c) and not unicode.is_default_ignorable(c))
+    or unicode.category(c) is :decimal_number | :letter_number | :other_number
+}
+
+fn with_ascii_digits(text: Str) -> Text {
+  var plain = ""
+  for c in text.chars {
+    if unicode.digit_value(c) is some(value) { plain.add_int(value) } else { plain.push_char(c) }
+  }
+
+  plain
+}
 
 fn keep_chars(text: Str, keeps: fn(Char) -> Bool) -> Text {
   var kept = ""
