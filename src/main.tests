@@ -73,6 +73,13 @@ test "a file with a bad row adds nothing" with scenarios {
   })
 }
 
+test "a row with no header above it isn't dropped" with scenarios {
+  with_empty_books(() => {
+    write_file("one.csv", "credit,Acme,C-1,2027-01-02,,30.05\n")
+    expect refusal("add one.csv") == "line 1: the header needs a column named kind"
+  })
+}
+
 test "books are never started over, or read as empty" with scenarios {
   with_books(() => {
     expect refusal("init").contains("already exists")
