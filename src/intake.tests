@@ -91,6 +91,31 @@ test "no space or invisible character makes a new supplier, or a name by itself"
   }
 }
 
+test "a file is accepted exactly if its header has the columns, however many rows follow" {
+  cells = [
+    ("kind", "credit"),
+    ("supplier", "Acme"),
+    ("number", "1"),
+    ("date", "2027-01-01"),
+    ("due", ""),
+    ("amount", "5"),
+  ]
+  kept = cells.filter(_ => each(true, false))
+  count = each(0..=2)
+  text = kept.map(cell => "{cell.0},").join("")
+    + "note\n"
+    + (kept.map(cell => "{cell.1},").join("") + "x\n").repeat(count)
+
+  var ledger = Ledger()
+  is_complete = cells.all(cell => cell.0 == "due" or kept.has(cell))
+  summary = add_rows(edit ledger, text) catch _ {
+    expect not is_complete
+    return
+  }
+
+  expect is_complete and summary.credits + summary.known == count
+}
+
 table Bad      | row: Str                                         | problem: Problem {
   blank        | "invoice, ,1,2027-01-01,2027-01-05,1"            | :blank
   line_break   | "invoice,Acme,\"1\n2\",2027-01-01,2027-01-05,1"  | :unprintable
