@@ -33,6 +33,7 @@
   no-break space or the like stays apart, and is found by the spelling that opened it.
 - An invoice or a credit is known by its supplier and its exact number. Adding it again does nothing.
   Adding it with other dates or another amount is refused, until the first is taken out by `remove`.
+- A file needs a header with all six columns, even if it has no rows.
 - One bad row refuses its whole file. Amounts are above zero, even for credits, and are never
   rounded. Names and numbers can't be blank or have control characters. Other columns are ignored.
 - An invoice is held if an earlier one, even a settled or rejected one, has any of these. Numbers are

@@ -16,13 +16,21 @@ Row is csv.Csv
 pub data Summary { invoices: Int = 0, credits: Int = 0, known: Int = 0, held: List<Held> = [] }
 pub data Held { supplier: Text, number: Text, like: Text }
 
-type Problem = blank | unprintable | not_positive | no_due_date | conflict | like_credit(Text)
+type Problem =
+  | no_column(Text)
+  | blank
+  | unprintable
+  | not_positive
+  | no_due_date
+  | conflict
+  | like_credit(Text)
 
 pub data BadRow { line: Int, problem: Problem }
 
 pub BadRow is Shown {
   fn text(self) -> LogLine {
     reason: Text = match @problem {
+      :no_column(name) => "the header needs a column named {name}"
       :blank => "the supplier and the number can't be blank"
       :unprintable => "the supplier and the number can't have control characters"
       :not_positive => "the amount has to be above zero, even for a credit"
@@ -42,6 +50,10 @@ pub fn add_rows(edit ledger: Ledger, text: Str) -> Summary {
   var index = index_of(ledger), summary = Summary {}
   var reader = csv.named_reader(text, ',')
   reader.rename_columns(name => name.trim().lower_ascii())
+  for name in csv.column_names<Row>() {
+    if not reader.names.has(name) { fail BadRow { line: reader.line, problem: :no_column(name) } }
+  }
+
   while reader.next() {
     invariant only_adds(old ledger, ledger)
 

@@ -107,7 +107,7 @@ test "a file is accepted exactly if its header has the columns, however many row
     + (kept.map(cell => "{cell.1},").join("") + "x\n").repeat(count)
 
   var ledger = Ledger()
-  is_complete = cells.all(cell => cell.0 == "due" or kept.has(cell))
+  is_complete = kept == cells
   summary = add_rows(edit ledger, text) catch _ {
     expect not is_complete
     return

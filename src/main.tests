@@ -75,7 +75,7 @@ test "a file with a bad row adds nothing" with scenarios {
 
 test "a row with no header above it isn't dropped" with scenarios {
   with_empty_books(() => {
-    write_file("one.csv", "credit,Acme,C-1,2027-01-02,,30.05\n")
+    write_file("one.csv", each("credit,Acme,C-1,2027-01-02,,30.05\n", ""))
     expect refusal("add one.csv") == "line 1: the header needs a column named kind"
   })
 }
