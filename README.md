@@ -65,6 +65,8 @@ Of the ledger in memory, and of any run that isn't refused:
   and changes none of that supplier's other invoices or credits.
 
 Of the steps that each command takes:
+- Only `pay` stages or releases a file, and never in a dry run. A new run has the `--date` that was
+  given, and the ledger is given no correction but the one that was asked for.
 - A run is made only from the ledger that was read, or from the intent that has just replaced it.
 - A run is staged with the very ledger that it left, and never while there's an intent. Staging is
   given that run's file, and a notice for each of its suppliers.
@@ -75,19 +77,23 @@ Of the steps that each command takes:
 - Notices appear only after the file was released, or found gone with its receipt there, unless the
   run pays nobody. The ledger takes in a run only after that, once its notices have appeared, and
   only if the intent is what that run leaves.
+- A file is released by one rename and nothing else. It's found gone by looking for its staged name,
+  once the outbox has been synced.
 - Staged files are cleared only with no intent, and an intent is withdrawn only if its file was
   found still staged.
 - Apart from `init` and a run, the ledger is saved only with no intent, and with the same runs as
   were read, no settled invoice altered and no used credit given back.
+- A command prints its results only after it has closed the books.
 
 The proofs stop at the disk. They say which steps are taken, in what order and with what, and not
-what a step leaves there or what a later command reads. They know an invoice by its supplier and its
-exact number, so a copy under another number is a different invoice to them.
+what a step leaves there or what a later command reads. They know an invoice by its account and its
+exact number, so a copy under another number or supplier's name is a different invoice to them.
 
 ## What's only tested
 - That the text of the file and of the notices has those amounts, so that they add up to the cent.
 - That a run which should succeed does, and that the ledger is saved and read back as it was.
-- Reading CSV, matching suppliers' names, spotting duplicates and working out today's date.
+- Reading CSV, adding its rows, finding a supplier's account by name, spotting duplicates and working
+  out today's date.
 - What each step does on disk, including the lock, the check for an earlier file and the mending of
   notices, and so that no invoice is in two released files across crashes. A simulation tries kills,
   power cuts and disk errors, with a collector, and commands at the same time. test/kill.py kills the

@@ -157,7 +157,12 @@ pub fn has_intent(folder: io.Folder) -> Bool {
 // Whether the intended run's file has yet to be released. A run that pays nobody has no file, so
 // its intent alone decides it.
 pub fn is_staged(folder: io.Folder, run: Int) -> Bool {
-  folder.sync("outbox")  // The answer has to outlast a power cut.
+  claim if succeeds { io.Folder.exists(_, staged_file(run)) returned result }
+
+  // The answer has to outlast a power cut.
+  claim before io.Folder.exists(_, _) { io.Folder.sync(_, "outbox") returned _ }
+
+  folder.sync("outbox")
   if folder.exists(staged_file(run)) { return true }
   check_marker(folder)
   false
@@ -176,11 +181,19 @@ pub fn check_receipt(folder: io.Folder, run: Int) {
 }
 
 pub fn leave_receipt(folder: io.Folder, run: Int) {
+  claim if succeeds { io.Folder.sync(_, "outbox") returned _ }
+
   if not folder.exists(receipt(run)) { folder.create_new(receipt(run), replacing: none).sync() }
   folder.sync("outbox")
 }
 
 pub fn release(folder: io.Folder, run: Int) {
+  claim never uses files except [io.Folder.rename]
+  claim io.Folder.rename.calls.size <= 1
+  claim if succeeds {
+    io.Folder.rename(_, staged_file(run), released_file(run)) returned _
+  }
+
   // Not `rename_new`, which on some disks links and then unlinks. A crash between those would leave
   // a released file looking staged.
   folder.rename(staged_file(run), released_file(run))

@@ -130,6 +130,12 @@ pub fn Ledger.add_credit(edit self, supplier: Str, number: Str, credit: Credit) 
 }
 
 pub fn Ledger.correct(edit self, supplier: Str, number: Str, correction: Correction) {
+  claim before Account.correct(_, given_number, given) {
+    given_number == number and given == correction
+  }
+
+  claim if succeeds { Account.correct returned _ }
+
   edit found = @accounts.get(@key_of(supplier)) else fail CantCorrect.no_supplier
   found.correct(number, correction)
 }

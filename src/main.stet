@@ -194,6 +194,25 @@ fn run(path: Path, command: Command, edit output: Output) {
   claim never uses Stdout
   claim never uses Stderr
 
+  // Only `pay` stages or releases a file, and never in a dry run.
+  claim before handoff.stage(_, _, _) { command is :pay(options) and not options.dry_run }
+  claim before handoff.release(_, _) { command is :pay(options) and not options.dry_run }
+
+  // A new run has the date that was asked for.
+  claim before handoff.stage(_, made, _) {
+    if command is :pay(options) and options.date is some(date) { made.date == date }
+  }
+
+  // The ledger is given just the correction that was asked for.
+  claim before Ledger.correct(_, supplier, number, correction) {
+    command == match correction {
+      :approve => Command.approve(supplier, number)
+      :reject => Command.reject(supplier, number)
+      :remove_invoice => Command.remove(supplier, number, RemoveOptions { credit: false })
+      :remove_credit => Command.remove(supplier, number, RemoveOptions { credit: true })
+    }
+  }
+
   match command {
     :init => books.create(path)
     :add(file) => {
