@@ -8,8 +8,27 @@
   every disk. A collector that takes those also takes outbox/.payrun, and runs are then refused.
 - **Does the collector sync before it acts?** A power cut in the instant after the rename can undo
   it. If the collector had already passed the file on, with nothing synced, no trace is left on this
-  machine. So an interrupted run is always finished with the same name and bytes, and never built
-  again. The collector should sync the outbox before it acts, or refuse a name that it has seen.
+  machine. So `pay` finishes an interrupted run with the same name and bytes. The collector should
+  sync the outbox before it acts. Refusing a name that it has seen is enough only if nobody cancels
+  such a run, since the next one then has that name and other invoices. We could drop `cancel`.
+- **Should ledger.json be sealed?** It's trusted as it's read. An invoice whose status is changed or
+  deleted by hand is paid again. We could refuse a ledger that doesn't balance against its runs, but
+  an edit is also the only way to reopen a payment that bounced. Nor can we notice that the whole
+  folder was restored from a backup: later runs are made again, and only the collector can tell.
+- **Who can write to the books?** We assume that it's just payrun and the collector. A staged file
+  that's edited while `pay` is running is released as it is. One that's deleted after its receipt was
+  left counts as released. A collector that checked each total against the notices would see an edit.
+- **Is the outbox a mount?** Then delete the .payrun that `init` left beneath it. Otherwise a run
+  that's started while it's unmounted is released there, where the collector doesn't look.
+- **Is there a list of suppliers?** Without one, "Acme Ltd." and "Acme Ltd" are two, so one's credits
+  don't reach the other's invoices, and a copy with another date isn't held.
+- **How far ahead may `--date` be?** A slip such as 2072 for 2027 pays everything that's open, for
+  good. We could refuse a date that's more than some days ahead.
+- **Can two documents share a number?** A number that a supplier uses again in a later year is
+  refused, and so is credit CN-11-1 after CN-1-11 for the same amount. Either has to be entered under
+  another number. We could hold them for approval instead.
+- **Should amounts and names be limited?** 1.500 is read as 1.50, though in Germany it means 1500. A
+  name or a number can be any length, and one of 100 KB among 5,000 invoices makes a notice of 500 MB.
 - **May a notice appear twice?** After a crash, notices that were deleted while staged look just like
   ones that appeared and whose folder was then taken away. We write them again, with the same names
   and bytes, since a repeat is better than none. Whatever sends them should leave the run's folder.
@@ -57,13 +76,15 @@
   was edited or replaced is put back.
 - A canceled run's number goes to the next run.
 - A run is refused if a receipt, a file or notices exist with its number or a later one, as after an
-  old ledger is restored. Put the latest ledger back. If it's lost, take out by hand all that those
-  runs settled and used, and then remove their receipts, files and notices.
+  old ledger is restored. Put the latest ledger back. If it's lost, reject the invoices that those
+  runs settled, enter again just what's left of the credits that they used, and once their files have
+  been collected, move their receipts and notices away.
 - While outbox/.payrun is missing, no run starts, and a missing staged file isn't taken as released.
   Mend the collector or the mount, and make the file again.
 - A staged file that has gone counts as released only if its receipt is there. Otherwise every
   command is refused until the right outbox is back. If it's lost, ask the collector: if it got the
-  file, make the receipt, and if it didn't, delete intent.json and any receipt for that run.
+  file, make the receipt, and if it didn't, delete intent.json and any receipt for that run. A run
+  that was released by a build from before receipts, and not finished, needs its receipt made too.
 - Commands on the same books wait for each other, but never for another's output to be read. Each
   needs to write there, since it may recover.
 - outbox/ and notices/ can't be symbolic links. Give the collector a link to the outbox, or mount it.

@@ -33,8 +33,9 @@ Only the `payment` rows are to be paid. The rows below each say what it's for. `
 the other commands. The exit code is 1 for a refusal or a failure, and 2 for a wrong command line.
 
 **The collector** takes `books/outbox/*.csv`, and has to leave names that begin with a dot alone. It
-should sync that folder before it acts on a file, or refuse a name that it has had before. Otherwise
-a power cut could undo a release that it has already passed on, and it would get that file again.
+should sync that folder before it acts on a file. Otherwise a power cut could undo a release that it
+has already passed on, and it would get that file again. Refusing a name that it has had before also
+works, but then ask it whether it has the file before you `cancel` a run.
 
 ## After a crash
 `pay` stages the file as outbox/.run-000001.staged, records its intent in intent.json, leaves an
@@ -101,6 +102,8 @@ exact number, so a copy under another number or supplier's name is a different i
 - Whole histories. src/drawn.tests draws 80 steps at a time, with several runs, corrections and
   crashes, and checks all six rules in NOTES.md over the notices and all that the collector took.
 - Size. test/large.py pays 100,000 invoices. With a million, `add` took 7 s and 800 MB, and `pay` 4 s.
+- That an unmounted outbox isn't taken for a release, wherever a run was killed, and that a list
+  that's left unread holds up no other command.
 
 ## What's checked at run time
 Each of these is refused: a run whose sums overflow, a ledger that can't be read, a run from a ledger
