@@ -84,7 +84,7 @@ Of the steps that each command takes:
   found still staged.
 - Apart from `init` and a run, the ledger is saved only with no intent, and with the same runs as
   were read, no settled invoice altered and no used credit given back.
-- A command prints its results only after it has closed the books.
+- The code that opens the books prints no results. It hands them back to be printed afterwards.
 
 The proofs stop at the disk. They say which steps are taken, in what order and with what, and not
 what a step leaves there or what a later command reads. They know an invoice by its account and its
