@@ -1,41 +1,13 @@
 # Notes
 
 ## Open questions
-- **What does the collector expect in a file?** SPEC.md gives no format, so it's a CSV of our own.
-  It has one currency, and names each supplier without bank details, which the collector has to know.
-- **Does the collector leave hidden files alone?** It has to. A file is staged in the outbox under a
-  name that begins with a dot, since only a rename within one folder is atomic across a power cut on
-  every disk. A collector that takes those also takes outbox/.payrun, and runs are then refused.
-- **Does the collector sync before it acts?** A power cut in the instant after the rename can undo
-  it. If the collector had already passed the file on, with nothing synced, no trace is left on this
-  machine. So `pay` finishes an interrupted run with the same name and bytes. The collector should
-  sync the outbox before it acts. Refusing a name that it has seen is enough only if nobody cancels
-  such a run, since the next one then has that name and other invoices. We could drop `cancel`.
-- **Should ledger.json be sealed?** It's trusted as it's read. An invoice whose status is changed or
-  deleted by hand is paid again. We could refuse a ledger that doesn't balance against its runs, but
-  an edit is also the only way to reopen a payment that bounced. Nor can we notice that the whole
-  folder was restored from a backup: later runs are made again, and only the collector can tell.
-- **Who can write to the books?** We assume that it's just payrun and the collector. A staged file
-  that's edited while `pay` is running is released as it is. One that's deleted after its receipt was
-  left counts as released. A collector that checked each total against the notices would see an edit.
 - **Is the outbox a mount?** Then delete the .payrun that `init` left beneath it. Otherwise a run
   that's started while it's unmounted is released there, where the collector doesn't look.
 - **Is there a list of suppliers?** Without one, "Acme Ltd." and "Acme Ltd" are two, so one's credits
   don't reach the other's invoices, and a copy with another date isn't held.
 - **How far ahead may `--date` be?** A slip such as 2072 for 2027 pays everything that's open, for
   good. We could refuse a date that's more than some days ahead.
-- **Can two documents share a number?** A number that a supplier uses again in a later year is
-  refused, and so is credit CN-11-1 after CN-1-11 for the same amount. Either has to be entered under
-  another number. We could hold them for approval instead.
-- **Should amounts and names be limited?** 1.500 is read as 1.50, though in Germany it means 1500. A
-  name or a number can be any length, and one of 100 KB among 5,000 invoices makes a notice of 500 MB.
-- **May a notice appear twice?** After a crash, notices that were deleted while staged look just like
-  ones that appeared and whose folder was then taken away. We write them again, with the same names
-  and bytes, since a repeat is better than none. Whatever sends them should leave the run's folder.
-- **What makes an invoice a suspected duplicate?** SPEC.md doesn't say. We hold one whose number, or
-  whose date and amount, look like those of an earlier invoice from the same supplier.
-- **What becomes of invoices that credits cover in full?** They're settled against those credits. The
-  supplier gets a notice for 0.00 and no payment, and the rest of the credit waits for a later run.
+- **Should amounts be limited?** 1.500 is read as 1.50, though in Germany it means 1500.
 
 ## Rules that must always hold
 1. No invoice appears in two released files.
@@ -47,14 +19,27 @@
    was released, even if the collector has taken the file away.
 
 ## Other rules
+- The payment file is a CSV of our own. It has one currency, and names each supplier without bank
+  details, which the collector has to know.
+- We assume that the collector leaves hidden files alone. A file is staged in the outbox under a name
+  that begins with a dot, since only a rename within one folder is atomic across a power cut on every
+  disk. A collector that takes those also takes outbox/.payrun, and runs are then refused.
+- We assume that the collector syncs the outbox before it acts. Otherwise a power cut can undo a
+  release that it has passed on, and `pay` releases that run again, with the same name and bytes.
+- We assume that only payrun and the collector write to the books. A staged file that's edited while
+  `pay` is running is released as it is, and one that's deleted after its receipt counts as released.
+- ledger.json isn't sealed, so an invoice whose status is changed or deleted by hand is paid again.
+  Restoring the whole folder from a backup can't be noticed, and its later runs are made again.
 - Suppliers' names match whatever their case, the spaces between their words, and any characters that
   can't be seen. The first spelling is the one shown. An account that was saved under a key with a
   no-break space or the like stays apart, and is found by the spelling that opened it.
 - An invoice or a credit is known by its supplier and its exact number. Adding it again does nothing.
   Adding it with other dates or another amount is refused, until the first is taken out by `remove`.
+  So a number that a supplier uses again in a later year has to be entered as another.
 - A file needs a header with all six columns, even if it has no rows.
 - One bad row refuses its whole file. Amounts are above zero, even for credits, and are never
-  rounded. Names and numbers can't be blank or have control characters. Other columns are ignored.
+  rounded. Other columns are ignored.
+- Names and numbers may be any length, but can't be blank or have control characters.
 - An invoice is held if an earlier one, even a settled or rejected one, has any of these. Numbers are
   compared without their case, punctuation and leading zeros, and with any script's digits as 0 to 9.
   - The same supplier and number.
@@ -65,12 +50,16 @@
 - Credits are used in the order that they were added, whatever their dates, and only against invoices
   that are due.
 - A rejected invoice can be approved later. A settled invoice or a used credit can't be changed.
+- Invoices that credits cover in full are settled against them. The supplier gets a notice for 0.00,
+  and the rest of the credit waits for a later run.
 - A supplier who isn't paid has no rows in the file. A run that pays nobody has notices and no file.
   If nothing is due, there's no run.
 - Only `pay` releases a file. It first releases a staged run, with that run's own date, and then pays
   whatever else is due. While a run is staged, changes to the ledger and dry runs are refused.
 - An interrupted run's staged notices are mended before they or its file are released. Missing or
   changed ones are written again without a message, and anything else in their folder is removed.
+- A notice may be written again after a crash, with the same name and bytes, if its run's folder was
+  taken away. So whatever sends the notices should leave that folder.
 - If intent.json isn't what its run makes of ledger.json, a staged run can only be canceled. If the
   run was released, or the intent isn't one run ahead, every command is refused until the file that
   was edited or replaced is put back.
