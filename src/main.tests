@@ -720,6 +720,24 @@ test "an outbox that isn't mounted after a crash isn't taken for a release" with
   })
 }
 
+test "a run isn't started in the folder beneath the outbox's mount" with scenarios {
+  with_books(() => {
+    _ = payrun(pay_january)
+    before = read_ledger()
+    while_unmounted(() => {
+      expect refusal("pay").contains("books/outbox/.run-000001.receipt")
+      expect read_ledger() == before and files_in("outbox").is_empty()
+      expect files_in("notices").size == 2
+
+      expect payrun(pay_january) == "nothing is due\n"
+      expect payrun("pay --dry-run").ends_with(" 7.00\n")
+    })
+
+    expect payrun("pay") == "released run-000002: 7.00 in 1 payment, 1 notice\n"
+    expect collect().size == 2
+  })
+}
+
 // What a command may find in the outbox's place: nothing, an empty folder, or the outbox as it was
 // before the run.
 type StandIn = nothing | empty | earlier
