@@ -30,7 +30,7 @@ const staged_ledger = ".ledger.staged"
 
 pub fn staged_file(run: Int) -> Text { "outbox/.{run_name(run)}.staged" }
 
-fn receipt(run: Int) -> Text { "outbox/.{run_name(run)}.receipt" }
+pub fn receipt(run: Int) -> Text { "outbox/.{run_name(run)}.receipt" }
 
 fn released_file(run: Int) -> Text { "outbox/{run_name(run)}.csv" }
 

@@ -72,6 +72,22 @@ claim before handoff.stage(_, _, _) {
     and (last handoff.has_intent returned false or handoff.finish returned _)
 }
 
+// Of the runs before run `next`, this is the latest that released a file.
+spec fn is_latest_file(ledger: Ledger, number: Int, next: Int) -> Bool {
+  1 <= number < next <= ledger.runs.size
+    and ledger.runs[number - 1].total > 0
+    and every later in number + 1..next { ledger.runs[later - 1].total <= 0 }
+}
+
+// A new run is staged only in the outbox that the last file went to.
+claim before handoff.stage(_, made, next) {
+  every number in 1..made.number {
+    if is_latest_file(next, number, made.number) {
+      io.Folder.exists(_, handoff.receipt(number)) returned true
+    }
+  }
+}
+
 // No file is released without an intent, from this command or from one that was interrupted.
 claim before handoff.release(_, number) {
   (handoff.record_intent returned _

@@ -393,15 +393,15 @@ test "a run is killed at each step, and the power fails after the recovery" with
   })
 }
 
-// Leaves January's run as a crash just before its release would.
-fn stage_without_release() {
+// Leaves a run as a crash just before its release would.
+fn stage_without_release(command: Str = pay_january, run: Str = "run-000001") {
   before = read_ledger()
-  _ = payrun(pay_january)
+  _ = payrun(command)
   by_hand(() => {
     io.rename("books/ledger.json", "books/intent.json")
     io.save("books/ledger.json", before)
-    io.rename("books/outbox/run-000001.csv", "books/outbox/.run-000001.staged")
-    io.rename("books/notices/run-000001", "books/notices/.run-000001.staged")
+    io.rename("books/outbox/{run}.csv", "books/outbox/.{run}.staged")
+    io.rename("books/notices/{run}", "books/notices/.{run}.staged")
   })
 }
 
@@ -734,6 +734,56 @@ test "a run isn't started in the folder beneath the outbox's mount" with scenari
     })
 
     expect payrun("pay") == "released run-000002: 7.00 in 1 payment, 1 notice\n"
+    expect collect().size == 2
+  })
+}
+
+// Adds an invoice for the run with this number, and a credit that covers it unless it's to be paid.
+fn add_for_run(run: Int, has_file: Bool) {
+  var rows = "{header}invoice,Cog,{run},2027-01-01,2027-01-01,{run}\n"
+  if not has_file { rows += "credit,Cog,{run},2027-01-01,,{run}\n" }
+  write_file("more.csv", rows)
+  _ = payrun("add more.csv")
+}
+
+test "a run starts exactly if the last file's receipt is there, whatever else is" with scenarios {
+  set_time_limit(120s)
+  with_empty_books(() => {
+    earlier_runs = each(0..=3)
+    var receipts = List<Text>()
+    for run in 1..=earlier_runs {
+      has_file = each(true, false)
+      add_for_run(run, has_file)
+      _ = payrun("pay")
+      if has_file { receipts.push("books/outbox/.run-00000{run}.receipt") }
+    }
+
+    lost = receipts.filter(_ => each(true, false))
+    for path in lost { remove_file(path) }
+    add_for_run(earlier_runs + 1, has_file: each(true, false))
+
+    if receipts.last() is some(latest) and lost.has(latest) {
+      before = (read_ledger(), files_in("outbox"), files_in("notices"))
+      expect refusal("pay").contains(latest)
+      expect (read_ledger(), files_in("outbox"), files_in("notices")) == before
+      write_file(latest, "")  // Books from before receipts are given it by hand.
+    }
+
+    expect payrun("pay").contains("run-00000{earlier_runs + 1}")
+  })
+}
+
+test "an interrupted run is finished without the receipt of the file before it" with scenarios {
+  with_books(() => {
+    _ = payrun(pay_january)
+    stage_without_release("pay", "run-000002")
+    remove_file("books/outbox/.run-000001.receipt")
+    if each(false, true) {
+      by_hand(() => io.rename("books/outbox/.run-000002.staged", "books/outbox/run-000002.csv"))
+    }
+
+    expect run_command("books pay").exit_code == 0
+    expect payrun("status").ends_with("run-000002 2027-03-01 released, 7.00\n")
     expect collect().size == 2
   })
 }
