@@ -1,8 +1,6 @@
 # Notes
 
 ## Open questions
-- **Is the outbox a mount?** Then delete the .payrun that `init` left beneath it. Otherwise a run
-  that's started while it's unmounted is released there, where the collector doesn't look.
 - **Is there a list of suppliers?** Without one, "Acme Ltd." and "Acme Ltd" are two, so one's credits
   don't reach the other's invoices, and a copy with another date isn't held.
 - **How far ahead may `--date` be?** A slip such as 2072 for 2027 pays everything that's open, for
@@ -17,6 +15,7 @@
 5. An invoice isn't paid before it's due, or while it's held as a suspected duplicate.
 6. After any crash, an invoice is listed as paid, and its supplier has a notice, exactly if its file
    was released, even if the collector has taken the file away.
+7. No new run starts in an outbox that lacks the receipt of the last file that we released.
 
 ## Other rules
 - The payment file is a CSV of our own. It has one currency, and names each supplier without bank

@@ -52,6 +52,18 @@ whichever it is, then finds one of these:
 So never delete a staged file or a receipt by hand. Staged notices matter less: any that were
 deleted or changed after the crash are written again.
 
+## Slips that are refused
+Each of these refusals exits with 1, and changes nothing.
+
+**A run in the wrong outbox,** as when a share isn't mounted. A new run, even one that credits cover,
+needs the receipt of the latest run that released a file, and the message names it. Mount the outbox.
+If the books are from before receipts, check that the right outbox is there, and make the receipt by
+hand as an empty file. Dry runs, "nothing is due" and finishing an interrupted run don't need it.
+
+This can't check books that have released no file, so if the outbox is a mount, delete the .payrun
+that `init` left beneath it. Nor can it tell the outbox from a copy that has the receipt, or notice a
+mount that goes while `pay` is running.
+
 ## What's proved
 Of the ledger in memory, and of any run that isn't refused:
 - A run settles exactly the invoices that are open and due by its date, so none that's held, rejected
@@ -71,6 +83,8 @@ Of the steps that each command takes:
 - A run is made only from the ledger that was read, or from the intent that has just replaced it.
 - A run is staged with the very ledger that it left, and never while there's an intent. Staging is
   given that run's file, and a notice for each of its suppliers.
+- A new run is staged only once the outbox has been found to have the receipt of the latest run that
+  released a file, if any did.
 - An intent is recorded only after staging, and a file is released only with an intent and a receipt.
 - A file is released only if the intent is what its run leaves, that run's notices have just been
   staged or mended, and the check for an earlier file or notices has passed. A file that an earlier
@@ -100,7 +114,7 @@ exact number, so a copy under another number or supplier's name is a different i
   power cuts and disk errors, with a collector, and commands at the same time. test/kill.py kills the
   real program at its renames and syncs.
 - Whole histories. src/drawn.tests draws 80 steps at a time, with several runs, corrections and
-  crashes, and checks all six rules in NOTES.md over the notices and all that the collector took.
+  crashes, and checks rules 1 to 6 in NOTES.md over the notices and all that the collector took.
 - Size. test/large.py pays 100,000 invoices. With a million, `add` took 7 s and 800 MB, and `pay` 4 s.
 - That an unmounted outbox isn't taken for a release, wherever a run was killed, and that a list
   that's left unread holds up no other command.

@@ -87,11 +87,13 @@ pub fn Books.preview(take self, today: Date) -> Run {
 // Makes a run of all that's due, and releases it. Returns none if nothing is due.
 pub fn Books.pay(take self, today: Date) -> Run? {
   @refuse_if_waiting()
+  last_release = @ledger.last_release()
   var next = take @ledger
   run = next.make_run(today)
   if run.settlements.is_empty() { return none }
 
   handoff.check_destinations(@folder, run.number)
+  if last_release is some(number) { handoff.check_same_outbox(@folder, number) }
   handoff.stage(@folder, run, next)
   {
     handoff.record_intent(@folder)

@@ -9,7 +9,7 @@
 //
 // While there's an intent, only step 4 takes the staged file away. So it's still there exactly if
 // it hasn't been released, whatever the collector has done since. The receipt shows that we're
-// looking for it in the right folder.
+// looking for it in the right folder, and later that the next run is going there too.
 //
 // Everything is staged in the folder that it's for. On some disks, a power cut during a move
 // between two folders leaves both names, and a file that's been collected would still look staged.
@@ -176,6 +176,15 @@ pub fn check_receipt(folder: io.Folder, run: Int) {
   if not folder.exists(receipt(run)) {
     fail Refusal {
       reason: "{folder.name_of(staged_file(run))} has gone with no receipt, as if the outbox isn't mounted",
+    }
+  }
+}
+
+// Refuses an outbox that isn't the one that this run's file went to.
+pub fn check_same_outbox(folder: io.Folder, run: Int) {
+  if not folder.exists(receipt(run)) {
+    fail Refusal {
+      reason: "{folder.name_of(receipt(run))}, the last file's receipt, is missing, as if the outbox isn't mounted",
     }
   }
 }

@@ -111,6 +111,9 @@ pub fn Ledger.new() -> Ledger { Ledger { accounts: Map(), runs: [] } }
 
 pub fn Ledger.next_run(self) -> Int { @runs.size + 1 }
 
+// The number of the latest run that released a file. A run that credits covered has none.
+pub fn Ledger.last_release(self) -> Int? { (try @runs.find_last_where(run => run.total > 0)) + 1 }
+
 pub fn Ledger.invoice(self, supplier: Str, number: Str) -> read Invoice? {
   (try @accounts.get(@key_of(supplier))).invoices.get(number)
 }
