@@ -80,6 +80,22 @@ test "a row with no header above it isn't dropped" with scenarios {
   })
 }
 
+test "punctuation doesn't make a second supplier, who'd be paid again" with scenarios {
+  with_empty_books(() => {
+    write_file(
+      "in.csv",
+      """
+        {header}invoice,Acme Ltd,A1,2026-12-01,2027-01-05,1200
+        invoice,Acme Ltd.,A1,2026-12-02,2027-01-05,1200
+        credit,"Acme, Ltd",C1,2026-12-02,,5000
+        """,
+    )
+    expect refusal("add in.csv")
+      == "line 3: this supplier is new, but only punctuation or spaces set it apart from Acme Ltd"
+    expect payrun(pay_january) == "nothing is due\n"
+  })
+}
+
 test "books are never started over, or read as empty" with scenarios {
   with_books(() => {
     expect refusal("init").contains("already exists")
