@@ -66,14 +66,14 @@ test "a no-break space or an invisible character doesn't make another supplier" 
   expect ledger.make_run(Date { year: 2027, month: 1, day: 5 }).total == 0
 }
 
-// Whether the row is refused, or else is known to be Acme's A-1.
+// Whether the row's name is refused, or else is known to be Acme's A-1.
 fn is_nothing_new(supplier: Str, number: Str) -> Bool {
   var ledger = Ledger()
   _ = add_rows(edit ledger, "{header}invoice,Acme Ltd,A-1,2027-01-01,2027-01-05,1")
   summary = add_rows(
     edit ledger,
     "{header}invoice,\"{supplier}\",\"{number}\",2027-01-01,2027-01-05,1",
-  ) catch BadRow(_) {
+  ) catch BadRow { problem: :blank | :unprintable, .. } {
     return true
   }
 
@@ -89,6 +89,107 @@ test "no space or invisible character makes a new supplier, or a name by itself"
 
     expect is_nothing_new("Bolt", "{c}")
   }
+}
+
+// Whether a file with a row from each of these is accepted.
+fn can_both_be_added(first: Str, second: Str) -> Bool {
+  var ledger = Ledger(), file = csv.Writer.for_programs(',')
+  for supplier in [first, second] {
+    file.write_row(["credit", supplier, "1", "2027-01-01", "", "5"])
+  }
+
+  _ = add_rows(edit ledger, header + file.take_text()) catch BadRow { line: 3, .. } { return false }
+  true
+}
+
+test "no punctuation or symbol splits a supplier, but letters, accents and digits count" {
+  for c in chars_where(c => unicode.category(c).label[0] is 'P' | 'S') {
+    expect not can_both_be_added("Acme Ltd", "Ac{c}me Ltd")
+    expect not can_both_be_added("{c}Acme{c}Ltd {c}", "ACME LTD")
+  }
+
+  for (first, second) in [
+    ("Muller", "Müller"),
+    ("कमल", "कमला"),
+    ("Unit 1", "Unit 01"),
+    ("山田", "山本"),
+  ] {
+    expect can_both_be_added(first, second)
+  }
+}
+
+// Spellings of one `firm` differ just in case, punctuation and spaces. Those with one `account`
+// are the same supplier.
+table Spelling | text: Str      | firm: Int | account: Int {
+  plain        | "Acme Ltd"     | 1         | 1
+  upper        | "ACME  LTD"    | 1         | 1
+  full_stop    | "Acme Ltd."    | 1         | 2
+  hyphen       | "acme-ltd"     | 1         | 3
+  joined       | "AcmeLtd"      | 1         | 4
+  limited      | "Acme Limited" | 2         | 5
+  initials     | "A. Limited"   | 3         | 6
+  initial      | "A Limited"    | 3         | 7
+}
+
+// `inherit` makes an entry as an earlier build would have, with no check on its supplier.
+type Step = add(List<(Spelling, Kind)>) | inherit(Spelling) | remove_all(Spelling)
+
+// The model is a list of the entries, each with its supplier's spelling and its number.
+test "a file is refused exactly if it would split a supplier, after any history" (
+  steps: List<Step>,
+) {
+  var ledger = Ledger(), entries = List<(Spelling, Kind, Text)>()
+  for at, step in steps {
+    match step {
+      :add(file) => {
+        var text = copy header, added = entries, first_split: (Int, List<Spelling>)? = none
+        for row, (spelling, kind) in file {
+          number = "{at + 1}x{row + 1}"
+          text += "{kind.name},{spelling.text},{number},2027-01-01,2027-01-05,5\n"
+          alike = added.map(entry => entry.0).filter(other => other.firm == spelling.firm)
+          is_new = alike.all(other => other.account != spelling.account)
+          if first_split is none and is_new and not alike.is_empty() {
+            first_split = (row + 2, alike)
+          }
+
+          added.push((spelling, kind, number))
+        }
+
+        var changed = copy ledger
+        if first_split is some((line, alike)) {
+          expect add_rows(edit changed, text) fails BadRow(bad)
+            and bad.line == line
+            and alike.any(other => names(bad, other))
+        } else {
+          summary = add_rows(edit changed, text)
+          expect summary.invoices + summary.credits == file.size
+          ledger = changed
+          entries = added
+        }
+      }
+      :inherit(spelling) => {
+        date = Date { year: 2027, month: 1, day: 1 }
+        ledger.add_credit(spelling.text, "old {at}", Credit { date, amount: 1 })
+        entries.push((spelling, :credit, "old {at}"))
+      }
+      :remove_all(spelling) => {
+        for (had, kind, number) in entries.filter(entry => entry.0.account == spelling.account) {
+          ledger.correct(
+            had.text,
+            number,
+            if kind is :credit { :remove_credit } else { :remove_invoice },
+          )
+        }
+
+        entries.retain(entry => entry.0.account != spelling.account)
+      }
+    }
+  }
+}
+
+// Whether the message ends with a spelling of this supplier.
+fn names(bad: BadRow, supplier: Spelling) -> Bool {
+  Spelling.all.any(other => other.account == supplier.account and "{bad}".ends_with(other.text))
 }
 
 test "a file is accepted exactly if its header has the columns, however many rows follow" {
