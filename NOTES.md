@@ -1,8 +1,9 @@
 # Notes
 
 ## Open questions
-- **Is there a list of suppliers?** Without one, "Acme Ltd." and "Acme Ltd" are two, so one's credits
-  don't reach the other's invoices, and a copy with another date isn't held.
+- **Do symbols count as punctuation in a supplier's name?** We take it that they do, as in numbers,
+  so O`Brien is refused after O'Brien, and Acme® after Acme. So is "A+ Cars" after "A Cars", and if
+  those are really two, one needs another word in its name. Otherwise a copy could be paid twice.
 - **How far ahead may `--date` be?** A slip such as 2072 for 2027 pays everything that's open, for
   good. We could refuse a date that's more than some days ahead.
 - **Should amounts be limited?** 1.500 is read as 1.50, though in Germany it means 1500.
@@ -16,6 +17,7 @@
 6. After any crash, an invoice is listed as paid, and its supplier has a notice, exactly if its file
    was released, even if the collector has taken the file away.
 7. No new run starts in an outbox that lacks the receipt of the last file that we released.
+8. Adding a file never splits a supplier in two over punctuation or spaces.
 
 ## Other rules
 - The payment file is a CSV of our own. It has one currency, and names each supplier without bank
@@ -32,6 +34,7 @@
 - Suppliers' names match whatever their case, the spaces between their words, and any characters that
   can't be seen. The first spelling is the one shown. An account that was saved under a key with a
   no-break space or the like stays apart, and is found by the spelling that opened it.
+- There's no list of suppliers. The first row that names one opens their account.
 - An invoice or a credit is known by its supplier and its exact number. Adding it again does nothing.
   Adding it with other dates or another amount is refused, until the first is taken out by `remove`.
   So a number that a supplier uses again in a later year has to be entered as another.

@@ -64,6 +64,15 @@ This can't check books that have released no file, so if the outbox is a mount, 
 that `init` left beneath it. Nor can it tell the outbox from a copy that has the receipt, or notice a
 mount that goes while `pay` is running.
 
+**A supplier who's spelled two ways.** A file is refused if a row's supplier has no invoices or
+credits, and one who has some, even from earlier in the file, has the same name apart from case,
+punctuation, symbols and spaces. The message gives the line and the other spelling. Use that spelling,
+or if they really are two, add a word to the new name. A supplier whose entries have all been removed
+has none.
+
+This can't tell that "Acme Limited" or "Acne Ltd" is "Acme Ltd", or that "and" is "&". Suppliers who
+both have entries already stay apart, and take rows as before.
+
 ## What's proved
 Of the ledger in memory, and of any run that isn't refused:
 - A run settles exactly the invoices that are open and due by its date, so none that's held, rejected

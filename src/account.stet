@@ -121,6 +121,8 @@ pub spec fn is_netted(settlement: Settlement, credits: Map<Text, Credit>) -> Boo
 
 pub fn Account.new(name: Str) -> Account { Account { name, invoices: Map(), credits: Map() } }
 
+pub fn Account.has_entries(self) -> Bool { not @invoices.is_empty() or not @credits.is_empty() }
+
 pub fn Invoice.is_payable(self, today: Date) -> Bool { @status is :open and @due <= today }
 
 pub fn Credit.left(self) -> Money { @amount - @used }

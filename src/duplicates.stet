@@ -1,4 +1,4 @@
-// Finds the earlier invoice or credit that a new one may be a copy of.
+// Finds the earlier invoice, credit or supplier that a new one may be a copy of.
 import time { Date }
 import unicode
 import ./account { Money }
@@ -15,8 +15,10 @@ type Mark =
   | any_supplier(number: Text, date: Date, amount: Money)  // The supplier's name may be misspelled.
   | credit(supplier: Text, number: Text, amount: Money)
 
-// For each mark, the supplier and number of the first document that had it.
-pub type Index { first: Map<Mark, Text> = Map() }
+pub type Index {
+  first: Map<Mark, Text> = Map(),      // For each mark, the first document's supplier and number.
+  suppliers: Map<Text, Text> = Map(),  // For each bare name, its first spelling.
+}
 
 pub fn Index.new() -> Index { Index {} }
 
@@ -41,6 +43,22 @@ pub fn Index.add_credit(edit self, credit: Document) -> Text? {
   @add(
     credit,
     loose_forms(credit.number).map(number => Mark.credit(supplier, number, credit.amount)),
+  )
+}
+
+// Remembers the supplier, and names an earlier one that only punctuation or spaces set apart.
+pub fn Index.add_supplier(edit self, name: Str) -> Text? {
+  bare = bare_name(name)
+  if @suppliers.get(bare) is some(earlier) { return copy earlier }
+  @suppliers[bare] = name
+  none
+}
+
+// Symbols go too, since ` and ´ get typed for an apostrophe, and + for &. Accents and vowel signs
+// stay, which `is_significant` would drop.
+fn bare_name(name: Str) -> Text {
+  ledger.supplier_key(
+    keep_chars(name, c => not (c.is_space() or unicode.is_punctuation_or_symbol(c)))
   )
 }
 

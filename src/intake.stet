@@ -24,6 +24,7 @@ type Problem =
   | no_due_date
   | conflict
   | like_credit(Text)
+  | like_supplier(Text)
 
 pub data BadRow { line: Int, problem: Problem }
 
@@ -37,6 +38,8 @@ pub BadRow is Shown {
       :no_due_date => "an invoice needs a due date"
       :conflict => "this supplier already has that number, with another date or amount"
       :like_credit(earlier) => "this credit looks like a copy of {earlier}"
+      :like_supplier(other) =>
+        "this supplier is new, but only punctuation or spaces set it apart from {other}"
     }
 
     "line {@line}: {system.unquoted_line(reason)}"
@@ -69,6 +72,8 @@ pub fn add_rows(edit ledger: Ledger, text: Str) -> Summary {
 fn index_of(ledger: Ledger) -> Index {
   var index = Index()
   for _, supplier in ledger.accounts {
+    if supplier.has_entries() { _ = index.add_supplier(supplier.name) }
+
     for number, invoice in supplier.invoices {
       _ = index.add_invoice(Document {
         supplier: supplier.name,
@@ -98,6 +103,7 @@ fn add_row(edit ledger: Ledger, edit index: Index, edit summary: Summary, row: R
   number = checked_name(row.number)
   amount = Amount.of(row.amount) else fail Problem.not_positive
   document = Document { supplier, number, date: row.date, amount }
+  check_supplier(ledger, edit index, supplier)
 
   match row.kind {
     :invoice => {
@@ -129,6 +135,16 @@ fn add_row(edit ledger: Ledger, edit index: Index, edit summary: Summary, row: R
       summary.credits += 1
     }
   }
+}
+
+// Refuses a supplier's first entry if another supplier's name is nearly theirs.
+fn check_supplier(ledger: Ledger, edit index: Index, supplier: Str) {
+  found = ledger.account(supplier)
+  if found is some(account) and account.has_entries() { return }
+
+  // An account that's been emptied keeps its name.
+  name = if found is some(emptied) { emptied.name[..] } else { supplier }
+  if index.add_supplier(name) is some(other) { fail Problem.like_supplier(other) }
 }
 
 // A line break in a name could forge a line of a notice.

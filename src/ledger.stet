@@ -114,12 +114,14 @@ pub fn Ledger.next_run(self) -> Int { @runs.size + 1 }
 // The number of the latest run that released a file. A run that credits covered has none.
 pub fn Ledger.last_release(self) -> Int? { (try @runs.find_last_where(run => run.total > 0)) + 1 }
 
+pub fn Ledger.account(self, supplier: Str) -> read Account? { @accounts.get(@key_of(supplier)) }
+
 pub fn Ledger.invoice(self, supplier: Str, number: Str) -> read Invoice? {
-  (try @accounts.get(@key_of(supplier))).invoices.get(number)
+  (try @account(supplier)).invoices.get(number)
 }
 
 pub fn Ledger.credit(self, supplier: Str, number: Str) -> read Credit? {
-  (try @accounts.get(@key_of(supplier))).credits.get(number)
+  (try @account(supplier)).credits.get(number)
 }
 
 pub fn Ledger.add_invoice(edit self, supplier: Str, number: Str, invoice: Invoice) {

@@ -96,6 +96,55 @@ test "punctuation doesn't make a second supplier, who'd be paid again" with scen
   })
 }
 
+test "a new supplier is compared with the saved ones, however those were spelled" with scenarios {
+  with_empty_books(() => {
+    (saved, typed) = each(("Smith-Jones", "smith jones"), ("Acme\u{a0}Ltd", "Acme Ltd"))
+    before = `{"accounts":{"KEY":{"name":"NAME","credits":{},"invoices":{`
+        .replace("KEY", saved.lower_ascii())
+        .replace("NAME", saved)
+      + `"S-1":{"date":"2026-12-01","due":"2027-01-04","amount":250.00,"status":"open"}}}},"runs":[]}`
+    write_file("books/ledger.json", before)
+    write_file("in.csv", "{header}credit,{typed},C1,2026-12-02,,50\n")
+    expect refusal("add in.csv").ends_with("set it apart from {saved}")
+    expect read_ledger() == before
+
+    write_file("in.csv", "{header}credit,{saved},C1,2026-12-02,,50\n")
+    _ = payrun("add in.csv")
+    expect payrun(pay_january).starts_with("released run-000001: 200.00 ")
+  })
+}
+
+const split_ledger = `{"accounts":{"acme ltd":{"name":"Acme Ltd","invoices":{`
+  + `"A-2":{"date":"2026-12-01","due":"2027-01-04","amount":250.00,"status":"open"}},"credits":{}},`
+  + `"acme ltd.":{"name":"Acme Ltd.","invoices":{`
+  + `"B-1":{"date":"2026-12-03","due":"2027-01-04","amount":70.00,"status":"open"}},"credits":{}},`
+  + `"bolt.":{"name":"Bolt.","invoices":{},"credits":{}}},"runs":[]}`
+
+test "suppliers who are apart already take rows, and an emptied one is in nobody's way"
+    with scenarios {
+  with_empty_books(() => {
+    write_file("books/ledger.json", split_ledger)
+    write_file(
+      "in.csv",
+      """
+        {header}invoice,Acme Ltd,A-3,2026-12-10,2027-01-10,1.5000
+        invoice,ACME LTD.,B-4,2026-12-11,2027-01-10,1500
+        invoice,Bolt,X-5,2026-12-12,2027-01-10,1.5
+        credit,Acme Limited,C-6,2026-12-13,,1.50
+        """,
+    )
+    expect payrun("add in.csv") == "added 3 invoices and 1 credit, and skipped 0 already known\n"
+    expect payrun("pay --dry-run") == """
+      supplier   invoices  credits  payment
+      Acme Ltd     251.50     0.00   251.50
+      Acme Ltd.   1570.00     0.00  1570.00
+      Bolt           1.50     0.00     1.50
+      total                         1823.00
+
+      """
+  })
+}
+
 test "books are never started over, or read as empty" with scenarios {
   with_books(() => {
     expect refusal("init").contains("already exists")
