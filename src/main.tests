@@ -260,6 +260,27 @@ test "today is by the machine's time zone, so nothing is paid a day early" with 
   })
 }
 
+test "a mistyped year pays nothing, though a dry run may have it" with scenarios {
+  with_empty_books(() => {
+    write_file(
+      "in.csv",
+      """
+        {header}invoice,Acme,A-2,2026-12-01,2027-01-04,250
+        invoice,Acme,A-3,2027-01-01,2027-03-05,80
+        """,
+    )
+    _ = payrun("add in.csv")
+    expect refusal("pay --date 2072-01-07")
+      == "2072-01-07 is more than 31 days after today, 2027-03-01"
+    expect payrun("pay --date 2072-01-07 --dry-run") == """
+      supplier  invoices  credits  payment
+      Acme        330.00     0.00   330.00
+      total                         330.00
+
+      """
+  })
+}
+
 test "a held invoice is paid only once it's approved" with scenarios {
   with_books(() => {
     _ = payrun("reject Acme A-2")
