@@ -88,6 +88,13 @@ claim before handoff.stage(_, made, next) {
   }
 }
 
+spec fn is_in_reach(date: Date) -> Bool {
+  last today returned now and date.day_number() <= now.day_number() + 31
+}
+
+// No new run is dated more than 31 days ahead.
+claim before handoff.stage(_, made, _) { is_in_reach(made.date) }
+
 // No file is released without an intent, from this command or from one that was interrupted.
 claim before handoff.release(_, number) {
   (handoff.record_intent returned _
@@ -217,6 +224,13 @@ fn run(path: Path, command: Command, edit output: Output) {
   // A new run has the date that was asked for.
   claim before handoff.stage(_, made, _) {
     if command is :pay(options) and options.date is some(date) { made.date == date }
+  }
+
+  // With a date that's too far ahead, the books aren't even opened, so nothing is changed.
+  claim before books.open(_) {
+    if command is :pay(options) and not options.dry_run and options.date is some(date) {
+      is_in_reach(date)
+    }
   }
 
   // The ledger is given just the correction that was asked for.

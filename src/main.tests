@@ -1,8 +1,8 @@
 // These tests run the real main on a simulated machine.
 import tasks
 import server/scenarios {
-  CommandResult, power_loss, check_all_or_nothing, check_concurrent, remove_file, read_file,
-  run_command, write_file,
+  CommandResult, move_clock, power_loss, check_all_or_nothing, check_concurrent, remove_file,
+  read_file, run_command, write_file,
 }
 import ./drawn
 import ./helpers { by_hand, collect, files_in, interrupt, payrun, refusal }
@@ -281,6 +281,33 @@ test "a mistyped year pays nothing, though a dry run may have it" with scenarios
   })
 }
 
+// It's 09:00 on March 1 in UTC, and still February in Hawaii.
+table Dated   | zone: Str | date: Str    | is_allowed: Bool {
+  long_ago    | "UTC"     | "1999-01-01" | true
+  last_day    | "UTC"     | "2027-04-01" | true
+  day_after   | "UTC"     | "2027-04-02" | false
+  next_year   | "UTC"     | "2028-03-01" | false
+  far_off     | "UTC"     | "9999-12-31" | false
+  hawaii_last | "HST10"   | "2027-03-31" | true
+  hawaii_next | "HST10"   | "2027-04-01" | false
+}
+
+test "a run may be dated up to 31 days after the machine's today, or any day before"
+    with scenarios {
+  with_empty_books(() => {
+    write_file("old.csv", "{header}invoice,Cog,1,1998-01-01,1998-01-01,5\n")
+    _ = payrun("add old.csv")
+    dated = each(Dated.all)
+    ran = run_command("TZ={dated.zone} books pay --date {dated.date}")
+    if dated.is_allowed {
+      expect ran.exit_code == 0 and payrun("status") == "run-000001 {dated.date} released, 5.00\n"
+    } else {
+      expect ran.exit_code == 1 and ran.stderr.contains("31 days")
+      expect payrun("status") == "no runs yet\n" and files_in("outbox").is_empty()
+    }
+  })
+}
+
 test "a held invoice is paid only once it's approved" with scenarios {
   with_books(() => {
     _ = payrun("reject Acme A-2")
@@ -510,6 +537,24 @@ test "only pay releases a staged run, with its own date, and then goes on" with 
     expect payrun("pay --date 2027-02-04").lines().size == 2
     [first, second] = collect() else panic("there are two files")
     expect first == january_file and second.ends_with("total,run-000002,2027-02-04,,,7.00\n")
+  })
+}
+
+test "a date that's too far ahead leaves an interrupted run as it is" with scenarios {
+  with_books(() => {
+    if each(false, true) { release_without_finish() } else { stage_without_release() }
+    before = (read_ledger(), files_in("outbox"), files_in("notices"))
+    expect refusal("pay --date 2072-01-07").contains("31 days")
+    expect (read_ledger(), files_in("outbox"), files_in("notices")) == before
+  })
+}
+
+test "a staged run keeps its own date, however far ahead that is" with scenarios {
+  with_books(() => {
+    stage_without_release("pay --date 2027-03-30")
+    move_clock(-60 * scenarios.day)
+    expect payrun("pay") == "released run-000001: 127.05 in 1 payment, 2 notices\n"
+    expect payrun("status") == "run-000001 2027-03-30 released, 127.05\n"
   })
 }
 
