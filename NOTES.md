@@ -4,8 +4,6 @@
 - **Do symbols count as punctuation in a supplier's name?** We take it that they do, as in numbers,
   so O`Brien is refused after O'Brien, and Acme® after Acme. So is "A+ Cars" after "A Cars", and if
   those are really two, one needs another word in its name. Otherwise a copy could be paid twice.
-- **How far ahead may `--date` be?** A slip such as 2072 for 2027 pays everything that's open, for
-  good. We could refuse a date that's more than some days ahead.
 - **Should amounts be limited?** 1.500 is read as 1.50, though in Germany it means 1500.
 
 ## Rules that must always hold
@@ -18,6 +16,7 @@
    was released, even if the collector has taken the file away.
 7. No new run starts in an outbox that lacks the receipt of the last file that we released.
 8. Adding a file never splits a supplier in two over punctuation or spaces.
+9. No new run is dated more than 31 days ahead.
 
 ## Other rules
 - The payment file is a CSV of our own. It has one currency, and names each supplier without bank
@@ -48,7 +47,8 @@
   - The same supplier and amount, with the same date or the same digits in its number.
   - The same number, date and amount, from any supplier.
 - A credit with an earlier one's supplier and amount, and a number like its own, is refused.
-- An invoice is due on its due date. Today is by the machine's time zone, and `--date` may be any day.
+- An invoice is due on its due date. Today is by the machine's time zone. If that zone is unknown,
+  `pay` is refused even with `--date`, unless that's for a dry run.
 - Credits are used in the order that they were added, whatever their dates, and only against invoices
   that are due.
 - A rejected invoice can be approved later. A settled invoice or a used credit can't be changed.

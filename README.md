@@ -73,6 +73,13 @@ has none.
 This can't tell that "Acme Limited" or "Acne Ltd" is "Acme Ltd", or that "and" is "&". Suppliers who
 both have entries already stay apart, and take rows as before.
 
+**A date that's too far ahead.** `--date` may be at most 31 days after today, or any day in the past.
+A later one is refused before anything is released, even a staged run. A dry run may have any date,
+and a run that's already staged keeps its own.
+
+This can't catch a wrong date within the limit, which pays invoices up to 31 days early, or a wrong
+clock on the machine.
+
 ## What's proved
 Of the ledger in memory, and of any run that isn't refused:
 - A run settles exactly the invoices that are open and due by its date, so none that's held, rejected
@@ -89,6 +96,8 @@ Of the ledger in memory, and of any run that isn't refused:
 Of the steps that each command takes:
 - Only `pay` stages or releases a file, and never in a dry run. A new run has the `--date` that was
   given, and the ledger is given no correction but the one that was asked for.
+- A new run is dated at most 31 days after the day that was taken for today. With a later `--date`,
+  the books aren't opened, except for a dry run.
 - A run is made only from the ledger that was read, or from the intent that has just replaced it.
 - A run is staged with the very ledger that it left, and never while there's an intent. Staging is
   given that run's file, and a notice for each of its suppliers.

@@ -2,7 +2,7 @@
 import cli
 import io
 import system
-import time { Date }
+import time { Date, days_between }
 import zone
 import ./account { Correction }
 import ./books { Books }
@@ -10,7 +10,10 @@ import ./documents
 import ./handoff
 import ./intake
 import ./ledger { Ledger, run_name }
+import ./refusal { Refusal }
 import ./reports
+
+const max_days_ahead = 31
 
 // Pays suppliers' due invoices, less their credits, by handing a payment file to a collector.
 data Options {
@@ -35,7 +38,7 @@ data RemoveOptions {
 }
 
 data PayOptions {
-  date: Date?,    // the date of the run, in place of today
+  date: Date?,    // the date of the run, in place of today, at most 31 days ahead
   dry_run: Bool,  // show what would be paid, and release nothing
 }
 
@@ -257,7 +260,7 @@ fn run(path: Path, command: Command, edit output: Output) {
       correct(open(path, edit output), supplier, number, correction)
     }
     :pay(options) => {
-      date = options.date else today()
+      date = run_date(options)
       opened = open(path, edit output)
       if options.dry_run {
         output.text = reports.preview(opened.preview(date))
@@ -291,6 +294,18 @@ fn open(path: Path, edit output: Output) -> Books {
   opened = books.open(path)
   if opened.was_recovered { output.recovered = opened.ledger.runs.size }
   opened
+}
+
+fn run_date(options: PayOptions) -> Date {
+  date = options.date else return today()
+  if options.dry_run { return date }
+
+  now = today()
+  if days_between(now, date) > max_days_ahead {
+    fail Refusal { reason: "{date} is more than {max_days_ahead} days after today, {now}" }
+  }
+
+  date
 }
 
 fn today() -> Date { zone.local(system.time_zone()).to_local(Clock.now()).date }

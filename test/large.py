@@ -30,9 +30,9 @@ credits = {f"S{n}": Decimal(rng.randrange(1, 15_000_000)) / 100 for n in range(S
 with open("in.csv", "w") as file:
     file.write("kind,supplier,number,date,due,amount\n")
     for supplier, number, month, amount in invoices:
-        file.write(f"invoice,{supplier},{number},2027-01-01,2027-{month}-15,{amount}\n")
+        file.write(f"invoice,{supplier},{number},2026-01-01,2026-{month}-15,{amount}\n")
     for supplier, amount in credits.items():
-        file.write(f"credit,{supplier},C1,2027-01-01,,{amount}\n")
+        file.write(f"credit,{supplier},C1,2026-01-01,,{amount}\n")
 
 payrun("init")
 assert "held" not in payrun("add", "in.csv")
@@ -46,7 +46,7 @@ for run, month in [("run-000001", "01"), ("run-000002", "02")]:
     for supplier, total in owed.items():
         credits[supplier] -= min(total, credits[supplier])
 
-    payrun("pay", "--date", f"2027-{month}-20")
+    payrun("pay", "--date", f"2026-{month}-20")
     rows = list(csv.DictReader(open(f"books/outbox/{run}.csv")))
     assert {row["supplier"]: Decimal(row["amount"]) for row in rows if row["record"] == "payment"} == expected
     listed = sorted(row["number"] for row in rows if row["record"] == "invoice")
