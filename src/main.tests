@@ -73,6 +73,15 @@ test "a file with a bad row adds nothing" with scenarios {
   })
 }
 
+test "1.500 isn't read as 1.50" with scenarios {
+  with_empty_books(() => {
+    write_file("in.csv", "{header}invoice,Meyer GmbH,R-1,2026-12-01,2027-01-05,1.500\n")
+    expect refusal("add in.csv")
+      == "line 2: the amount has three digits after the point, which may mean thousands"
+    expect payrun("invoices").lines().size == 1
+  })
+}
+
 test "a row with no header above it isn't dropped" with scenarios {
   with_empty_books(() => {
     write_file("one.csv", each("credit,Acme,C-1,2027-01-02,,30.05\n", ""))
