@@ -257,6 +257,33 @@ test "an amount is never rounded or guessed at" {
   ) fails csv.RecordError { column: "amount", .. }
 }
 
+type Places = Int where 0 <= it <= 6
+
+test "an amount is read exactly, unless its point could separate thousands" (
+  whole: u32,
+  cents: u8,
+  places: Places,
+) {
+  fraction = "{(cents % 100).zero_pad(2)}0000".first_bytes(places)
+  units =
+    (Int(whole) + 1) * 100 + ("{fraction}00".first_bytes(2).to_int() else panic("it's digits"))
+  written = "{Int(whole) + 1}.{fraction}"
+  cell = each(written, "+{written}", "0{written}", " {written}\t", "\"{written} \"")
+  kind = each(Kind.all)
+
+  // Points in the other columns don't matter.
+  text = "Kind,Supplier,Number,Date,Due, Amount ,Rate\n\n{kind.name},A.100,1.500,2027-01-01,2027-01-05,{cell},1.500"
+  var ledger = Ledger()
+  if places == 3 {
+    expect add_rows(edit ledger, text) fails BadRow { line: 3, .. }
+    return
+  }
+
+  _ = add_rows(edit ledger, text)
+  amount = ledger.invoice("A.100", "1.500")?.amount else ledger.credit("A.100", "1.500")?.amount
+  expect amount?.units == units
+}
+
 test "damaged input never panics" (position: u16, new_byte: u8?) {
   var input = copy (header + rows + rows).bytes, ledger = Ledger()
   at = Int(position) % input.size
