@@ -4,7 +4,6 @@
 - **Do symbols count as punctuation in a supplier's name?** We take it that they do, as in numbers,
   so O`Brien is refused after O'Brien, and Acme® after Acme. So is "A+ Cars" after "A Cars", and if
   those are really two, one needs another word in its name. Otherwise a copy could be paid twice.
-- **Should amounts be limited?** 1.500 is read as 1.50, though in Germany it means 1500.
 
 ## Rules that must always hold
 1. No invoice appears in two released files.

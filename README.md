@@ -80,6 +80,12 @@ and a run that's already staged keeps its own.
 This can't catch a wrong date within the limit, which pays invoices up to 31 days early, or a wrong
 clock on the machine.
 
+**An amount such as 1.500,** which in some countries means 1500. A file is refused if an amount has
+exactly three digits after the point, and the message gives its line. 1.5, 1.50 and 1.5000 are 1.50.
+
+This can't catch a 1.500 that a spreadsheet has already shortened to 1.5, or mend one that was added
+before. If that invoice isn't settled yet, `remove` it and add it again.
+
 ## What's proved
 Of the ledger in memory, and of any run that isn't refused:
 - A run settles exactly the invoices that are open and due by its date, so none that's held, rejected
@@ -125,8 +131,8 @@ exact number, so a copy under another number or supplier's name is a different i
 ## What's only tested
 - That the text of the file and of the notices has those amounts, so that they add up to the cent.
 - That a run which should succeed does, and that the ledger is saved and read back as it was.
-- Reading CSV, adding its rows, finding a supplier's account by name, spotting duplicates and working
-  out today's date.
+- Reading CSV, refusing amounts such as 1.500, adding its rows, finding a supplier's account by name,
+  spotting duplicates and suppliers who are spelled two ways, and working out today's date.
 - What each step does on disk, including the lock, the check for an earlier file and the mending of
   notices, and so that no invoice is in two released files across crashes. A simulation tries kills,
   power cuts and disk errors, with a collector, and commands at the same time. test/kill.py kills the

@@ -21,6 +21,7 @@ type Problem =
   | blank
   | unprintable
   | not_positive
+  | three_places
   | no_due_date
   | conflict
   | like_credit(Text)
@@ -35,6 +36,7 @@ pub BadRow is Shown {
       :blank => "the supplier and the number can't be blank"
       :unprintable => "the supplier and the number can't have control characters"
       :not_positive => "the amount has to be above zero, even for a credit"
+      :three_places => "the amount has three digits after the point, which may mean thousands"
       :no_due_date => "an invoice needs a due date"
       :conflict => "this supplier already has that number, with another date or amount"
       :like_credit(earlier) => "this credit looks like a copy of {earlier}"
@@ -61,12 +63,21 @@ pub fn add_rows(edit ledger: Ledger, text: Str) -> Summary {
     invariant only_adds(old ledger, ledger)
 
     row = reader.decode<Row>(csv.RecordOptions { trim_cells: true })
+    if reader.get("amount") is some(cell) and has_three_places(cell) {
+      fail BadRow { line: reader.line, problem: :three_places }
+    }
+
     add_row(edit ledger, edit index, edit summary, row) catch problem {
       fail BadRow { line: reader.line, problem }
     }
   }
 
   summary
+}
+
+// The cell has been read as a number, so all that follows its point is digits.
+fn has_three_places(cell: Str) -> Bool {
+  cell.trim().cut('.').1 is some(places) and places.size == 3
 }
 
 fn index_of(ledger: Ledger) -> Index {
