@@ -98,6 +98,8 @@ Of the ledger in memory, and of any run that isn't refused:
   them. A run's total is the sum of its payments.
 - Adding a file changes no invoice or credit that's already there. A correction does what it says,
   and changes none of that supplier's other invoices or credits.
+- Once a file is added, two suppliers who have entries and the same bare name both had entries
+  before. Working out a bare name, with no case, punctuation or spaces, is only tested.
 
 Of the steps that each command takes:
 - Only `pay` stages or releases a file, and never in a dry run. A new run has the `--date` that was
@@ -132,7 +134,8 @@ exact number, so a copy under another number or supplier's name is a different i
 - That the text of the file and of the notices has those amounts, so that they add up to the cent.
 - That a run which should succeed does, and that the ledger is saved and read back as it was.
 - Reading CSV, refusing amounts such as 1.500, adding its rows, finding a supplier's account by name,
-  spotting duplicates and suppliers who are spelled two ways, and working out today's date.
+  spotting duplicates and working out today's date.
+- That a new supplier is refused only for a name like another's, and that the message gives it.
 - What each step does on disk, including the lock, the check for an earlier file and the mending of
   notices, and so that no invoice is in two released files across crashes. A simulation tries kills,
   power cuts and disk errors, with a collector, and commands at the same time. test/kill.py kills the

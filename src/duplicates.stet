@@ -16,8 +16,8 @@ type Mark =
   | credit(supplier: Text, number: Text, amount: Money)
 
 pub type Index {
-  first: Map<Mark, Text> = Map(),      // For each mark, the first document's supplier and number.
-  suppliers: Map<Text, Text> = Map(),  // For each bare name, its first spelling.
+  first: Map<Mark, Text> = Map(),  // For each mark, the first document's supplier and number.
+  pub readonly suppliers: Map<Text, Text> = Map(),  // For each bare name, its first spelling.
 }
 
 pub fn Index.new() -> Index { Index {} }
@@ -48,6 +48,9 @@ pub fn Index.add_credit(edit self, credit: Document) -> Text? {
 
 // Remembers the supplier, and names an earlier one that only punctuation or spaces set apart.
 pub fn Index.add_supplier(edit self, name: Str) -> Text? {
+  claim (result is none) == not (old @suppliers).has(bare_name(name))
+  claim @suppliers.has(bare_name(name)) and every bare, _ in old @suppliers { @suppliers.has(bare) }
+
   bare = bare_name(name)
   if @suppliers.get(bare) is some(earlier) { return copy earlier }
   @suppliers[bare] = name
@@ -56,7 +59,7 @@ pub fn Index.add_supplier(edit self, name: Str) -> Text? {
 
 // Symbols go too, since ` and ´ get typed for an apostrophe, and + for &. Accents and vowel signs
 // stay, which `is_significant` would drop.
-fn bare_name(name: Str) -> Text {
+pub fn bare_name(name: Str) -> Text {
   ledger.supplier_key(
     keep_chars(name, c => not (c.is_space() or unicode.is_punctuation_or_symbol(c)))
   )

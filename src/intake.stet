@@ -4,7 +4,7 @@ import system
 import time { Date }
 import unicode
 import ./account { Amount, Credit, Invoice, Money }
-import ./duplicates { Document, Index }
+import ./duplicates { Document, Index, bare_name }
 import ./ledger { Ledger, only_adds }
 
 type Kind = invoice | credit
@@ -48,9 +48,34 @@ pub BadRow is Shown {
   }
 }
 
+spec fn has_entries(ledger: Ledger, key: Text) -> Bool {
+  ledger.accounts.get(key) is some(found) and found.invoices.size + found.credits.size > 0
+}
+
+// If two suppliers with entries differ only in punctuation or spaces, both had entries before.
+spec fn splits_nobody(was: Ledger, now: Ledger) -> Bool {
+  every key, one in now.accounts {
+    every other_key, other in now.accounts {
+      if key != other_key
+          and has_entries(now, key)
+          and has_entries(now, other_key)
+          and bare_name(one.name) == bare_name(other.name) {
+        has_entries(was, key)
+      }
+    }
+  }
+}
+
+spec fn knows_suppliers(index: Index, ledger: Ledger) -> Bool {
+  every key, found in ledger.accounts {
+    if has_entries(ledger, key) { index.suppliers.has(bare_name(found.name)) }
+  }
+}
+
 // If this fails, the rows before the bad one have been added, so don't save the ledger.
 pub fn add_rows(edit ledger: Ledger, text: Str) -> Summary {
   claim only_adds(old ledger, ledger)
+  claim if succeeds { splits_nobody(old ledger, ledger) }
 
   var index = index_of(ledger), summary = Summary {}
   var reader = csv.named_reader(text, ',')
@@ -61,6 +86,7 @@ pub fn add_rows(edit ledger: Ledger, text: Str) -> Summary {
 
   while reader.next() {
     invariant only_adds(old ledger, ledger)
+    invariant splits_nobody(old ledger, ledger) and knows_suppliers(index, ledger)
 
     row = reader.decode<Row>(csv.RecordOptions { trim_cells: true })
     if reader.get("amount") is some(cell) and has_three_places(cell) {
@@ -81,8 +107,16 @@ fn has_three_places(cell: Str) -> Bool {
 }
 
 fn index_of(ledger: Ledger) -> Index {
+  claim knows_suppliers(result, ledger)
+
   var index = Index()
   for _, supplier in ledger.accounts {
+    invariant every key, found in ledger.accounts {
+      if not _rest.has(key) and has_entries(ledger, key) {
+        index.suppliers.has(bare_name(found.name))
+      }
+    }
+
     if supplier.has_entries() { _ = index.add_supplier(supplier.name) }
 
     for number, invoice in supplier.invoices {
@@ -109,6 +143,11 @@ fn index_of(ledger: Ledger) -> Index {
 
 fn add_row(edit ledger: Ledger, edit index: Index, edit summary: Summary, row: Row) {
   claim only_adds(old ledger, ledger)
+  claim if succeeds and knows_suppliers(old index, old ledger) {
+    splits_nobody(old ledger, ledger) and knows_suppliers(index, ledger)
+  }
+
+  claim every key, before in (old ledger).accounts { ledger.accounts.get(key)?.name == before.name }
 
   supplier = checked_name(row.supplier)
   number = checked_name(row.number)
@@ -150,6 +189,17 @@ fn add_row(edit ledger: Ledger, edit index: Index, edit summary: Summary, row: R
 
 // Refuses a supplier's first entry if another supplier's name is nearly theirs.
 fn check_supplier(ledger: Ledger, edit index: Index, supplier: Str) {
+  claim every bare, _ in (old index).suppliers { index.suppliers.has(bare) }
+  claim if succeeds and not has_entries(ledger, ledger.key_of(supplier)) {
+    bare = if ledger.accounts.get(ledger.key_of(supplier)) is some(had) {
+      bare_name(had.name)
+    } else {
+      bare_name(supplier)
+    }
+
+    index.suppliers.has(bare) and not (old index).suppliers.has(bare)
+  }
+
   found = ledger.account(supplier)
   if found is some(account) and account.has_entries() { return }
 

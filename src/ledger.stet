@@ -38,6 +38,19 @@ pub spec fn only_adds(was: Ledger, now: Ledger) -> Bool {
   }
 }
 
+// Just this account changes, and it keeps its name if it had one.
+spec fn adds_to(was: Ledger, now: Ledger, key: Text, name: Str) -> Bool {
+  now.accounts.get(key) is some(after)
+    and (if was.accounts.get(key) is some(before) {
+      after.name == before.name
+    } else {
+      after.name == name
+    })
+    and every other: Text {
+      if other != key { identical(now.accounts.get(other), was.accounts.get(other)) }
+    }
+}
+
 // What a run does. It has the next number, and it's recorded unless it settles nothing.
 pub spec fn is_run(was: Ledger, now: Ledger, run: Run) -> Bool {
   settles_all(was.accounts, now.accounts, run.settlements, run.number, run.date)
@@ -100,7 +113,7 @@ pub fn supplier_key(name: Str) -> Text {
 
 // A saved ledger may have an account whose key keeps such characters, or spaces that aren't ASCII.
 // The spelling that opened it still has to find it, or its credits would go unused.
-fn Ledger.key_of(self, supplier: Str) -> Text {
+pub fn Ledger.key_of(self, supplier: Str) -> Text {
   literal = unicode.name_key(supplier).words().list().join(" ")
   if @accounts.has(literal) { literal } else { supplier_key(supplier) }
 }
@@ -125,12 +138,16 @@ pub fn Ledger.credit(self, supplier: Str, number: Str) -> read Credit? {
 }
 
 pub fn Ledger.add_invoice(edit self, supplier: Str, number: Str, invoice: Invoice) {
+  claim adds_to(old self, self, (old self).key_of(supplier), supplier)
+
   @accounts
     .get_or_insert_by(@key_of(supplier), () => Account(supplier))
     .add_invoice(number, invoice)
 }
 
 pub fn Ledger.add_credit(edit self, supplier: Str, number: Str, credit: Credit) {
+  claim adds_to(old self, self, (old self).key_of(supplier), supplier)
+
   @accounts.get_or_insert_by(@key_of(supplier), () => Account(supplier)).add_credit(number, credit)
 }
 
