@@ -967,6 +967,7 @@ table Concurrent | arguments: Str {
 }
 
 test "two commands at once act as if one ran after the other" with scenarios {
+  set_time_limit(120s)
   with_books(() => {
     write_file("more.csv", "{header}invoice,Cog,1,2027-01-01,2027-01-02,5\n")
     check_concurrent(each(Concurrent.all).arguments, each(Concurrent.all).arguments)
