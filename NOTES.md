@@ -1,9 +1,9 @@
 # Notes
 
 ## Open questions
-- **Do symbols count as punctuation in a supplier's name?** We take it that they do, as in numbers,
-  so O`Brien is refused after O'Brien, and Acme® after Acme. So is "A+ Cars" after "A Cars", and if
-  those are really two, one needs another word in its name. Otherwise a copy could be paid twice.
+- **Should a stopped supplier who has no entries keep a near spelling out?** We take it that they
+  don't, like any supplier whose entries have all been removed. So if Bolt is stopped and emptied, a
+  row from "Bolt." opens an active account, and only `new supplier Bolt.` warns of it.
 
 ## Rules that must always hold
 1. No invoice appears in two released files.
@@ -16,6 +16,9 @@
 7. No new run starts in an outbox that lacks the receipt of the last file that we released.
 8. Adding a file never splits a supplier in two over punctuation or spaces.
 9. No new run is dated more than 31 days ahead.
+10. A join loses and doubles nothing. What's settled stays settled, used credit stays used, and no
+    entry in the books can be added again under any of its supplier's names.
+11. No run pays a stopped supplier or uses their credit.
 
 ## Other rules
 - The payment file is a CSV of our own. It has one currency, and names each supplier without bank
@@ -32,10 +35,25 @@
 - Suppliers' names match whatever their case, the spaces between their words, and any characters that
   can't be seen. The first spelling is the one shown. An account that was saved under a key with a
   no-break space or the like stays apart, and is found by the spelling that opened it.
-- There's no list of suppliers. The first row that names one opens their account.
+- Symbols count as punctuation in a name, so "A+ Cars" is refused after "A Cars".
+- The first row that names a supplier opens their account, and `add` says so. It doesn't for an
+  account that was only emptied.
+- A joined supplier is found by any of their names, and each counts when a near spelling is refused.
+  If they have no entries, their first is refused if any of their names is near another supplier's.
+- A join checks OTHER's spelling only if it has no account, even an empty one.
+- A join holds an open invoice of OTHER's that looks like any of SUPPLIER's, and one of SUPPLIER's
+  that looks like a settled one of OTHER's, even if it was approved. Of several that it looks like,
+  it names the one that `add` would.
+- A join is refused if both sides have an invoice's exact number, unless both are settled, or a
+  credit's number or its copy, unless both are used up. If both credits are partly used, neither can
+  be removed, so the join has to wait.
+- If either side of a join is stopped, the joined supplier is. A stopped supplier's entries can still
+  be added and corrected.
+- What `pay` says it left out goes by its own date, even if it also released a staged run.
 - An invoice or a credit is known by its supplier and its exact number. Adding it again does nothing.
   Adding it with other dates or another amount is refused, until the first is taken out by `remove`.
-  So a number that a supplier uses again in a later year has to be entered as another.
+  So a number that a supplier uses again in a later year has to be entered as another. Only a join
+  leaves a supplier with a number twice, and a row that matches either is already known.
 - A file needs a header with all six columns, even if it has no rows.
 - One bad row refuses its whole file. Amounts are above zero, even for credits, and are never
   rounded. Other columns are ignored.
