@@ -12,8 +12,14 @@ type Kind = invoice | credit
 data Row { kind: Kind, supplier: Text, number: Text, date: Date, due: Date?, amount: Money }
 Row is csv.Csv
 
-// `known` counts the rows that the ledger had already.
-pub data Summary { invoices: Int = 0, credits: Int = 0, known: Int = 0, held: List<Held> = [] }
+pub data Summary {
+  invoices: Int = 0,
+  credits: Int = 0,
+  known: Int = 0,  // The rows that the ledger had already.
+  held: List<Held> = [],
+  new_suppliers: List<Text> = [],
+}
+
 pub data Held { supplier: Text, number: Text, like: Text }
 
 type Problem =
@@ -77,6 +83,7 @@ pub fn add_rows(edit ledger: Ledger, text: Str) -> Summary {
   claim only_adds(old ledger, ledger)
   claim if succeeds { splits_nobody(old ledger, ledger) }
 
+  accounts_before = ledger.accounts.size
   var index = index_of(ledger), summary = Summary {}
   var reader = csv.named_reader(text, ',')
   reader.rename_columns(name => name.trim().lower_ascii())
@@ -96,6 +103,10 @@ pub fn add_rows(edit ledger: Ledger, text: Str) -> Summary {
     add_row(edit ledger, edit index, edit summary, row) catch problem {
       fail BadRow { line: reader.line, problem }
     }
+  }
+
+  for at in accounts_before..ledger.accounts.size {
+    summary.new_suppliers.push(ledger.accounts.value_at(at).name)
   }
 
   summary

@@ -6,7 +6,8 @@ const rows = "invoice,Acme,A-1,2027-01-01,2027-01-05,100.00\ncredit,Acme,C-1,202
 
 fn ledger_with_rows() -> Ledger {
   var ledger = Ledger()
-  expect add_rows(edit ledger, header + rows) == Summary { invoices: 1, credits: 1 }
+  expect add_rows(edit ledger, header + rows)
+    == Summary { invoices: 1, credits: 1, new_suppliers: ["Acme"] }
   ledger
 }
 
@@ -16,6 +17,18 @@ test "rows that the ledger has are skipped, even once they're settled" {
   before = copy ledger
   expect add_rows(edit ledger, header + rows.replace("Acme", "ACME")) == Summary { known: 2 }
   expect ledger == before
+}
+
+test "a supplier is new once, by their first spelling, and not after being emptied" {
+  var ledger = ledger_with_rows()
+  ledger.correct("Acme", "A-1", :remove_invoice)
+  ledger.correct("Acme", "C-1", :remove_credit)
+  text = header
+    + rows.replace("Acme", " Zed ")
+    + rows
+    + rows.replace("Acme", "Bolt")
+    + rows.replace("Acme", "ZED")
+  expect add_rows(edit ledger, text).new_suppliers == ["Zed", "Bolt"]
 }
 
 test "a copy of an invoice is held, even once the first is settled" {

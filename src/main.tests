@@ -45,6 +45,8 @@ test "added invoices and credits are listed" with scenarios {
     expect payrun("add january.csv") == """
       added 5 invoices and 2 credits, and skipped 0 already known
       held a1 from Acme, which looks like A-1 from Acme
+      new supplier Acme
+      new supplier Bolt
 
       """
     expect payrun("invoices") == """
@@ -142,7 +144,12 @@ test "suppliers who are apart already take rows, and an emptied one is in nobody
         credit,Acme Limited,C-6,2026-12-13,,1.50
         """,
     )
-    expect payrun("add in.csv") == "added 3 invoices and 1 credit, and skipped 0 already known\n"
+    expect payrun("add in.csv") == """
+      added 3 invoices and 1 credit, and skipped 0 already known
+      new supplier Bolt
+      new supplier Acme Limited
+
+      """
     expect payrun("pay --dry-run") == """
       supplier   invoices  credits  payment
       Acme Ltd     251.50     0.00   251.50

@@ -14,6 +14,8 @@ pub fn imported(summary: intake.Summary) -> Text {
     text += "held {held.number} from {held.supplier}, which looks like {held.like}\n"
   }
 
+  for name in summary.new_suppliers { text += "new supplier {name}\n" }
+
   text
 }
 
