@@ -51,6 +51,7 @@ pub type Account {
   pub readonly name: Text,
   pub readonly invoices: Map<Text, Invoice>,
   pub readonly credits: Map<Text, Credit>,
+  pub readonly is_stopped: Bool = false,  // Runs leave them out.
 }
   claim every method { keeps_history(old self, self) }
 
@@ -186,6 +187,8 @@ fn Account.check_unsettled(self, number: Str) {
   invoice = @invoices.get(number) else fail CantCorrect.no_invoice
   if invoice.status is :settled(_) { fail CantCorrect.settled }
 }
+
+pub fn Account.set_stopped(edit self, is_stopped: Bool) { @is_stopped = is_stopped }
 
 pub fn Account.has_payable(self, today: Date) -> Bool {
   @invoices.any((_, invoice) => invoice.is_payable(today))

@@ -63,7 +63,8 @@ pub spec fn is_run(was: Ledger, now: Ledger, run: Run) -> Bool {
       }
 }
 
-// The run has a fair settlement for each supplier with invoices due, and leaves the others alone.
+// The run has a fair settlement for each supplier who has invoices due and isn't stopped, and
+// leaves the others alone.
 spec fn settles_all(
   was: Map<Text, Account>,
   now: Map<Text, Account>,
@@ -91,12 +92,14 @@ spec fn is_handled(
 
   if settlement is some(made) {
     made.supplier == was.name
+      and not was.is_stopped
       and account.settles_due(was.invoices, now.invoices, made.invoices, run, today)
       and account.charges_credits(was.credits, now.credits, made.credits)
       and account.is_netted(made, was.credits)
   } else {
     identical(now, was)
-      and every _, invoice in was.invoices { invoice.status is not :open or invoice.due > today }
+      and (was.is_stopped
+        or every _, invoice in was.invoices { invoice.status is not :open or invoice.due > today })
   }
 }
 
@@ -162,8 +165,14 @@ pub fn Ledger.correct(edit self, supplier: Str, number: Str, correction: Correct
   found.correct(number, correction)
 }
 
-// Settles all that's due by `today`. A run with no settlements changes nothing, and isn't recorded.
-// If this fails, some accounts may have been settled, so don't save the ledger.
+pub fn Ledger.set_stopped(edit self, supplier: Str, is_stopped: Bool) {
+  edit found = @accounts.get(@key_of(supplier)) else fail CantCorrect.no_supplier
+  found.set_stopped(is_stopped)
+}
+
+// Settles all that's due by `today`, except to those who are stopped. A run with no settlements
+// changes nothing, and isn't recorded. If this fails, some accounts may have been settled, so don't
+// save the ledger.
 pub fn Ledger.make_run(edit self, today: Date) -> Run {
   claim if succeeds { is_run(old self, self, result) and result.date == today }
 
@@ -194,7 +203,10 @@ pub fn Ledger.make_run(edit self, today: Date) -> Run {
     }
 
     spec was = supplier
-    if supplier.has_payable(today) { settlements[key] = supplier.settle(number, today) }
+    if not supplier.is_stopped and supplier.has_payable(today) {
+      settlements[key] = supplier.settle(number, today)
+    }
+
     prove is_handled(was, supplier, settlements.get(key), number, today)
   }
 

@@ -36,11 +36,17 @@ test "a total that doesn't fit is refused" {
 type Supplier = acme | bolt
 type Cents = Int where 1 <= it <= 500
 type Day = Int where 1 <= it <= 4
-type Step = invoice(Supplier, Cents, due: Day) | credit(Supplier, Cents) | run(Day)
+
+type Step =
+  | invoice(Supplier, Cents, due: Day)
+  | credit(Supplier, Cents)
+  | stop(Supplier, Bool)
+  | run(Day)
 
 // The model keeps one balance of credit for each supplier, and a list of what's unpaid.
 test "runs match a simple model" (steps: List<Step>) {
   var ledger = Ledger(), balances = [0, 0], unpaid = List<(Supplier, Text, Int, Int)>()
+  var stopped = [false, false]
   for at, step in steps {
     match step {
       :invoice(supplier, cents, due) => {
@@ -55,11 +61,17 @@ test "runs match a simple model" (steps: List<Step>) {
 
         balances[Int(supplier)] += cents
       }
+      :stop(supplier, is_stopped) => if ledger.accounts.has(supplier.name) {
+        ledger.set_stopped(supplier.name, is_stopped)
+        stopped[Int(supplier)] = is_stopped
+      }
       :run(today) => {
         run = ledger.make_run(day(today))
         var total = 0
         for supplier in Supplier.all {
-          due = unpaid.filter(item => item.0 == supplier and item.3 <= today)
+          due = unpaid.filter(
+            item => item.0 == supplier and item.3 <= today and not stopped[Int(supplier)]
+          )
           owed = due.sum(item => item.2)
           used = min(owed, balances[Int(supplier)])
           balances[Int(supplier)] -= used
@@ -72,7 +84,7 @@ test "runs match a simple model" (steps: List<Step>) {
         }
 
         expect run.total.units == total
-        unpaid.retain(item => item.3 > today)
+        unpaid.retain(item => item.3 > today or stopped[Int(item.0)])
       }
     }
   }

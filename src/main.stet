@@ -27,6 +27,8 @@ type Command =
   | approve(supplier: Text, number: Text)  // let a held or rejected invoice be paid
   | reject(supplier: Text, number: Text)  // keep an invoice from being paid
   | remove(supplier: Text, number: Text, RemoveOptions)  // take back a mistaken invoice or credit
+  | stop(supplier: Text)  // keep a supplier out of runs
+  | allow(supplier: Text)  // let a stopped supplier be paid again
   | pay(PayOptions)  // release a payment file for all that's due
   | cancel  // withdraw a run that was staged but not released
   | status  // list the runs, and whether each was released
@@ -259,14 +261,20 @@ fn run(path: Path, command: Command, edit output: Output) {
       correction: Correction = if options.credit { :remove_credit } else { :remove_invoice }
       correct(open(path, edit output), supplier, number, correction)
     }
+    :stop(supplier) => set_stopped(open(path, edit output), supplier, true)
+    :allow(supplier) => set_stopped(open(path, edit output), supplier, false)
     :pay(options) => {
       date = run_date(options)
       opened = open(path, edit output)
+      left_out = reports.left_out(opened.ledger, date)
       if options.dry_run {
         output.text = reports.preview(opened.preview(date))
       } else {
         pay(opened, date, edit output)
       }
+
+      output.text += left_out
+      if output.text.is_empty() { output.text = reports.nothing_due }
     }
     :cancel => output.text = "canceled {run_name(open(path, edit output).cancel())}\n"
     :status => output.text = reports.status(open(path, edit output))
@@ -279,15 +287,13 @@ fn correct(take opened: Books, supplier: Str, number: Str, correction: Correctio
   opened.change((edit ledger) => ledger.correct(supplier, number, correction))
 }
 
-fn pay(take opened: Books, date: Date, edit output: Output) {
-  resumed = opened.resume()
-  if resumed is some(earlier) { output.text += reports.released(earlier) }
+fn set_stopped(take opened: Books, supplier: Str, is_stopped: Bool) {
+  opened.change((edit ledger) => ledger.set_stopped(supplier, is_stopped))
+}
 
-  if opened.pay(date) is some(made) {
-    output.text += reports.released(made)
-  } else if resumed is none {
-    output.text += reports.nothing_due
-  }
+fn pay(take opened: Books, date: Date, edit output: Output) {
+  if opened.resume() is some(earlier) { output.text += reports.released(earlier) }
+  if opened.pay(date) is some(made) { output.text += reports.released(made) }
 }
 
 fn open(path: Path, edit output: Output) -> Books {

@@ -377,6 +377,84 @@ test "a dry run shows the payments, and changes nothing" with scenarios {
   })
 }
 
+test "a stopped supplier is left out of runs, with their credit, until they're allowed"
+    with scenarios {
+  with_books(() => {
+    for _ in 0..2 { expect payrun("stop BOLT") == "" }
+    left_out = "left out 40.00 due to Bolt, who is stopped\n"
+    expect payrun("{pay_january} --dry-run") == """
+      supplier  invoices  credits  payment
+      Acme        150.10    30.05   120.05
+      total                         120.05
+      {left_out}
+      """
+    expect payrun(pay_january) == "released run-000001: 120.05 in 1 payment, 1 notice\n{left_out}"
+    expect collect() == [january_file] and files_in("notices").size == 1
+    expect payrun("invoices").ends_with("Bolt,B-1,2027-01-01,2027-01-05,40.00,open,\n")
+    expect payrun("credits").ends_with("Bolt,C-1,2027-01-02,65.00,0.00,65.00\n")
+
+    for _ in 0..2 { expect payrun("allow bolt") == "" }
+    expect payrun(pay_january) == "settled run-000002 by credits alone: no file, 1 notice\n"
+    expect refusal(each("stop Cog", "allow Cog")) == "there's no such supplier"
+  })
+}
+
+test "what's left out is what's open and due, and replaces nothing is due" with scenarios {
+  with_books(() => {
+    write_file("more.csv", "{header}invoice,Acme,A-4,2027-01-05,2027-01-06,0.02\n")
+    for command in ["stop Bolt", "stop Acme", "add more.csv", "reject Acme A-2"] {
+      _ = payrun(command)
+    }
+
+    pay = each("pay", "pay --dry-run")
+    expect payrun("{pay} --date 2027-01-04") == "nothing is due\n"
+    expect payrun("{pay} --date 2027-01-07") == """
+      left out 100.12 due to Acme, who is stopped
+      left out 40.00 due to Bolt, who is stopped
+
+      """
+    expect payrun("status") == "no runs yet\n"
+  })
+}
+
+const most_money = "92233720368547758.07"
+
+test "a stopped supplier's huge invoices hold up nobody else" with scenarios {
+  with_books(() => {
+    write_file(
+      "huge.csv",
+      "{header}invoice,Cog,1,2027-01-01,2027-01-01,{most_money}\ninvoice,Cog,2,2027-01-02,2027-01-02,{most_money}\n",
+    )
+    for command in ["add huge.csv", "stop Cog"] { _ = payrun(command) }
+    expect payrun(pay_january) == """
+      released run-000001: 120.05 in 1 payment, 2 notices
+      left out 184467440737095516.14 due to Cog, who is stopped
+
+      """
+  })
+}
+
+test "an interrupted run leaves out a stopped supplier, and pay says so once" with scenarios {
+  with_books(() => {
+    _ = payrun("stop Bolt")
+    stage_without_release()
+    expect payrun(pay_january) == """
+      released run-000001: 120.05 in 1 payment, 1 notice
+      left out 40.00 due to Bolt, who is stopped
+
+      """
+  })
+}
+
+test "whatever fails, a supplier is stopped or allowed wholly or not at all" with scenarios {
+  with_books(() => {
+    _ = payrun("stop Bolt")
+    check_all_or_nothing(each("books stop Acme", "books allow Bolt"), reads: [
+      "books {pay_january} --dry-run",
+    ])
+  })
+}
+
 test "a run that pays nobody has notices and no file" with scenarios {
   with_books(() => {
     write_file("more.csv", "{header}credit,Acme,C-2,2027-01-06,,120.05\n")
@@ -801,7 +879,14 @@ test "neither a new run nor a staged one replaces an earlier file or its notices
 test "a staged run holds up every change and dry run" with scenarios {
   with_books(() => {
     stage_without_release()
-    command = each("approve Acme a1", "reject Acme A-1", "remove Acme A-1", "pay --dry-run")
+    command = each(
+      "approve Acme a1",
+      "reject Acme A-1",
+      "remove Acme A-1",
+      "stop Acme",
+      "allow Acme",
+      "pay --dry-run",
+    )
     expect refusal(command) == "run-000001 is staged, so first pay it or cancel it"
   })
 }

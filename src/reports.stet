@@ -1,6 +1,8 @@
 // What the commands print.
 import csv
+import time { Date }
 import unicode
+import ./account { Money }
 import ./books { Books }
 import ./intake
 import ./ledger { Ledger, Run, run_name }
@@ -31,7 +33,7 @@ pub fn released(run: Run) -> Text {
 }
 
 pub fn preview(run: Run) -> Text {
-  if run.settlements.is_empty() { return nothing_due }
+  if run.settlements.is_empty() { return "" }
 
   var rows: List<List<Text>> = [["supplier", "invoices", "credits", "payment"]]
   for _, made in run.settlements {
@@ -41,6 +43,29 @@ pub fn preview(run: Run) -> Text {
 
   rows.push(["total", "", "", "{run.total}"])
   unicode.format_table(rows, [:left, :right, :right, :right])
+}
+
+pub fn left_out(ledger: Ledger, today: Date) -> Text {
+  var text = ""
+  for _, account in ledger.accounts {
+    if not account.is_stopped or not account.has_payable(today) { continue }
+    due = sum_text(account.invoices, invoice => if invoice.is_payable(today) {
+      invoice.amount
+    } else {
+      0
+    })
+
+    text += "left out {due} due to {account.name}, who is stopped\n"
+  }
+
+  text
+}
+
+// The sum may be more than Money can hold, which is no reason to refuse a list or others' payments.
+fn sum_text<T>(entries: Map<Text, T>, amount_of: fn(T) -> Money) -> Text {
+  var cents: i128 = 0
+  for _, entry in entries { cents += amount_of(entry).units }
+  "{cents / 100}.{Int(cents % 100).zero_pad(2)}"
 }
 
 pub fn status(books: Books) -> Text {
