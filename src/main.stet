@@ -34,6 +34,7 @@ type Command =
   | status  // list the runs, and whether each was released
   | invoices  // list every invoice, as CSV
   | credits  // list every credit, as CSV
+  | suppliers  // list every supplier, as CSV
 
 data RemoveOptions {
   credit: Bool,  // the number is a credit's
@@ -280,6 +281,7 @@ fn run(path: Path, command: Command, edit output: Output) {
     :status => output.text = reports.status(open(path, edit output))
     :invoices => output.text = reports.invoices(open(path, edit output).ledger)
     :credits => output.text = reports.credits(open(path, edit output).ledger)
+    :suppliers => output.text = reports.suppliers(open(path, edit output).ledger)
   }
 }
 

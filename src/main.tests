@@ -431,6 +431,7 @@ test "a stopped supplier's huge invoices hold up nobody else" with scenarios {
       left out 184467440737095516.14 due to Cog, who is stopped
 
       """
+    expect payrun("suppliers").ends_with("Cog,stopped,184467440737095516.14,0.00,0.00,\n")
   })
 }
 
@@ -452,6 +453,27 @@ test "whatever fails, a supplier is stopped or allowed wholly or not at all" wit
     check_all_or_nothing(each("books stop Acme", "books allow Bolt"), reads: [
       "books {pay_january} --dry-run",
     ])
+  })
+}
+
+test "every supplier is listed with their sums, even one with no entries" with scenarios {
+  with_books(() => {
+    write_file("more.csv", "{header}invoice,\"Cog, Inc\",1,2027-01-01,2027-01-02,5\n")
+    for command in ["add more.csv", "remove 'Cog, Inc' 1", "reject Acme A-2"] {
+      _ = payrun(command)
+    }
+
+    expect payrun("suppliers") == """
+      supplier,status,open,held,credit,other_names
+      Acme,active,107.10,100.10,30.05,
+      Bolt,active,40.00,0.00,65.00,
+      "Cog, Inc",active,0.00,0.00,0.00,
+
+      """
+
+    for command in [pay_january, "stop Bolt"] { _ = payrun(command) }
+    expect payrun("suppliers").lines()[1..3]
+      == ["Acme,active,7.00,100.10,0.00,", "Bolt,stopped,0.00,0.00,25.00,"]
   })
 }
 

@@ -127,3 +127,28 @@ pub fn credits(ledger: Ledger) -> Text {
 
   sheet.take_text()
 }
+
+pub fn suppliers(ledger: Ledger) -> Text {
+  var sheet = csv.Writer.for_people(',', line_ending: :lf)
+  sheet.write_row(["supplier", "status", "open", "held", "credit", "other_names"])
+  for _, account in ledger.accounts {
+    sheet.write_row([
+      account.name,
+      if account.is_stopped { "stopped" } else { "active" },
+      sum_text(account.invoices, invoice => if invoice.status is :open {
+        invoice.amount
+      } else {
+        0
+      }),
+      sum_text(account.invoices, invoice => if invoice.status is :held(_) {
+        invoice.amount
+      } else {
+        0
+      }),
+      sum_text(account.credits, credit => credit.left()),
+      "",
+    ])
+  }
+
+  sheet.take_text()
+}
