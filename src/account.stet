@@ -5,6 +5,30 @@ import time { Date }
 pub type Money = Decimal(2)
 pub type Amount = Money where it > 0
 
+// Tells an invoice or a credit from its supplier's others. `twin` is 0, unless a join brought it to
+// a supplier who had that number already.
+pub data Id { number: Text, twin: Size = 0 }
+
+// This is how it's saved. No number has a tab.
+pub Id is Shown {
+  fn text(self) -> Text {
+    if @twin == 0 { @number } else { "{@number}\t{@twin}" }
+  }
+}
+
+pub Id is FromText {
+  fn read(text: Str) -> Id? {
+    if text.cut('\t') is (number, some(digits))
+        and digits.to_int() is some(count)
+        and Size.of(count) is some(twin) {
+      id = Id { number, twin }
+      if id.text() == text { return id }
+    }
+
+    Id { number: text }
+  }
+}
+
 // An invoice that's `held` looks like the earlier one whose number it gives.
 pub type Status = open | held(like: Text) | rejected | settled(run: Int)
 
@@ -17,8 +41,8 @@ pub data Credit { date: Date, amount: Amount, used: Money = 0 }
 // `paid` is zero if those cover the invoices.
 pub data Settlement {
   supplier: Text,
-  invoices: Map<Text, Money>,
-  credits: Map<Text, Money>,
+  invoices: Map<Id, Money>,
+  credits: Map<Id, Money>,
   paid: Money,
 }
 
@@ -46,11 +70,10 @@ pub TooLarge is Shown {
   }
 }
 
-// Invoices and credits are found by their numbers.
 pub type Account {
   pub readonly name: Text,
-  pub readonly invoices: Map<Text, Invoice>,
-  pub readonly credits: Map<Text, Credit>,
+  pub readonly invoices: Map<Id, Invoice>,
+  pub readonly credits: Map<Id, Credit>,
   pub readonly is_stopped: Bool = false,  // Runs leave them out.
 }
   claim every method { keeps_history(old self, self) }
@@ -59,12 +82,12 @@ pub Account is Json
 
 // A settled invoice stays as it is, and what's been used of a credit is never given back.
 pub spec fn keeps_history(was: Account, now: Account) -> Bool {
-  (every number, invoice in was.invoices {
-    if invoice.status is :settled(_) { now.invoices.get(number) == invoice }
+  (every id, invoice in was.invoices {
+    if invoice.status is :settled(_) { now.invoices.get(id) == invoice }
   })
-    and (every number, credit in was.credits {
+    and (every id, credit in was.credits {
       if credit.used > 0 {
-        now.credits.get(number) is some(kept)
+        now.credits.get(id) is some(kept)
           and kept.amount == credit.amount
           and kept.used >= credit.used
       }
@@ -73,48 +96,47 @@ pub spec fn keeps_history(was: Account, now: Account) -> Bool {
 
 // `due` has just the invoices that were open and due, and those are now settled in `run`.
 pub spec fn settles_due(
-  was: Map<Text, Invoice>,
-  now: Map<Text, Invoice>,
-  due: Map<Text, Money>,
+  was: Map<Id, Invoice>,
+  now: Map<Id, Invoice>,
+  due: Map<Id, Money>,
   run: Int,
   today: Date,
 ) -> Bool {
-  every number: Text {
-    if was.get(number) is some(invoice) and invoice.status is :open and invoice.due <= today {
-      due.get(number) == invoice.amount
-        and now.get(number) == Invoice { ..invoice, status: :settled(run) }
+  every id: Id {
+    if was.get(id) is some(invoice) and invoice.status is :open and invoice.due <= today {
+      due.get(id) == invoice.amount and now.get(id) == Invoice { ..invoice, status: :settled(run) }
     } else {
-      not due.has(number) and now.get(number) == was.get(number)
+      not due.has(id) and now.get(id) == was.get(id)
     }
   }
 }
 
 // Each credit is charged with just what's taken from it, which is no more than it had left.
 pub spec fn charges_credits(
-  was: Map<Text, Credit>,
-  now: Map<Text, Credit>,
-  taken: Map<Text, Money>,
+  was: Map<Id, Credit>,
+  now: Map<Id, Credit>,
+  taken: Map<Id, Money>,
 ) -> Bool {
-  every number: Text {
-    if was.get(number) is some(credit) {
-      part = taken.get(number) else 0
+  every id: Id {
+    if was.get(id) is some(credit) {
+      part = taken.get(id) else 0
       0 <= part <= credit.amount - credit.used
-        and now.get(number) is some(charged)
+        and now.get(id) is some(charged)
         and charged.amount == credit.amount
         and charged.used == credit.used + part
     } else {
-      not taken.has(number) and not now.has(number)
+      not taken.has(id) and not now.has(id)
     }
   }
 }
 
-pub spec fn unused(credits: Map<Text, Credit>) -> Money {
+pub spec fn unused(credits: Map<Id, Credit>) -> Money {
   credits.values().sum(credit => credit.amount - credit.used)
 }
 
 // The payment is the invoices less the credits that it lists. It's also the invoices less all the
 // credit that the supplier had, or nothing if that covers them.
-pub spec fn is_netted(settlement: Settlement, credits: Map<Text, Credit>) -> Bool {
+pub spec fn is_netted(settlement: Settlement, credits: Map<Id, Credit>) -> Bool {
   owed = settlement.invoices.values().sum()
   settlement.paid == owed - settlement.credits.values().sum()
     and settlement.paid == max(owed - unused(credits), 0)
@@ -129,62 +151,62 @@ pub fn Invoice.is_payable(self, today: Date) -> Bool { @status is :open and @due
 pub fn Credit.left(self) -> Money { @amount - @used }
 
 pub fn Account.add_invoice(edit self, number: Str, invoice: Invoice) {
-  require not @invoices.has(number)
+  require not @invoices.has(Id { number })
 
-  @invoices[number] = invoice
+  @invoices[Id { number }] = invoice
 }
 
 pub fn Account.add_credit(edit self, number: Str, credit: Credit) {
-  require not @credits.has(number)
+  require not @credits.has(Id { number })
 
-  @credits[number] = credit
+  @credits[Id { number }] = credit
 }
 
-pub fn Account.correct(edit self, number: Str, correction: Correction) {
+pub fn Account.correct(edit self, id: Id, correction: Correction) {
   // Nothing but its own approval lets a held invoice be paid.
   claim every other, invoice in @invoices {
     if invoice.status is :open and (old @invoices).get(other) != invoice {
-      other == number and correction is :approve
+      other == id and correction is :approve
     }
   }
 
   claim if fails { identical(self, old self) }
   claim if succeeds {
     match correction {
-      :approve => @invoices.get(number)?.status == :open
-      :reject => @invoices.get(number)?.status == :rejected
-      :remove_invoice => not @invoices.has(number)
-      :remove_credit => not @credits.has(number)
+      :approve => @invoices.get(id)?.status == :open
+      :reject => @invoices.get(id)?.status == :rejected
+      :remove_invoice => not @invoices.has(id)
+      :remove_credit => not @credits.has(id)
     }
   }
 
   // It changes nothing else, not even a credit that has the invoice's number.
-  claim every other: Text {
+  claim every other: Id {
     (@invoices.get(other) == (old @invoices).get(other)
-        or (other == number and correction is not :remove_credit))
+        or (other == id and correction is not :remove_credit))
       and (@credits.get(other) == (old @credits).get(other)
-        or (other == number and correction is :remove_credit))
+        or (other == id and correction is :remove_credit))
   }
 
   match correction {
     :approve | :reject => {
-      @check_unsettled(number)
-      @invoices[number].status = if correction is :approve { :open } else { :rejected }
+      @check_unsettled(id)
+      @invoices[id].status = if correction is :approve { :open } else { :rejected }
     }
     :remove_invoice => {
-      @check_unsettled(number)
-      @invoices.retain((other, _) => other != number)
+      @check_unsettled(id)
+      @invoices.retain((other, _) => other != id)
     }
     :remove_credit => {
-      credit = @credits.get(number) else fail CantCorrect.no_credit
+      credit = @credits.get(id) else fail CantCorrect.no_credit
       if credit.used > 0 { fail CantCorrect.used }
-      @credits.retain((other, _) => other != number)
+      @credits.retain((other, _) => other != id)
     }
   }
 }
 
-fn Account.check_unsettled(self, number: Str) {
-  invoice = @invoices.get(number) else fail CantCorrect.no_invoice
+fn Account.check_unsettled(self, id: Id) {
+  invoice = @invoices.get(id) else fail CantCorrect.no_invoice
   if invoice.status is :settled(_) { fail CantCorrect.settled }
 }
 
@@ -213,13 +235,13 @@ pub fn Account.settle(edit self, run: Int, today: Date) -> Settlement {
 }
 
 // Marks each payable invoice as settled, and returns their amounts.
-fn settle_due(edit invoices: Map<Text, Invoice>, run: Int, today: Date) -> Map<Text, Money> {
+fn settle_due(edit invoices: Map<Id, Invoice>, run: Int, today: Date) -> Map<Id, Money> {
   claim settles_due(old invoices, invoices, result, run, today)
   claim every _, amount in result { amount > 0 }
 
-  var due = Map<Text, Money>()
-  for number, edit invoice in invoices {
-    invariant every key: Text {
+  var due = Map<Id, Money>()
+  for id, edit invoice in invoices {
+    invariant every key: Id {
       if not _rest.has(key) and (old invoices).get(key) is some(was) and was.is_payable(today) {
         due.get(key) == was.amount
       } else {
@@ -228,7 +250,7 @@ fn settle_due(edit invoices: Map<Text, Invoice>, run: Int, today: Date) -> Map<T
     }
 
     if invoice.is_payable(today) {
-      due[number] = invoice.amount
+      due[id] = invoice.amount
       invoice.status = :settled(run)
     }
   }
@@ -236,7 +258,7 @@ fn settle_due(edit invoices: Map<Text, Invoice>, run: Int, today: Date) -> Map<T
   due
 }
 
-fn total_of(amounts: Map<Text, Money>) -> Money {
+fn total_of(amounts: Map<Id, Money>) -> Money {
   claim if succeeds { result == amounts.values().sum() }
 
   var total: Money = 0
@@ -246,17 +268,17 @@ fn total_of(amounts: Map<Text, Money>) -> Money {
 
 // Sets credits against `owed` in the order that they were added. Returns the part of each that it
 // used, and what's still owed.
-fn use_credits(edit credits: Map<Text, Credit>, owed: Money) -> (Map<Text, Money>, Money) {
+fn use_credits(edit credits: Map<Id, Credit>, owed: Money) -> (Map<Id, Money>, Money) {
   require owed >= 0
   claim charges_credits(old credits, credits, result.0)
   claim result.1 == owed - result.0.values().sum()
   claim result.1 == max(owed - unused(old credits), 0)
 
-  var taken = Map<Text, Money>(), rest = owed
-  for number, edit credit in credits {
+  var taken = Map<Id, Money>(), rest = owed
+  for id, edit credit in credits {
     part = min(credit.left(), rest)
     if part > 0 {
-      taken[number] = part
+      taken[id] = part
       credit.used += part
       rest -= part
     }

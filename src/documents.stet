@@ -21,12 +21,12 @@ pub fn payment_file(run: Run) -> Text? {
     if made.paid == 0 { continue }
     reference = reference_of(run, at)
     file.write_row(["payment", reference, "{run.date}", made.supplier, "", "{made.paid}"])
-    for number, amount in made.invoices {
-      file.write_row(["invoice", reference, "", made.supplier, number, "{amount}"])
+    for id, amount in made.invoices {
+      file.write_row(["invoice", reference, "", made.supplier, id.number, "{amount}"])
     }
 
-    for number, amount in made.credits {
-      file.write_row(["credit", reference, "", made.supplier, number, "{-amount}"])
+    for id, amount in made.credits {
+      file.write_row(["credit", reference, "", made.supplier, id.number, "{-amount}"])
     }
   }
 
@@ -63,8 +63,8 @@ fn label(supplier: Str) -> Text {
 
 fn notice_text(run: Run, reference: Str, made: Settlement) -> Text {
   var rows = List<List<Text>>()
-  for number, amount in made.invoices { rows.push(["Invoice {number}", "{amount}"]) }
-  for number, amount in made.credits { rows.push(["Credit {number}", "{-amount}"]) }
+  for id, amount in made.invoices { rows.push(["Invoice {id.number}", "{amount}"]) }
+  for id, amount in made.credits { rows.push(["Credit {id.number}", "{-amount}"]) }
   rows.push(["Amount paid", "{made.paid}"])
 
   var text = "Payment notice {reference}\nTo: {made.supplier}\nDate: {run.date}\n\n"

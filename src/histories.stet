@@ -19,10 +19,10 @@ spec fn follows(was: Ledger, now: Version) -> Bool {
 }
 
 // 1 if this version's run lists the invoice, and otherwise 0.
-spec fn times_listed(version: Version, supplier: Text, number: Text) -> Int {
+spec fn times_listed(version: Version, supplier: Text, id: Id) -> Int {
   if version.run is some(run)
       and run.settlements.get(supplier) is some(made)
-      and made.invoices.has(number) {
+      and made.invoices.has(id) {
     1
   } else {
     0
@@ -30,45 +30,45 @@ spec fn times_listed(version: Version, supplier: Text, number: Text) -> Int {
 }
 
 // How much of the credit this version's run lists.
-spec fn part_listed(version: Version, supplier: Text, number: Text) -> Money {
+spec fn part_listed(version: Version, supplier: Text, id: Id) -> Money {
   run = version.run else return 0
   made = run.settlements.get(supplier) else return 0
-  made.credits.get(number) else 0
+  made.credits.get(id) else 0
 }
 
-spec fn is_settled(ledger: Ledger, supplier: Text, number: Text) -> Bool {
+spec fn is_settled(ledger: Ledger, supplier: Text, id: Id) -> Bool {
   ledger.accounts.get(supplier) is some(found)
-    and found.invoices.get(number) is some(invoice)
+    and found.invoices.get(id) is some(invoice)
     and invoice.status is :settled(_)
 }
 
-spec fn credit_in(ledger: Ledger, supplier: Text, number: Text) -> Credit? {
-  (try ledger.accounts.get(supplier)).credits.get(number)
+spec fn credit_in(ledger: Ledger, supplier: Text, id: Id) -> Credit? {
+  (try ledger.accounts.get(supplier)).credits.get(id)
 }
 
 // No invoice is in two runs, however many there are and whatever is done between them.
-pub proof fn invoice_is_listed_once(versions: [Version], supplier: Text, number: Text) {
+pub proof fn invoice_is_listed_once(versions: [Version], supplier: Text, id: Id) {
   require versions.size > 0, is_history(versions)
-  claim versions[1..].sum(version => times_listed(version, supplier, number))
-    <= if is_settled(versions[versions.size - 1].ledger, supplier, number) { 1 } else { 0 }
+  claim versions[1..].sum(version => times_listed(version, supplier, id))
+    <= if is_settled(versions[versions.size - 1].ledger, supplier, id) { 1 } else { 0 }
 
   if versions.size > 1 {
-    invoice_is_listed_once(versions[..versions.size - 1], supplier, number)
+    invoice_is_listed_once(versions[..versions.size - 1], supplier, id)
   }
 }
 
 // All that the runs take from a credit adds up to no more than its amount.
-pub proof fn credit_is_never_overdrawn(versions: [Version], supplier: Text, number: Text) {
+pub proof fn credit_is_never_overdrawn(versions: [Version], supplier: Text, id: Id) {
   require versions.size > 0, is_history(versions)
 
-  spec taken = versions[1..].sum(version => part_listed(version, supplier, number))
-  claim if credit_in(versions[versions.size - 1].ledger, supplier, number) is some(credit) {
+  spec taken = versions[1..].sum(version => part_listed(version, supplier, id))
+  claim if credit_in(versions[versions.size - 1].ledger, supplier, id) is some(credit) {
     taken <= credit.used <= credit.amount
   } else {
     taken <= 0
   }
 
   if versions.size > 1 {
-    credit_is_never_overdrawn(versions[..versions.size - 1], supplier, number)
+    credit_is_never_overdrawn(versions[..versions.size - 1], supplier, id)
   }
 }

@@ -130,19 +130,19 @@ fn index_of(ledger: Ledger) -> Index {
 
     if supplier.has_entries() { _ = index.add_supplier(supplier.name) }
 
-    for number, invoice in supplier.invoices {
+    for id, invoice in supplier.invoices {
       _ = index.add_invoice(Document {
         supplier: supplier.name,
-        number,
+        number: id.number,
         date: invoice.date,
         amount: invoice.amount,
       })
     }
 
-    for number, credit in supplier.credits {
+    for id, credit in supplier.credits {
       _ = index.add_credit(Document {
         supplier: supplier.name,
-        number,
+        number: id.number,
         date: credit.date,
         amount: credit.amount,
       })

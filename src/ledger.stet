@@ -4,7 +4,9 @@ part histories
 import json { Json }
 import time { Date }
 import unicode
-import ./account { Account, CantCorrect, Correction, Credit, Invoice, Money, Settlement, TooLarge }
+import ./account {
+  Account, CantCorrect, Correction, Credit, Id, Invoice, Money, Settlement, TooLarge,
+}
 
 // `settlements` has the suppliers that had invoices due, by their keys.
 pub data Run { number: Int, date: Date, settlements: Map<Text, Settlement>, total: Money }
@@ -33,8 +35,8 @@ pub spec fn only_edits(was: Ledger, now: Ledger) -> Bool {
 pub spec fn only_adds(was: Ledger, now: Ledger) -> Bool {
   identical(now.runs, was.runs) and every key, before in was.accounts {
     now.accounts.get(key) is some(after)
-      and (every number, invoice in before.invoices { after.invoices.get(number) == invoice })
-      and (every number, credit in before.credits { after.credits.get(number) == credit })
+      and (every id, invoice in before.invoices { after.invoices.get(id) == invoice })
+      and (every id, credit in before.credits { after.credits.get(id) == credit })
   }
 }
 
@@ -133,11 +135,11 @@ pub fn Ledger.last_release(self) -> Int? { (try @runs.find_last_where(run => run
 pub fn Ledger.account(self, supplier: Str) -> read Account? { @accounts.get(@key_of(supplier)) }
 
 pub fn Ledger.invoice(self, supplier: Str, number: Str) -> read Invoice? {
-  (try @account(supplier)).invoices.get(number)
+  (try @account(supplier)).invoices.get(Id { number })
 }
 
 pub fn Ledger.credit(self, supplier: Str, number: Str) -> read Credit? {
-  (try @account(supplier)).credits.get(number)
+  (try @account(supplier)).credits.get(Id { number })
 }
 
 pub fn Ledger.add_invoice(edit self, supplier: Str, number: Str, invoice: Invoice) {
@@ -155,14 +157,12 @@ pub fn Ledger.add_credit(edit self, supplier: Str, number: Str, credit: Credit) 
 }
 
 pub fn Ledger.correct(edit self, supplier: Str, number: Str, correction: Correction) {
-  claim before Account.correct(_, given_number, given) {
-    given_number == number and given == correction
-  }
+  claim before Account.correct(_, id, given) { id == Id { number } and given == correction }
 
   claim if succeeds { Account.correct returned _ }
 
   edit found = @accounts.get(@key_of(supplier)) else fail CantCorrect.no_supplier
-  found.correct(number, correction)
+  found.correct(Id { number }, correction)
 }
 
 pub fn Ledger.set_stopped(edit self, supplier: Str, is_stopped: Bool) {

@@ -79,7 +79,7 @@ test "runs match a simple model" (steps: List<Step>) {
 
           expect run.settlements.has(supplier.name) == (due.size > 0)
           made = run.settlements.get(supplier.name) else continue
-          expect made.invoices.keys() == due.map(item => item.1)
+          expect made.invoices.map((id, _) => id.number) == due.map(item => item.1)
           expect made.credits.values().sum().units == used and made.paid.units == owed - used
         }
 

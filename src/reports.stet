@@ -2,7 +2,7 @@
 import csv
 import time { Date }
 import unicode
-import ./account { Money }
+import ./account { Id, Money }
 import ./books { Books }
 import ./intake
 import ./ledger { Ledger, Run, run_name }
@@ -62,7 +62,7 @@ pub fn left_out(ledger: Ledger, today: Date) -> Text {
 }
 
 // The sum may be more than Money can hold, which is no reason to refuse a list or others' payments.
-fn sum_text<T>(entries: Map<Text, T>, amount_of: fn(T) -> Money) -> Text {
+fn sum_text<T>(entries: Map<Id, T>, amount_of: fn(T) -> Money) -> Text {
   var cents: i128 = 0
   for _, entry in entries { cents += amount_of(entry).units }
   "{cents / 100}.{Int(cents % 100).zero_pad(2)}"
@@ -86,7 +86,7 @@ pub fn invoices(ledger: Ledger) -> Text {
   var sheet = csv.Writer.for_people(',', line_ending: :lf)
   sheet.write_row(["supplier", "number", "date", "due", "amount", "status", "detail"])
   for _, account in ledger.accounts {
-    for number, invoice in account.invoices {
+    for id, invoice in account.invoices {
       (status, detail): (Text, Text) = match invoice.status {
         :open => ("open", "")
         :held(like) => ("held", "looks like {like}")
@@ -96,7 +96,7 @@ pub fn invoices(ledger: Ledger) -> Text {
 
       sheet.write_row([
         account.name,
-        number,
+        id.number,
         "{invoice.date}",
         "{invoice.due}",
         "{invoice.amount}",
@@ -113,10 +113,10 @@ pub fn credits(ledger: Ledger) -> Text {
   var sheet = csv.Writer.for_people(',', line_ending: :lf)
   sheet.write_row(["supplier", "number", "date", "amount", "used", "left"])
   for _, account in ledger.accounts {
-    for number, credit in account.credits {
+    for id, credit in account.credits {
       sheet.write_row([
         account.name,
-        number,
+        id.number,
         "{credit.date}",
         "{credit.amount}",
         "{credit.used}",
