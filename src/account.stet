@@ -1,12 +1,14 @@
 // One supplier's invoices and credits, and how a run nets them against each other.
 import json { Json }
+import system
 import time { Date }
 
 pub type Money = Decimal(2)
 pub type Amount = Money where it > 0
 
 // Tells an invoice or a credit from its supplier's others. `twin` is 0, unless a join brought it to
-// a supplier who had that number already.
+// a supplier who had that number already. It's then the place, counting from 1, of the one of their
+// other names that it came under.
 pub data Id { number: Text, twin: Size = 0 }
 
 // This is how it's saved. No number has a tab.
@@ -61,6 +63,20 @@ pub CantCorrect is Shown {
   fn text(self) -> LogLine { @reason }
 }
 
+// Both sides of a join have this number, and it's still in use on one of them.
+pub type SameNumber = invoice(Text) | credit(Text)
+
+pub SameNumber is Shown {
+  fn text(self) -> LogLine {
+    reason: Text = match self {
+      :invoice(number) => "both have invoice {number}, so first remove one that isn't settled"
+      :credit(number) => "both have credit {number}, so first remove one that hasn't been used"
+    }
+
+    "{system.unquoted_line(reason)}"
+  }
+}
+
 // A run's amounts add up to more than Money can hold.
 pub data TooLarge {}
 
@@ -74,7 +90,8 @@ pub type Account {
   pub readonly name: Text,
   pub readonly invoices: Map<Id, Invoice>,
   pub readonly credits: Map<Id, Credit>,
-  pub readonly is_stopped: Bool = false,  // Runs leave them out.
+  pub readonly is_stopped: Bool = false,      // Runs leave them out.
+  pub readonly other_names: List<Text> = [],  // Those that were joined to them.
 }
   claim every method { keeps_history(old self, self) }
 
@@ -144,11 +161,32 @@ pub spec fn is_netted(settlement: Settlement, credits: Map<Id, Credit>) -> Bool 
 
 pub fn Account.new(name: Str) -> Account { Account { name, invoices: Map(), credits: Map() } }
 
+pub fn Account.names(self) -> List<Text> { [@name] + @other_names }
+
 pub fn Account.has_entries(self) -> Bool { not @invoices.is_empty() or not @credits.is_empty() }
 
 pub fn Invoice.is_payable(self, today: Date) -> Bool { @status is :open and @due <= today }
 
+pub fn Invoice.is_settled(self) -> Bool { @status is :settled(_) }
+
 pub fn Credit.left(self) -> Money { @amount - @used }
+
+// Whether an invoice with this number matches, be it the first or a twin.
+pub fn Account.any_invoice(self, number: Str, matches: fn(Invoice) -> Bool) -> Bool {
+  any_twin(@invoices, number, @other_names.size, matches)
+}
+
+pub fn Account.any_credit(self, number: Str, matches: fn(Credit) -> Bool) -> Bool {
+  any_twin(@credits, number, @other_names.size, matches)
+}
+
+fn any_twin<T>(entries: Map<Id, T>, number: Str, last: Size, matches: fn(T) -> Bool) -> Bool {
+  for twin in 0..=last {
+    if entries.get(Id { number, twin }) is some(entry) and matches(entry) { return true }
+  }
+
+  false
+}
 
 pub fn Account.add_invoice(edit self, number: Str, invoice: Invoice) {
   require not @invoices.has(Id { number })
@@ -211,6 +249,38 @@ fn Account.check_unsettled(self, id: Id) {
 }
 
 pub fn Account.set_stopped(edit self, is_stopped: Bool) { @is_stopped = is_stopped }
+
+// Takes in another supplier's names, invoices and credits, after its own.
+pub fn Account.join(edit self, other: Account) {
+  for id, theirs in other.invoices {
+    if @invoices.get(id) is some(ours) and not (ours.is_settled() and theirs.is_settled()) {
+      fail SameNumber.invoice(id.number)
+    }
+  }
+
+  for id, theirs in other.credits {
+    if @credits.get(id) is some(ours) and (ours.left() > 0 or theirs.left() > 0) {
+      fail SameNumber.credit(id.number)
+    }
+  }
+
+  names = @other_names.size + 1
+  take_in(edit @invoices, other.invoices, names)
+  take_in(edit @credits, other.credits, names)
+  @other_names += other.names()
+  @is_stopped = @is_stopped or other.is_stopped
+}
+
+// The other side's names follow our `names`, so that's how far its twins move along.
+fn take_in<T: Copy>(edit ours: Map<Id, T>, theirs: Map<Id, T>, names: Size) {
+  from theirs
+
+  for id, entry in theirs {
+    joined = if id.twin == 0 and not ours.has(id) { id } else { Id { ..id, twin: id.twin + names } }
+    if ours.has(joined) { panic("no twin is further along than its supplier's names") }
+    ours[joined] = entry
+  }
+}
 
 pub fn Account.has_payable(self, today: Date) -> Bool {
   @invoices.any((_, invoice) => invoice.is_payable(today))

@@ -4,8 +4,9 @@ import unicode
 import ./account { Money }
 import ./ledger
 
-// The parts of an invoice or a credit that a copy would be likely to share.
-pub data Document { supplier: Text, number: Text, date: Date, amount: Money }
+// The parts of an invoice or a credit that a copy would be likely to share. It's compared as one of
+// the `account` with that name, and shown as from `supplier`, which may be another of their names.
+pub data Document { account: Text, supplier: Text, number: Text, date: Date, amount: Money }
 
 // Two documents look alike if they share a mark.
 type Mark =
@@ -24,7 +25,7 @@ pub fn Index.new() -> Index { Index {} }
 
 // Remembers the invoice, and names an earlier one that it looks like.
 pub fn Index.add_invoice(edit self, invoice: Document) -> Text? {
-  supplier = ledger.supplier_key(invoice.supplier)
+  supplier = ledger.supplier_key(invoice.account)
   var marks: List<Mark> = [:day(supplier, invoice.date, invoice.amount)]
   for number in loose_forms(invoice.number) {
     marks.push(:number(supplier, number))
@@ -39,7 +40,7 @@ pub fn Index.add_invoice(edit self, invoice: Document) -> Text? {
 // Remembers the credit, and names an earlier one that it looks like. That takes a closer match than
 // for an invoice, since such a credit is refused and not held.
 pub fn Index.add_credit(edit self, credit: Document) -> Text? {
-  supplier = ledger.supplier_key(credit.supplier)
+  supplier = ledger.supplier_key(credit.account)
   @add(
     credit,
     loose_forms(credit.number).map(number => Mark.credit(supplier, number, credit.amount)),

@@ -3,7 +3,7 @@ import csv
 import system
 import time { Date }
 import unicode
-import ./account { Amount, Credit, Invoice, Money }
+import ./account { Account, Amount, Credit, Id, Invoice, Money }
 import ./duplicates { Document, Index, bare_name }
 import ./ledger { Ledger, only_adds }
 
@@ -132,6 +132,7 @@ fn index_of(ledger: Ledger) -> Index {
 
     for id, invoice in supplier.invoices {
       _ = index.add_invoice(Document {
+        account: supplier.name,
         supplier: supplier.name,
         number: id.number,
         date: invoice.date,
@@ -141,6 +142,7 @@ fn index_of(ledger: Ledger) -> Index {
 
     for id, credit in supplier.credits {
       _ = index.add_credit(Document {
+        account: supplier.name,
         supplier: supplier.name,
         number: id.number,
         date: credit.date,
@@ -163,14 +165,22 @@ fn add_row(edit ledger: Ledger, edit index: Index, edit summary: Summary, row: R
   supplier = checked_name(row.supplier)
   number = checked_name(row.number)
   amount = Amount.of(row.amount) else fail Problem.not_positive
-  document = Document { supplier, number, date: row.date, amount }
-  check_supplier(ledger, edit index, supplier)
+  unopened = Account(supplier)
+  found = ledger.account(supplier) else unopened
+  document = Document { account: found.name, supplier, number, date: row.date, amount }
+  check_supplier(found, edit index)
 
   match row.kind {
     :invoice => {
       due = row.due else fail Problem.no_due_date
-      if ledger.invoice(supplier, number) is some(had) {
-        if (had.date, had.due, had.amount) != (row.date, due, amount) { fail Problem.conflict }
+      if found.invoices.has(Id { number }) {
+        if not found.any_invoice(
+          number,
+          had => (had.date, had.due, had.amount) == (row.date, due, amount),
+        ) {
+          fail Problem.conflict
+        }
+
         summary.known += 1
         return
       }
@@ -185,8 +195,11 @@ fn add_row(edit ledger: Ledger, edit index: Index, edit summary: Summary, row: R
       summary.invoices += 1
     }
     :credit => {
-      if ledger.credit(supplier, number) is some(had) {
-        if (had.date, had.amount) != (row.date, amount) { fail Problem.conflict }
+      if found.credits.has(Id { number }) {
+        if not found.any_credit(number, had => (had.date, had.amount) == (row.date, amount)) {
+          fail Problem.conflict
+        }
+
         summary.known += 1
         return
       }
@@ -199,24 +212,15 @@ fn add_row(edit ledger: Ledger, edit index: Index, edit summary: Summary, row: R
 }
 
 // Refuses a supplier's first entry if another supplier's name is nearly theirs.
-fn check_supplier(ledger: Ledger, edit index: Index, supplier: Str) {
+fn check_supplier(supplier: Account, edit index: Index) {
   claim every bare, _ in (old index).suppliers { index.suppliers.has(bare) }
-  claim if succeeds and not has_entries(ledger, ledger.key_of(supplier)) {
-    bare = if ledger.accounts.get(ledger.key_of(supplier)) is some(had) {
-      bare_name(had.name)
-    } else {
-      bare_name(supplier)
-    }
-
+  claim if succeeds and not supplier.has_entries() {
+    bare = bare_name(supplier.name)
     index.suppliers.has(bare) and not (old index).suppliers.has(bare)
   }
 
-  found = ledger.account(supplier)
-  if found is some(account) and account.has_entries() { return }
-
-  // An account that's been emptied keeps its name.
-  name = if found is some(emptied) { emptied.name[..] } else { supplier }
-  if index.add_supplier(name) is some(other) { fail Problem.like_supplier(other) }
+  if supplier.has_entries() { return }
+  if index.add_supplier(supplier.name) is some(other) { fail Problem.like_supplier(other) }
 }
 
 // A line break in a name could forge a line of a notice.

@@ -4,6 +4,14 @@ import ./helpers { chars_where }
 const header = "kind,supplier,number,date,due,amount\n"
 const rows = "invoice,Acme,A-1,2027-01-01,2027-01-05,100.00\ncredit,Acme,C-1,2027-01-02,,30\n"
 
+fn Ledger.invoice(self, supplier: Str, number: Str) -> read Invoice? {
+  (try @account(supplier)).invoices.get(Id { number })
+}
+
+fn Ledger.credit(self, supplier: Str, number: Str) -> read Credit? {
+  (try @account(supplier)).credits.get(Id { number })
+}
+
 fn ledger_with_rows() -> Ledger {
   var ledger = Ledger()
   expect add_rows(edit ledger, header + rows)
@@ -37,6 +45,42 @@ test "a copy of an invoice is held, even once the first is settled" {
   summary = add_rows(edit ledger, header + "invoice,Acme,a 001,2027-01-03,2027-01-05,90\n")
   expect summary.held == [Held { supplier: "Acme", number: "a 001", like: "A-1 from Acme" }]
   expect ledger.invoice("Acme", "a 001")?.status == :held("A-1 from Acme")
+}
+
+test "however often suppliers are joined, each entry is known under each name" {
+  var ledger = Ledger()
+  names: List<Text> = ["Acme", "Bolt", "Cog", "Dyn"]
+  for at, name in names {
+    _ = add_rows(edit ledger, header + rows.replace("Acme", name).replace("01-0", "0{at + 1}-0"))
+  }
+
+  _ = ledger.make_run(Date { year: 2027, month: 5, day: 1 })
+  ledger.join("Bolt", "Acme")
+  ledger.join("Dyn", "Cog")
+  ledger.join("Eel", each("Acme", "Dyn"))
+  if each(true, false) { ledger.join("dyn", "bolt") } else { ledger.join("bolt", "dyn") }
+
+  for name in names + ["EEL"] {
+    for month in 1..=4 {
+      text = header + rows.replace("Acme", name).replace("01-0", "0{month}-0")
+      expect add_rows(edit ledger, text) == Summary { known: 2 }
+    }
+
+    for row in rows.replace("Acme", name).replace("01-0", "05-0").lines() {
+      expect add_rows(edit ledger, header + row) fails BadRow { problem: :conflict, .. }
+    }
+  }
+}
+
+test "a copy is noticed under another of its supplier's names" {
+  var ledger = ledger_with_rows()
+  ledger.join("Zed", "Acme")
+  summary = add_rows(edit ledger, header + "invoice,ZED,a 001,2027-01-03,2027-01-05,90")
+  expect summary.held == [Held { supplier: "ZED", number: "a 001", like: "A-1 from Acme" }]
+  expect add_rows(edit ledger, header + "credit,Zed,c01,2027-01-03,,30") fails BadRow {
+    line: 2,
+    problem: :like_credit("C-1 from Acme"),
+  }
 }
 
 table Copy       | row: Str {

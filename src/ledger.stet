@@ -15,7 +15,11 @@ pub data Run { number: Int, date: Date, settlements: Map<Text, Settlement>, tota
 pub data PastRun { date: Date, total: Money }
 
 // Accounts are found by `key_of`.
-pub type Ledger { pub readonly accounts: Map<Text, Account>, pub readonly runs: List<PastRun> }
+pub type Ledger {
+  pub readonly accounts: Map<Text, Account>,
+  pub readonly runs: List<PastRun>,
+  joined: Map<Text, Text> = Map(),  // For the key of each other name, its supplier's.
+}
   claim every method { keeps_histories(old self, self) }
 
 pub Ledger is Json { is_saved = true }
@@ -120,7 +124,13 @@ pub fn supplier_key(name: Str) -> Text {
 // The spelling that opened it still has to find it, or its credits would go unused.
 pub fn Ledger.key_of(self, supplier: Str) -> Text {
   literal = unicode.name_key(supplier).words().list().join(" ")
-  if @accounts.has(literal) { literal } else { supplier_key(supplier) }
+  key = if @accounts.has(literal) or @joined.has(literal) {
+    literal
+  } else {
+    supplier_key(supplier)
+  }
+
+  @joined.get(key) else key
 }
 
 pub fn run_name(number: Int) -> Text { "run-{number.zero_pad(6)}" }
@@ -133,14 +143,6 @@ pub fn Ledger.next_run(self) -> Int { @runs.size + 1 }
 pub fn Ledger.last_release(self) -> Int? { (try @runs.find_last_where(run => run.total > 0)) + 1 }
 
 pub fn Ledger.account(self, supplier: Str) -> read Account? { @accounts.get(@key_of(supplier)) }
-
-pub fn Ledger.invoice(self, supplier: Str, number: Str) -> read Invoice? {
-  (try @account(supplier)).invoices.get(Id { number })
-}
-
-pub fn Ledger.credit(self, supplier: Str, number: Str) -> read Credit? {
-  (try @account(supplier)).credits.get(Id { number })
-}
 
 pub fn Ledger.add_invoice(edit self, supplier: Str, number: Str, invoice: Invoice) {
   claim adds_to(old self, self, (old self).key_of(supplier), supplier)
@@ -168,6 +170,22 @@ pub fn Ledger.correct(edit self, supplier: Str, number: Str, correction: Correct
 pub fn Ledger.set_stopped(edit self, supplier: Str, is_stopped: Bool) {
   edit found = @accounts.get(@key_of(supplier)) else fail CantCorrect.no_supplier
   found.set_stopped(is_stopped)
+}
+
+// Makes `other`, who may have no account, one with `supplier`.
+pub fn Ledger.join(edit self, other: Str, supplier: Str) {
+  require @accounts.has(@key_of(supplier)), @key_of(other) != @key_of(supplier)
+
+  from = @key_of(other)
+  into = @key_of(supplier)
+  joining = @accounts.get(from) else Account(other)
+  @accounts[into].join(joining)
+  @accounts.retain((key, _) => key != from)
+  for _, edit key in @joined {
+    if key == from { key = into }
+  }
+
+  @joined[from] = into
 }
 
 // Settles all that's due by `today`, except to those who are stopped. A run with no settlements

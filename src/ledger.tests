@@ -19,6 +19,19 @@ test "a supplier's credits don't reach another's invoices" {
   expect run.number == 1 and run.total == 70
 }
 
+test "joined suppliers share their credits, and have the name and place of the second" {
+  var ledger = Ledger()
+  ledger.add_credit("COG", "C", Credit { date: day(1), amount: 30 })
+  ledger.add_invoice("COG", "1", invoice_due(5, 5))
+  ledger.add_invoice("Bolt", "1", invoice_due(5, 70))
+  ledger.add_invoice("Cog Ltd", "2", invoice_due(5, 100))
+  ledger.join("cog", "cog ltd")
+
+  run = ledger.make_run(day(5))
+  expect run.settlements.map((_, made) => "{made.supplier} {made.invoices.keys()} {made.paid}")
+    == ["Bolt [1] 70.00", "Cog Ltd [2, 1] 75.00"]
+}
+
 test "a run with nothing due takes no number" {
   var ledger = Ledger()
   ledger.add_invoice("Acme", "1", invoice_due(5, 100))

@@ -146,7 +146,7 @@ pub fn suppliers(ledger: Ledger) -> Text {
         0
       }),
       sum_text(account.credits, credit => credit.left()),
-      "",
+      account.other_names.join("; "),
     ])
   }
 
