@@ -47,15 +47,17 @@ pub fn Index.add_credit(edit self, credit: Document) -> Text? {
   )
 }
 
-// Remembers the supplier, and names an earlier one that only punctuation or spaces set apart.
-pub fn Index.add_supplier(edit self, name: Str) -> Text? {
-  claim (result is none) == not (old @suppliers).has(bare_name(name))
-  claim @suppliers.has(bare_name(name)) and every bare, _ in old @suppliers { @suppliers.has(bare) }
+// Remembers one supplier's names, and gives an earlier supplier's that only punctuation or spaces
+// set apart from any of them.
+pub fn Index.add_supplier(edit self, names: [Text]) -> Text? {
+  claim (result is none) == every name in names { not (old @suppliers).has(bare_name(name)) }
+  claim every name in names { @suppliers.has(bare_name(name)) }
+  claim every bare, _ in old @suppliers { @suppliers.has(bare) }
 
-  bare = bare_name(name)
-  if @suppliers.get(bare) is some(earlier) { return copy earlier }
-  @suppliers[bare] = name
-  none
+  bare_names = names.map(name => bare_name(name))
+  earlier = bare_names.filter_map(bare => copy @suppliers.get(bare))
+  for at, bare in bare_names { _ = @suppliers.get_or_insert(bare, names[at]) }
+  copy earlier.first()
 }
 
 // Symbols go too, since ` and ´ get typed for an apostrophe, and + for &. Accents and vowel signs

@@ -58,23 +58,34 @@ spec fn has_entries(ledger: Ledger, key: Text) -> Bool {
   ledger.accounts.get(key) is some(found) and found.invoices.size + found.credits.size > 0
 }
 
-// If two suppliers with entries differ only in punctuation or spaces, both had entries before.
+spec fn goes_by(supplier: Account, bare: Text) -> Bool {
+  bare_name(supplier.name) == bare or any name in supplier.other_names { bare_name(name) == bare }
+}
+
+// If two suppliers with entries have names that differ only in punctuation or spaces, both had
+// entries before.
 spec fn splits_nobody(was: Ledger, now: Ledger) -> Bool {
   every key, one in now.accounts {
     every other_key, other in now.accounts {
       if key != other_key
           and has_entries(now, key)
           and has_entries(now, other_key)
-          and bare_name(one.name) == bare_name(other.name) {
+          and (any bare: Text { goes_by(one, bare) and goes_by(other, bare) }) {
         has_entries(was, key)
       }
     }
   }
 }
 
+spec fn knows_names(index: Index, supplier: Account) -> Bool {
+  every bare: Text {
+    if goes_by(supplier, bare) { index.suppliers.has(bare) }
+  }
+}
+
 spec fn knows_suppliers(index: Index, ledger: Ledger) -> Bool {
   every key, found in ledger.accounts {
-    if has_entries(ledger, key) { index.suppliers.has(bare_name(found.name)) }
+    if has_entries(ledger, key) { knows_names(index, found) }
   }
 }
 
@@ -123,12 +134,10 @@ fn index_of(ledger: Ledger) -> Index {
   var index = Index()
   for _, supplier in ledger.accounts {
     invariant every key, found in ledger.accounts {
-      if not _rest.has(key) and has_entries(ledger, key) {
-        index.suppliers.has(bare_name(found.name))
-      }
+      if not _rest.has(key) and has_entries(ledger, key) { knows_names(index, found) }
     }
 
-    if supplier.has_entries() { _ = index.add_supplier(supplier.name) }
+    if supplier.has_entries() { _ = index.add_supplier(supplier.names()) }
 
     for id, invoice in supplier.invoices {
       _ = index.add_invoice(Document {
@@ -160,7 +169,11 @@ fn add_row(edit ledger: Ledger, edit index: Index, edit summary: Summary, row: R
     splits_nobody(old ledger, ledger) and knows_suppliers(index, ledger)
   }
 
-  claim every key, before in (old ledger).accounts { ledger.accounts.get(key)?.name == before.name }
+  claim every key, before in (old ledger).accounts {
+    ledger.accounts.get(key) is some(after)
+      and after.name == before.name
+      and after.other_names == before.other_names
+  }
 
   supplier = checked_name(row.supplier)
   number = checked_name(row.number)
@@ -211,16 +224,19 @@ fn add_row(edit ledger: Ledger, edit index: Index, edit summary: Summary, row: R
   }
 }
 
-// Refuses a supplier's first entry if another supplier's name is nearly theirs.
+// Refuses a supplier's first entry if another supplier's name is nearly one of theirs.
 fn check_supplier(supplier: Account, edit index: Index) {
   claim every bare, _ in (old index).suppliers { index.suppliers.has(bare) }
   claim if succeeds and not supplier.has_entries() {
-    bare = bare_name(supplier.name)
-    index.suppliers.has(bare) and not (old index).suppliers.has(bare)
+    every bare: Text {
+      if goes_by(supplier, bare) {
+        index.suppliers.has(bare) and not (old index).suppliers.has(bare)
+      }
+    }
   }
 
   if supplier.has_entries() { return }
-  if index.add_supplier(supplier.name) is some(other) { fail Problem.like_supplier(other) }
+  if index.add_supplier(supplier.names()) is some(other) { fail Problem.like_supplier(other) }
 }
 
 // A line break in a name could forge a line of a notice.

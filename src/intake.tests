@@ -175,6 +175,31 @@ test "no punctuation or symbol splits a supplier, but letters, accents and digit
   }
 }
 
+test "another name counts when a near spelling is refused" {
+  var ledger = ledger_with_rows()
+  ledger.join("Zed Ltd", "Acme")
+  expect add_rows(edit ledger, header + rows.replace("Acme", "Zed Ltd.")) fails BadRow {
+    line: 2,
+    problem: :like_supplier("Zed Ltd"),
+  }
+}
+
+test "an emptied supplier's names are checked against others', and not against each other" {
+  var ledger = ledger_with_rows()
+  for name in ["Acme.", "Zed."] { ledger.join(name, "Acme") }
+  ledger.correct("Zed.", "A-1", :remove_invoice)
+  ledger.correct("Zed.", "C-1", :remove_credit)
+  if each(false, true) {
+    expect add_rows(edit ledger, header + rows).invoices == 1
+    return
+  }
+
+  expect add_rows(edit ledger, header + rows.replace("Acme", "Zed") + rows) fails BadRow {
+    line: 4,
+    problem: :like_supplier("Zed"),
+  }
+}
+
 // Spellings of one `firm` differ just in case, punctuation and spaces. Those with one `account`
 // are the same supplier.
 table Spelling | text: Str      | firm: Int | account: Int {

@@ -44,13 +44,13 @@ pub spec fn only_adds(was: Ledger, now: Ledger) -> Bool {
   }
 }
 
-// Just this account changes, and it keeps its name if it had one.
+// Just this account changes, and it keeps its names if it had any.
 spec fn adds_to(was: Ledger, now: Ledger, key: Text, name: Str) -> Bool {
   now.accounts.get(key) is some(after)
     and (if was.accounts.get(key) is some(before) {
-      after.name == before.name
+      after.name == before.name and after.other_names == before.other_names
     } else {
-      after.name == name
+      after.name == name and after.other_names.is_empty()
     })
     and every other: Text {
       if other != key { identical(now.accounts.get(other), was.accounts.get(other)) }
