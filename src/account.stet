@@ -272,14 +272,18 @@ pub fn Account.join(edit self, other: Account) {
 }
 
 // The other side's names follow our `names`, so that's how far its twins move along.
-fn take_in<T: Copy>(edit ours: Map<Id, T>, theirs: Map<Id, T>, names: Size) {
-  from theirs
-
+fn take_in<T: Copy + Owned>(edit ours: Map<Id, T>, theirs: Map<Id, T>, names: Size) {
   for id, entry in theirs {
     joined = if id.twin == 0 and not ours.has(id) { id } else { Id { ..id, twin: id.twin + names } }
     if ours.has(joined) { panic("no twin is further along than its supplier's names") }
     ours[joined] = entry
   }
+}
+
+pub fn Account.hold(edit self, id: Id, like: Str) {
+  require @invoices.get(id)?.status == :open
+
+  @invoices[id].status = :held(like)
 }
 
 pub fn Account.has_payable(self, today: Date) -> Bool {

@@ -25,6 +25,12 @@ pub fn Index.new() -> Index { Index {} }
 
 // Remembers the invoice, and names an earlier one that it looks like.
 pub fn Index.add_invoice(edit self, invoice: Document) -> Text? {
+  @add(invoice, invoice_marks(invoice))
+}
+
+pub fn Index.find_invoice(self, invoice: Document) -> Text? { @find(invoice_marks(invoice)) }
+
+fn invoice_marks(invoice: Document) -> List<Mark> {
   supplier = ledger.supplier_key(invoice.account)
   var marks: List<Mark> = [:day(supplier, invoice.date, invoice.amount)]
   for number in loose_forms(invoice.number) {
@@ -34,17 +40,18 @@ pub fn Index.add_invoice(edit self, invoice: Document) -> Text? {
     if not digits.is_empty() { marks.push(:digits(supplier, digits, invoice.amount)) }
   }
 
-  @add(invoice, marks)
+  marks
 }
 
-// Remembers the credit, and names an earlier one that it looks like. That takes a closer match than
-// for an invoice, since such a credit is refused and not held.
-pub fn Index.add_credit(edit self, credit: Document) -> Text? {
+// Remembers the credit, and names an earlier one that it looks like.
+pub fn Index.add_credit(edit self, credit: Document) -> Text? { @add(credit, credit_marks(credit)) }
+
+pub fn Index.find_credit(self, credit: Document) -> Text? { @find(credit_marks(credit)) }
+
+// It takes a closer match than for an invoice, since such a credit is refused and not held.
+fn credit_marks(credit: Document) -> List<Mark> {
   supplier = ledger.supplier_key(credit.account)
-  @add(
-    credit,
-    loose_forms(credit.number).map(number => Mark.credit(supplier, number, credit.amount)),
-  )
+  loose_forms(credit.number).map(number => Mark.credit(supplier, number, credit.amount))
 }
 
 // Remembers one supplier's names, and gives an earlier supplier's that only punctuation or spaces
@@ -68,13 +75,21 @@ pub fn bare_name(name: Str) -> Text {
   )
 }
 
+fn Index.find(self, marks: [Mark]) -> Text? {
+  for mark in marks {
+    if @first.get(mark) is some(earlier) { return copy earlier }
+  }
+
+  none
+}
+
 fn Index.add(edit self, document: Document, marks: [Mark]) -> Text? {
-  earlier = marks.filter_map(mark => copy @first.get(mark))
+  earlier = @find(marks)
   for mark in marks {
     _ = @first.get_or_insert_by(mark, () => "{document.number} from {document.supplier}")
   }
 
-  copy earlier.first()
+  earlier
 }
 
 // A number without its case and punctuation, both with its leading zeros and without. So

@@ -22,7 +22,7 @@ pub data Summary {
 
 pub data Held { supplier: Text, number: Text, like: Text }
 
-type Problem =
+pub type Problem =
   | no_column(Text)
   | blank
   | unprintable
@@ -240,7 +240,7 @@ fn check_supplier(supplier: Account, edit index: Index) {
 }
 
 // A line break in a name could forge a line of a notice.
-fn checked_name(cell: Str) -> Text {
+pub fn checked_name(cell: Str) -> Text {
   name = unicode.trim(cell)
   chars = name.char_list()
   if chars.all(c => c.is_space() or unicode.is_default_ignorable(c)) { fail Problem.blank }

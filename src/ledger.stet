@@ -172,14 +172,16 @@ pub fn Ledger.set_stopped(edit self, supplier: Str, is_stopped: Bool) {
   found.set_stopped(is_stopped)
 }
 
-// Makes `other`, who may have no account, one with `supplier`.
-pub fn Ledger.join(edit self, other: Str, supplier: Str) {
+// Makes `other`, who may have no account, one with `supplier`. `holds` has the numbers of the open
+// invoices to hold, and what each looks like.
+pub fn Ledger.join(edit self, other: Str, supplier: Str, holds: Map<Text, Text> = Map()) {
   require @accounts.has(@key_of(supplier)), @key_of(other) != @key_of(supplier)
 
   from = @key_of(other)
   into = @key_of(supplier)
   joining = @accounts.get(from) else Account(other)
   @accounts[into].join(joining)
+  for number, like in holds { @accounts[into].hold(Id { number }, like) }
   @accounts.retain((key, _) => key != from)
   for _, edit key in @joined {
     if key == from { key = into }
