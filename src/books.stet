@@ -77,11 +77,11 @@ pub fn Books.change<T: Owned, E>(take self, change: fn(edit Ledger) -> T fails E
   result
 }
 
-// Returns the run that `pay` would make.
-pub fn Books.preview(take self, today: Date) -> Run {
+// Returns what `change` would, and saves nothing.
+pub fn Books.preview<T: Owned, E>(take self, change: fn(edit Ledger) -> T fails E) -> T {
   @refuse_if_waiting()
-  var next = take @ledger
-  next.make_run(today)
+  var changed = take @ledger
+  change(edit changed)
 }
 
 // Makes a run of all that's due, and releases it. Returns none if nothing is due.

@@ -9,6 +9,7 @@ import ./books { Books }
 import ./documents
 import ./handoff
 import ./intake
+import ./joins
 import ./ledger { Ledger, run_name }
 import ./refusal { Refusal }
 import ./reports
@@ -27,6 +28,7 @@ type Command =
   | approve(supplier: Text, number: Text)  // let a held or rejected invoice be paid
   | reject(supplier: Text, number: Text)  // keep an invoice from being paid
   | remove(supplier: Text, number: Text, RemoveOptions)  // take back a mistaken invoice or credit
+  | join(other: Text, supplier: Text, JoinOptions)  // make OTHER one with SUPPLIER, for good
   | stop(supplier: Text)  // keep a supplier out of runs
   | allow(supplier: Text)  // let a stopped supplier be paid again
   | pay(PayOptions)  // release a payment file for all that's due
@@ -40,6 +42,10 @@ data RemoveOptions {
   credit: Bool,  // the number is a credit's
 }
 
+data JoinOptions {
+  dry_run: Bool,  // show what would be held, and change nothing
+}
+
 data PayOptions {
   date: Date?,    // the date of the run, in place of today, at most 31 days ahead
   dry_run: Bool,  // show what would be paid, and release nothing
@@ -47,6 +53,7 @@ data PayOptions {
 
 Options is cli.Cli { books as "BOOKS", command as "COMMAND" }
 RemoveOptions is cli.Cli
+JoinOptions is cli.Cli
 PayOptions is cli.Cli { date as "--date YYYY-MM-DD" }
 
 // This is the ledger on disk: the one that was read, or the intent once that has replaced it.
@@ -262,6 +269,16 @@ fn run(path: Path, command: Command, edit output: Output) {
       correction: Correction = if options.credit { :remove_credit } else { :remove_invoice }
       correct(open(path, edit output), supplier, number, correction)
     }
+    :join(other, supplier, options) => {
+      opened = open(path, edit output)
+      summary = if options.dry_run {
+        opened.preview((edit ledger) => joins.join(edit ledger, other, supplier))
+      } else {
+        opened.change((edit ledger) => joins.join(edit ledger, other, supplier))
+      }
+
+      output.text = reports.joined(summary)
+    }
     :stop(supplier) => set_stopped(open(path, edit output), supplier, true)
     :allow(supplier) => set_stopped(open(path, edit output), supplier, false)
     :pay(options) => {
@@ -269,7 +286,7 @@ fn run(path: Path, command: Command, edit output: Output) {
       opened = open(path, edit output)
       left_out = reports.left_out(opened.ledger, date)
       if options.dry_run {
-        output.text = reports.preview(opened.preview(date))
+        output.text = reports.preview(opened.preview((edit ledger) => ledger.make_run(date)))
       } else {
         pay(opened, date, edit output)
       }

@@ -477,6 +477,181 @@ test "every supplier is listed with their sums, even one with no entries" with s
   })
 }
 
+// The build before joins saved this.
+const ledger_to_join = `{"accounts":{"acme limited":{"name":"Acme Limited","invoices":{`
+  + `"INV-1001":{"date":"2026-11-03","due":"2026-12-01","amount":1200.00,"status":{"settled":1}},`
+  + `"1002":{"date":"2026-11-20","due":"2026-12-01","amount":300.00,"status":{"settled":1}},`
+  + `"1003":{"date":"2026-12-11","due":"2027-01-04","amount":450.00,"status":"open"},`
+  + `"1004":{"date":"2026-12-15","due":"2027-01-04","amount":200.00,"status":"open"}},`
+  + `"credits":{"CN-7":{"date":"2026-11-25","amount":100.00,"used":100.00},`
+  + `"CN-8":{"date":"2026-12-20","amount":150.00,"used":0.00}}},`
+  + `"bolt":{"name":"Bolt","invoices":{`
+  + `"B-1":{"date":"2026-12-05","due":"2027-01-04","amount":80.00,"status":"open"}},`
+  + `"credits":{"BC-1":{"date":"2026-12-06","amount":30.00,"used":0.00}}},`
+  + `"acme ltd":{"name":"Acme Ltd","invoices":{`
+  + `"INV-1001":{"date":"2026-11-02","due":"2026-12-01","amount":1200.00,"status":{"settled":1}},`
+  + `"INV-1002":{"date":"2026-12-01","due":"2027-01-04","amount":300.00,"status":"open"},`
+  + `"INV-1003":{"date":"2026-12-10","due":"2027-01-04","amount":450.00,"status":"open"}},`
+  + `"credits":{}}},`
+  + `"runs":[{"date":"2026-12-01","total":2600.00}]}`
+
+fn with_saved_books(ledger: Str, scene: fn()) {
+  with_empty_books(() => {
+    write_file("books/ledger.json", ledger)
+    write_file("books/outbox/.run-000001.receipt", "")
+    scene()
+  })
+}
+
+const join_acme = "join 'Acme Limited' 'acme ltd'"
+
+test "joined suppliers are one, in files, lists and runs" with scenarios {
+  with_saved_books(ledger_to_join, () => {
+    joined = """
+      joined Acme Limited to Acme Ltd
+      held INV-1002 from Acme Ltd, which looks like 1002 from Acme Limited
+      both settled: INV-1001 from Acme Limited, which looks like INV-1001 from Acme Ltd
+      held 1003 from Acme Limited, which looks like INV-1003 from Acme Ltd
+
+      """
+    expect payrun("{join_acme} --dry-run") == joined and read_ledger() == ledger_to_join
+    expect payrun(join_acme) == joined
+
+    write_file(
+      "in.csv",
+      """
+        kind,supplier,number,date,due,amount
+        invoice,Acme Limited,INV-1001,2026-11-03,2026-12-01,1200.00
+        invoice,Acme Ltd,INV-1001,2026-11-02,2026-12-01,1200.00
+        credit,Acme Limited,CN-7,2026-11-25,,100.00
+        invoice,ACME LIMITED,1005,2026-12-21,2027-01-04,60.00
+        invoice,Cog,K-1,2026-12-22,2027-02-01,25.00
+
+        """,
+    )
+    expect payrun("add in.csv") == """
+      added 2 invoices and 0 credits, and skipped 3 already known
+      new supplier Cog
+
+      """
+    expect payrun("stop bolt") == ""
+    expect payrun("pay --date 2027-01-05") == """
+      released run-000002: 560.00 in 1 payment, 1 notice
+      left out 80.00 due to Bolt, who is stopped
+
+      """
+    expect payrun("suppliers") == """
+      supplier,status,open,held,credit,other_names
+      Bolt,stopped,80.00,0.00,30.00,
+      Acme Ltd,active,0.00,750.00,0.00,Acme Limited
+      Cog,active,25.00,0.00,0.00,
+
+      """
+    expect payrun("invoices") == """
+      supplier,number,date,due,amount,status,detail
+      Bolt,B-1,2026-12-05,2027-01-04,80.00,open,
+      Acme Ltd,INV-1001,2026-11-02,2026-12-01,1200.00,settled,run-000001
+      Acme Ltd,INV-1002,2026-12-01,2027-01-04,300.00,held,looks like 1002 from Acme Limited
+      Acme Ltd,INV-1003,2026-12-10,2027-01-04,450.00,settled,run-000002
+      Acme Ltd,INV-1001,2026-11-03,2026-12-01,1200.00,settled,run-000001
+      Acme Ltd,1002,2026-11-20,2026-12-01,300.00,settled,run-000001
+      Acme Ltd,1003,2026-12-11,2027-01-04,450.00,held,looks like INV-1003 from Acme Ltd
+      Acme Ltd,1004,2026-12-15,2027-01-04,200.00,settled,run-000002
+      Acme Ltd,1005,2026-12-21,2027-01-04,60.00,settled,run-000002
+      Cog,K-1,2026-12-22,2027-02-01,25.00,open,
+
+      """
+    expect collect() == [
+      """
+        record,reference,date,supplier,number,amount
+        payment,000002-0001,2027-01-05,Acme Ltd,,560.00
+        invoice,000002-0001,,Acme Ltd,INV-1003,450.00
+        invoice,000002-0001,,Acme Ltd,1004,200.00
+        invoice,000002-0001,,Acme Ltd,1005,60.00
+        credit,000002-0001,,Acme Ltd,CN-8,-150.00
+        total,run-000002,2027-01-05,,,560.00
+
+        """,
+    ]
+
+    write_file("near.csv", "{header}invoice,Acme Limited.,1006,2026-12-23,2027-01-20,15.00\n")
+    expect refusal("add near.csv").ends_with("set it apart from Acme Limited")
+
+    _ = payrun("approve 'acme limited' INV-1002")
+    expect refusal("remove 'Acme Limited' INV-1001").contains("has been settled")
+  })
+}
+
+const ledger_with_one_number = `{"accounts":{"dyn ltd":{"name":"Dyn Ltd","invoices":{`
+  + `"D-9":{"date":"2026-11-02","due":"2026-12-01","amount":70.00,"status":{"settled":1}}},`
+  + `"credits":{}},`
+  + `"dyn limited":{"name":"Dyn Limited","invoices":{`
+  + `"D-9":{"date":"2026-12-03","due":"2027-01-04","amount":70.00,"status":"open"}},`
+  + `"credits":{}}},`
+  + `"runs":[{"date":"2026-12-01","total":70.00}]}`
+
+test "a join is refused until a number that's on both sides has been removed" with scenarios {
+  with_saved_books(ledger_with_one_number, () => {
+    join = "join 'Dyn Limited' 'Dyn Ltd'" + each("", " --dry-run")
+    expect refusal(join) == "both have invoice D-9, so first remove one that isn't settled"
+    expect read_ledger() == ledger_with_one_number
+
+    _ = payrun("remove 'Dyn Limited' D-9")
+    expect payrun(join) == "joined Dyn Limited to Dyn Ltd\n"
+  })
+}
+
+test "names follow their supplier through joins, and so does a stop" with scenarios {
+  with_books(() => {
+    for command in ["join Ace Acme", "join 'Bolt, Inc' Bolt", "join Nut 'bolt, inc'"] {
+      _ = payrun(command)
+    }
+
+    expect refusal("join Acme Cog") == "there's no such supplier"
+    expect refusal(each("join Acme ACME", "join ace Acme", "join Acme ace"))
+      == "those names are both Acme's already"
+
+    _ = payrun("stop " + each("Ace", "Nut"))
+    _ = payrun("remove Nut C-1 --credit")
+    expect payrun("join nut ace") == "joined Bolt to Acme\n"
+    expect payrun("suppliers").lines()[1..]
+      == [`Acme,stopped,197.10,100.10,30.05,"Ace; Bolt; Bolt, Inc; Nut"`]
+
+    _ = payrun("allow 'Bolt, Inc'")
+    expect payrun(pay_january) == "released run-000001: 160.05 in 1 payment, 1 notice\n"
+  })
+}
+
+test "a list of names is quoted only as need be, and is never a formula" with scenarios {
+  with_books(() => {
+    for command in ["join Ace Acme", "join A-Z Acme", "join =1+1 Bolt", "join Nut Bolt"] {
+      _ = payrun(command)
+    }
+
+    expect payrun("suppliers").lines()[1..] == [
+      "Acme,active,157.10,100.10,30.05,Ace; A-Z",
+      `"Bolt","active","40.00","0.00","65.00","'=1+1; Nut"`,
+    ]
+  })
+}
+
+test "an account that was saved under a no-break space is still found once it's joined"
+    with scenarios {
+  with_saved_books(saved_ledger.replace("~", "\u{a0}"), () => {
+    _ = payrun(each("join Acme\u{a0}Ltd 'Acme Ltd'", "join 'Acme Ltd' Acme\u{a0}Ltd"))
+    name = each("Acme\u{a0}Ltd", "Acme Ltd")
+    write_file("in.csv", "{header}invoice,{name},A-1,2027-01-01,2027-01-02,100\n")
+    expect payrun("add in.csv") == "added 0 invoices and 0 credits, and skipped 1 already known\n"
+  })
+}
+
+test "whatever fails, suppliers are joined wholly or not at all" with scenarios {
+  with_saved_books(
+    ledger_to_join,
+    () => check_all_or_nothing("books {join_acme}", reads: lists + ["books suppliers"]),
+  )
+}
+
 test "a run that pays nobody has notices and no file" with scenarios {
   with_books(() => {
     write_file("more.csv", "{header}credit,Acme,C-2,2027-01-06,,120.05\n")
@@ -907,6 +1082,8 @@ test "a staged run holds up every change and dry run" with scenarios {
       "remove Acme A-1",
       "stop Acme",
       "allow Acme",
+      "join Bolt Acme",
+      "join Zed Acme --dry-run",
       "pay --dry-run",
     )
     expect refusal(command) == "run-000001 is staged, so first pay it or cancel it"
@@ -1085,6 +1262,16 @@ test "two commands at once act as if one ran after the other" with scenarios {
   with_books(() => {
     write_file("more.csv", "{header}invoice,Cog,1,2027-01-01,2027-01-02,5\n")
     check_concurrent(each(Concurrent.all).arguments, each(Concurrent.all).arguments)
+  })
+}
+
+test "a join or a stop acts wholly before or after another command" with scenarios {
+  set_time_limit(120s)
+  with_saved_books(ledger_to_join, () => {
+    check_concurrent(
+      each("books {join_acme}", "books stop 'Acme Limited'"),
+      each("books {pay_january}", "books join 'Acme Ltd' Bolt"),
+    )
   })
 }
 

@@ -5,6 +5,7 @@ import unicode
 import ./account { Id, Money }
 import ./books { Books }
 import ./intake
+import ./joins
 import ./ledger { Ledger, Run, run_name }
 
 pub const nothing_due = "nothing is due\n"
@@ -13,12 +14,26 @@ pub fn imported(summary: intake.Summary) -> Text {
   var text = "added {summary.invoices.with_noun("invoice", "invoices")} and "
   text += "{summary.credits.with_noun("credit", "credits")}, and skipped {summary.known} already known\n"
   for held in summary.held {
-    text += "held {held.number} from {held.supplier}, which looks like {held.like}\n"
+    text += like_line("held", held.number, held.supplier, held.like)
   }
 
   for name in summary.new_suppliers { text += "new supplier {name}\n" }
 
   text
+}
+
+pub fn joined(summary: joins.Summary) -> Text {
+  var text = "joined {summary.other} to {summary.supplier}\n"
+  for suspect in summary.suspects {
+    label = if suspect.is_settled { "both settled:" } else { "held" }
+    text += like_line(label, suspect.number, suspect.supplier, suspect.like)
+  }
+
+  text
+}
+
+fn like_line(label: Str, number: Str, supplier: Str, like: Str) -> Text {
+  "{label} {number} from {supplier}, which looks like {like}\n"
 }
 
 pub fn released(run: Run) -> Text {
@@ -129,10 +144,9 @@ pub fn credits(ledger: Ledger) -> Text {
 }
 
 pub fn suppliers(ledger: Ledger) -> Text {
-  var sheet = csv.Writer.for_people(',', line_ending: :lf)
-  sheet.write_row(["supplier", "status", "open", "held", "credit", "other_names"])
+  var text = "supplier,status,open,held,credit,other_names\n"
   for _, account in ledger.accounts {
-    sheet.write_row([
+    cells: List<Text> = [
       account.name,
       if account.is_stopped { "stopped" } else { "active" },
       sum_text(account.invoices, invoice => if invoice.status is :open {
@@ -146,9 +160,24 @@ pub fn suppliers(ledger: Ledger) -> Text {
         0
       }),
       sum_text(account.credits, credit => credit.left()),
-      account.other_names.join("; "),
-    ])
+    ]
+    text += row_with_names(cells, account.other_names)
   }
 
+  text
+}
+
+// A writer for people quotes every cell of a row that has a semicolon, which would hide the row
+// from a search for ",stopped,". So it's used only if a spreadsheet could misread one of the names.
+fn row_with_names(cells: List<Text>, names: List<Text>) -> Text {
+  var for_people = csv.Writer.for_people(',', line_ending: :lf)
+  var plain = csv.Writer.for_programs(',', line_ending: :lf)
+  is_safe = row_text(edit for_people, cells + names) == row_text(edit plain, cells + names)
+  edit sheet = if is_safe { plain } else { for_people }
+  row_text(edit sheet, cells + [names.join("; ")])
+}
+
+fn row_text(edit sheet: csv.Writer, cells: [Text]) -> Text {
+  sheet.write_row(cells)
   sheet.take_text()
 }
