@@ -1,0 +1,291 @@
+// Takes a ledger and a plain model through the same additions, corrections, joins, stops and runs.
+// The model uses none of the program's code.
+import json
+import random
+import time { Date }
+import ./account { Correction, Id }
+import ./intake
+import ./joins
+import ./ledger { Ledger }
+
+const names: List<Text> = ["Acme", "Bolt", "Cog", "Dyn", "Eel", "Fox"]
+
+// Numbers with one `form` differ just in case, punctuation and zeros.
+table Number | text: Str | form: Int | digits: Int {
+  plain      | "N-1"     | 1         | 1
+  retyped    | "n01"     | 1         | 1
+  lettered   | "X-1"     | 2         | 1
+  second     | "N-2"     | 3         | 2
+  third      | "N-3"     | 4         | 3
+}
+
+type State = open | held | rejected | settled
+
+data Bill { number: Number, day: Int, amount: Int, state: State = :open }
+data Note { number: Number, amount: Int, used: Int = 0 }
+
+data Supplier {
+  names: List<Text>,
+  bills: List<Bill> = [],
+  notes: List<Note> = [],
+  is_stopped: Bool = false,
+}
+
+type Model { suppliers: List<Supplier> = [] }
+
+fn are_alike(one: Bill, other: Bill) -> Bool {
+  one.number.form == other.number.form
+    or (one.amount == other.amount
+      and (one.day == other.day or one.number.digits == other.number.digits))
+}
+
+fn are_copies(one: Note, other: Note) -> Bool {
+  one.number.form == other.number.form and one.amount == other.amount
+}
+
+fn Model.find(self, name: Text) -> Int? { @suppliers.find_where(one => one.names.has(name)) }
+
+fn Model.open(edit self, name: Text) -> Int {
+  if @find(name) is some(at) { return at }
+  @suppliers.push(Supplier { names: [name] })
+  @suppliers.size - 1
+}
+
+// Each of these returns false, or none, for a refusal.
+fn Model.add_bill(edit self, name: Text, bill: Bill) -> Bool {
+  at = @open(name)
+  had = @suppliers[at].bills.filter(one => one.number == bill.number)
+  if not had.is_empty() {
+    return had.any(one => (one.day, one.amount) == (bill.day, bill.amount))
+  }
+
+  is_held = @suppliers[at].bills.any(one => are_alike(one, bill))
+    or @suppliers.any(
+      other => other.bills.any(
+        one => (one.number.form, one.day, one.amount) == (bill.number.form, bill.day, bill.amount)
+      )
+    )
+  @suppliers[at].bills.push(Bill { ..bill, state: if is_held { :held } else { :open } })
+  true
+}
+
+fn Model.add_note(edit self, name: Text, note: Note) -> Bool {
+  at = @open(name)
+  had = @suppliers[at].notes.filter(one => one.number == note.number)
+  if not had.is_empty() { return had.any(one => one.amount == note.amount) }
+  if @suppliers[at].notes.any(one => are_copies(one, note)) { return false }
+  @suppliers[at].notes.push(note)
+  true
+}
+
+fn Model.correct(edit self, name: Text, number: Number, correction: Correction) -> Bool {
+  edit supplier = @suppliers[@find(name) else return false]
+  if correction is :remove_credit {
+    _ = supplier.notes.remove(
+      supplier.notes.find_where(one => one.number == number and one.used == 0) else return false
+    )
+    return true
+  }
+
+  at = supplier.bills.find_where(one => one.number == number and one.state is not :settled)
+    else return false
+  if correction is :remove_invoice {
+    _ = supplier.bills.remove(at)
+  } else {
+    supplier.bills[at].state = if correction is :approve { :open } else { :rejected }
+  }
+
+  true
+}
+
+// Gives the supplier and the number of each invoice that's reported, and whether it's settled.
+fn Model.join(edit self, other_name: Text, name: Text) -> List<(Text, Text, Bool)>? {
+  into = try @find(name)
+  if @find(other_name) == into { return none }
+  from = @open(other_name)
+  (ours, theirs) = (copy @suppliers[into], copy @suppliers[from])
+  for one in ours.bills {
+    if theirs.bills.any(
+      other => one.number == other.number and (one.state, other.state) != (:settled, :settled)
+    ) {
+      return none
+    }
+  }
+
+  for one in ours.notes {
+    for other in theirs.notes.filter(
+      other => one.number == other.number or are_copies(one, other)
+    ) {
+      if one.used < one.amount or other.used < other.amount { return none }
+    }
+  }
+
+  var reported = List<(Text, Text, Bool)>(), bills = ours.bills + theirs.bills
+  for at, edit bill in bills {
+    is_ours = at < ours.bills.size
+    alike = (if is_ours { theirs } else { ours }).bills.filter(other => are_alike(bill, other))
+    is_reported = match (is_ours, bill.state) {
+      (false, :open) => not alike.is_empty()
+      (true, :open) | (false, :settled) => alike.any(other => other.state is :settled)
+      else => false
+    }
+
+    if not is_reported { continue }
+    reported.push(
+      ((if is_ours { ours } else { theirs }).names[0], bill.number.text, bill.state is :settled)
+    )
+    if bill.state is :open { bill.state = :held }
+  }
+
+  @suppliers[into] = Supplier {
+    names: ours.names + theirs.names,
+    bills,
+    notes: ours.notes + theirs.notes,
+    is_stopped: ours.is_stopped or theirs.is_stopped,
+  }
+
+  _ = @suppliers.remove(from)
+  reported
+}
+
+// Gives what each supplier is paid.
+fn Model.pay(edit self) -> List<(Text, Int)> {
+  var payments = List<(Text, Int)>()
+  for edit supplier in @suppliers {
+    var owed = supplier.bills.filter(bill => bill.state is :open).sum(bill => bill.amount)
+    if owed == 0 or supplier.is_stopped { continue }
+    for edit bill in supplier.bills {
+      if bill.state is :open { bill.state = :settled }
+    }
+
+    for edit note in supplier.notes {
+      part = min(owed, note.amount - note.used)
+      note.used += part
+      owed -= part
+    }
+
+    payments.push((supplier.names[0], owed))
+  }
+
+  payments
+}
+
+fn number_of(id: Id) -> Number {
+  Number.all.first_where(number => number.text == id.number) else panic("it was drawn")
+}
+
+fn as_model(ledger: Ledger) -> List<Supplier> {
+  ledger.accounts.map((_, found) => Supplier {
+    names: found.names(),
+    bills: found.invoices.map((id, invoice) => Bill {
+      number: number_of(id),
+      day: invoice.date.day,
+      amount: invoice.amount.units,
+      state: match invoice.status {
+        :open => :open
+        :held(_) => :held
+        :rejected => :rejected
+        :settled(_) => :settled
+      },
+    }),
+    notes: found.credits.map((id, credit) => Note {
+      number: number_of(id),
+      amount: credit.amount.units,
+      used: credit.used.units,
+    }),
+    is_stopped: found.is_stopped,
+  })
+}
+
+// As a command does, this saves the ledger unless the change fails.
+fn attempt<T: Owned, E>(edit saved: Text, change: fn(edit Ledger) -> T fails E) -> T? {
+  var ledger = read_back(saved)
+  result = change(edit ledger) catch _ { return none }
+  saved = json.encode(ledger)
+  result
+}
+
+fn read_back(saved: Str) -> Ledger {
+  json.decode_saved<Ledger>(saved) catch e { panic("{e}") }
+}
+
+fn add_row(edit saved: Text, row: Str) -> Bool {
+  attempt(
+    edit saved,
+    (edit ledger) => intake.add_rows(edit ledger, "kind,supplier,number,date,due,amount\n{row}"),
+  ) is not none
+}
+
+const corrections: List<Correction> = [:approve, :approve, :reject, :remove_invoice, :remove_credit]
+
+fn take_step(edit rng: random.Rng, edit saved: Text, edit model: Model) {
+  (name, other) = (names[rng.below(names.size)], names[rng.below(names.size)])
+  number = Number.all[rng.below(Number.all.size)]
+  (day, amount) = (rng.between(1, 3), rng.between(1, 3))
+  match rng.below(16) {
+    0..=5 => expect add_row(
+      edit saved,
+      "invoice,{name},{number.text},2027-01-0{day},2027-01-07,0.0{amount}",
+    ) == model.add_bill(name, Bill { number, day, amount })
+    6..=7 => expect add_row(edit saved, "credit,{name},{number.text},2027-01-01,,0.0{amount}")
+      == model.add_note(name, Note { number, amount })
+    8..=10 => {
+      correction = corrections[rng.below(corrections.size)]
+      done = attempt(edit saved, (edit ledger) => {
+        ledger.correct(name, number.text, correction)
+        true
+      })
+
+      expect (done is not none) == model.correct(name, number, correction)
+    }
+    11 => if model.find(name) is some(at) {
+      is_stopped = rng.chance(0.3)
+      model.suppliers[at].is_stopped = is_stopped
+      _ = attempt(edit saved, (edit ledger) => {
+        ledger.set_stopped(name, is_stopped)
+        true
+      })
+    }
+    12 => {
+      reported = attempt(
+        edit saved,
+        (edit ledger) => joins.join(edit ledger, other, name).suspects
+          .map(one => (one.supplier, one.number, one.is_settled)),
+      )
+      expect reported == model.join(other, name)
+    }
+    else => {
+      run = attempt(edit saved, (edit ledger) => ledger.make_run(Date {
+        year: 2027,
+        month: 1,
+        day: 7,
+      }))
+
+      expect run?.settlements.map((_, made) => (made.supplier, made.paid.units)) == model.pay()
+    }
+  }
+}
+
+// Returns the ledger that it ends with.
+fn check_history(seed: Int) -> Ledger {
+  var rng = random.new(seed), saved = json.encode(Ledger()), model = Model {}
+  for _ in 0..150 {
+    take_step(edit rng, edit saved, edit model)
+    expect as_model(read_back(saved)) == model.suppliers
+  }
+
+  read_back(saved)
+}
+
+test "the ledger agrees with the model after every step" (seed: Int) { _ = check_history(seed) }
+
+test "the histories reach numbers that are there twice, and three times" {
+  accounts =
+    List.filled_by(200, seed => check_history(seed)).flat_map(ledger => ledger.accounts.values())
+  expect accounts.count(found => found.credits.any((id, _) => id.twin > 0)) >= 5
+  expect accounts.count(
+    found => found.invoices.any(
+      (id, _) => found.invoices.count((other, _) => other.number == id.number) > 2
+    )
+  ) >= 3
+}
