@@ -111,6 +111,48 @@ pub spec fn keeps_history(was: Account, now: Account) -> Bool {
     })
 }
 
+// The id that one of the other side's entries has after a join.
+pub spec fn joined_id(id: Id, is_taken: Bool, names: Int) -> Id {
+  if id.twin == 0 and not is_taken { return id }
+  twin = id.twin + names
+
+  // A join that went past that would panic.
+  if 0 <= twin <= 1 << 56 { Id { ..id, twin } } else { id }
+}
+
+pub spec fn Account.joined_invoice(self, id: Id) -> Id {
+  joined_id(id, @invoices.has(id), @other_names.size + 1)
+}
+
+pub spec fn Account.joined_credit(self, id: Id) -> Id {
+  joined_id(id, @credits.has(id), @other_names.size + 1)
+}
+
+// All that a join may do to an invoice is to hold it, if it's open.
+pub spec fn is_kept(was: Invoice, now: Invoice?) -> Bool {
+  now is some(kept)
+    and kept == Invoice { ..was, status: kept.status }
+    and (kept.status == was.status or (was.status is :open and kept.status is :held(_)))
+}
+
+// Each entry of either side is there, with an id of its own, and there are no others.
+pub spec fn is_joined(supplier: Account, other: Account, now: Account) -> Bool {
+  now.name == supplier.name
+    and now.is_stopped == (supplier.is_stopped or other.is_stopped)
+    and now.invoices.size == supplier.invoices.size + other.invoices.size
+    and now.credits.size == supplier.credits.size + other.credits.size
+    and (every id, invoice in supplier.invoices { is_kept(invoice, now.invoices.get(id)) })
+    and (every id, credit in supplier.credits { now.credits.get(id) == credit })
+    and (every id, invoice in other.invoices {
+      not supplier.invoices.has(supplier.joined_invoice(id))
+        and is_kept(invoice, now.invoices.get(supplier.joined_invoice(id)))
+    })
+    and (every id, credit in other.credits {
+      not supplier.credits.has(supplier.joined_credit(id))
+        and now.credits.get(supplier.joined_credit(id)) == credit
+    })
+}
+
 // `due` has just the invoices that were open and due, and those are now settled in `run`.
 pub spec fn settles_due(
   was: Map<Id, Invoice>,
@@ -250,8 +292,24 @@ fn Account.check_unsettled(self, id: Id) {
 
 pub fn Account.set_stopped(edit self, is_stopped: Bool) { @is_stopped = is_stopped }
 
-// Takes in another supplier's names, invoices and credits, after its own.
-pub fn Account.join(edit self, other: Account) {
+// Takes in another supplier's names, invoices and credits, after its own. `holds` has the numbers
+// of the open invoices to hold, and what each looks like.
+pub fn Account.join(edit self, other: Account, holds: Map<Text, Text>) {
+  claim if succeeds { is_joined(old self, other, self) }
+
+  // Both sides can have an id only if neither entry can ever be in another run.
+  claim succeeds
+    == ((every id, theirs in other.invoices {
+      if (old @invoices).get(id) is some(ours) {
+        ours.status is :settled(_) and theirs.status is :settled(_)
+      }
+    })
+      and (every id, theirs in other.credits {
+        if (old @credits).get(id) is some(ours) {
+          ours.used == ours.amount and theirs.used == theirs.amount
+        }
+      }))
+
   for id, theirs in other.invoices {
     if @invoices.get(id) is some(ours) and not (ours.is_settled() and theirs.is_settled()) {
       fail SameNumber.invoice(id.number)
@@ -267,23 +325,55 @@ pub fn Account.join(edit self, other: Account) {
   names = @other_names.size + 1
   take_in(edit @invoices, other.invoices, names)
   take_in(edit @credits, other.credits, names)
+  hold(edit @invoices, holds)
   @other_names += other.names()
   @is_stopped = @is_stopped or other.is_stopped
 }
 
 // The other side's names follow our `names`, so that's how far its twins move along.
 fn take_in<T: Copy + Owned>(edit ours: Map<Id, T>, theirs: Map<Id, T>, names: Size) {
+  require names > 0
+  claim ours.size == (old ours).size + theirs.size
+  claim every id, entry in old ours { identical(ours.get(id), entry) }
+  claim every id, entry in theirs {
+    joined = joined_id(id, (old ours).has(id), names)
+    not (old ours).has(joined) and identical(ours.get(joined), entry)
+  }
+
   for id, entry in theirs {
+    invariant ours.size + _rest.size() == (old ours).size + theirs.size
+    invariant every key, kept in old ours { identical(ours.get(key), kept) }
+    invariant every key, _ in ours {
+      if key.twin == 0 {
+        (old ours).has(key) or (theirs.has(key) and not _rest.has(key))
+      }
+    }
+
+    invariant every key, moved in theirs {
+      if not _rest.has(key) {
+        to = joined_id(key, (old ours).has(key), names)
+        not (old ours).has(to) and identical(ours.get(to), moved)
+      }
+    }
+
     joined = if id.twin == 0 and not ours.has(id) { id } else { Id { ..id, twin: id.twin + names } }
     if ours.has(joined) { panic("no twin is further along than its supplier's names") }
     ours[joined] = entry
   }
 }
 
-pub fn Account.hold(edit self, id: Id, like: Str) {
-  require @invoices.get(id)?.status == :open
+fn hold(edit invoices: Map<Id, Invoice>, holds: Map<Text, Text>) {
+  claim invoices.size == (old invoices).size
+  claim every id, invoice in old invoices { is_kept(invoice, invoices.get(id)) }
 
-  @invoices[id].status = :held(like)
+  for number, like in holds {
+    invariant invoices.size == (old invoices).size
+    invariant every id, was in old invoices { is_kept(was, invoices.get(id)) }
+
+    edit invoice = invoices[Id { number }]
+    if invoice.status is not :open { panic("only an open invoice is held") }
+    invoice.status = :held(like)
+  }
 }
 
 pub fn Account.has_payable(self, today: Date) -> Bool {

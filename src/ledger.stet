@@ -20,7 +20,8 @@ pub type Ledger {
   pub readonly runs: List<PastRun>,
   joined: Map<Text, Text> = Map(),  // For the key of each other name, its supplier's.
 }
-  claim every method { keeps_histories(old self, self) }
+  claim every method except [join] { keeps_histories(old self, self) }
+  claim every method except [join, set_stopped] { keeps_stops(old self, self) }
 
 pub Ledger is Json { is_saved = true }
 
@@ -30,7 +31,23 @@ spec fn keeps_histories(was: Ledger, now: Ledger) -> Bool {
   }
 }
 
-// What adding and correcting may do.
+spec fn keeps_stops(was: Ledger, now: Ledger) -> Bool {
+  every key, before in was.accounts { now.accounts.get(key)?.is_stopped == before.is_stopped }
+}
+
+// What a join does. The account `from`, if there is one, becomes part of `into`.
+pub spec fn is_join(was: Ledger, now: Ledger, from: Text, into: Text) -> Bool {
+  identical(now.runs, was.runs)
+    and not now.accounts.has(from)
+    and was.accounts.get(into) is some(supplier)
+    and now.accounts.get(into) is some(joined)
+    and account.is_joined(supplier, was.accounts.get(from) else Account(""), joined)
+    and every key: Text {
+      if key != from and key != into { identical(now.accounts.get(key), was.accounts.get(key)) }
+    }
+}
+
+// What adding, correcting, stopping and allowing may do.
 pub spec fn only_edits(was: Ledger, now: Ledger) -> Bool {
   keeps_histories(was, now) and identical(now.runs, was.runs)
 }
@@ -168,20 +185,40 @@ pub fn Ledger.correct(edit self, supplier: Str, number: Str, correction: Correct
 }
 
 pub fn Ledger.set_stopped(edit self, supplier: Str, is_stopped: Bool) {
+  spec key = (old self).key_of(supplier)
+  claim succeeds == (old @accounts).has(key)
+  claim if succeeds { @accounts.get(key)?.is_stopped == is_stopped }
+  claim every other: Text {
+    if other != key { identical(@accounts.get(other), (old @accounts).get(other)) }
+  }
+
+  claim only_adds(old self, self)
+
   edit found = @accounts.get(@key_of(supplier)) else fail CantCorrect.no_supplier
   found.set_stopped(is_stopped)
 }
 
-// Makes `other`, who may have no account, one with `supplier`. `holds` has the numbers of the open
-// invoices to hold, and what each looks like.
+// Makes `other`, who may have no account, one with `supplier`. `holds` is for `Account.join`.
 pub fn Ledger.join(edit self, other: Str, supplier: Str, holds: Map<Text, Text> = Map()) {
   require @accounts.has(@key_of(supplier)), @key_of(other) != @key_of(supplier)
+  claim if succeeds {
+    is_join(old self, self, (old self).key_of(other), (old self).key_of(supplier))
+  }
+
+  // Any name that found either account finds the joined one, so its entries can't be added again.
+  claim if succeeds and (old self).account(other) is not none {
+    every name: Text {
+      key = (old self).key_of(name)
+      if key == (old self).key_of(other) or key == (old self).key_of(supplier) {
+        @key_of(name) == (old self).key_of(supplier)
+      }
+    }
+  }
 
   from = @key_of(other)
   into = @key_of(supplier)
   joining = @accounts.get(from) else Account(other)
-  @accounts[into].join(joining)
-  for number, like in holds { @accounts[into].hold(Id { number }, like) }
+  @accounts[into].join(joining, holds)
   @accounts.retain((key, _) => key != from)
   for _, edit key in @joined {
     if key == from { key = into }
@@ -205,13 +242,22 @@ pub fn Ledger.make_run(edit self, today: Date) -> Run {
     every _, made in result.settlements { 0 <= made.paid <= result.total }
   }
 
+  // A stopped supplier gets no payment and no notice, and their invoices and credits are untouched.
+  claim if succeeds {
+    every key, before in old @accounts {
+      if before.is_stopped {
+        not result.settlements.has(key) and identical(@accounts.get(key), before)
+      }
+    }
+  }
+
   proof maps_go_by_entries()
 
   number = @next_run()
   var settlements = Map<Text, Settlement>()
   for key, edit supplier in @accounts {
     invariant every other, _ in settlements { (old @accounts).has(other) and not _rest.has(other) }
-    invariant keeps_histories(old self, self)
+    invariant keeps_histories(old self, self) and keeps_stops(old self, self)
     invariant every other, before in old @accounts {
       if _rest.has(other) { identical(@accounts[other], before) }
     }

@@ -192,12 +192,18 @@ claim before books.save_ledger(_, _) {
     and (last handoff.has_intent returned false or handoff.finish returned _)
 }
 
+spec fn edits_or_joins(was: Ledger, now: Ledger) -> Bool {
+  ledger.only_edits(was, now) or any from: Text {
+    any into: Text { ledger.is_join(was, now, from, into) }
+  }
+}
+
 // Saving it never alters a settled invoice, gives back used credit, or adds or forgets a run.
 claim before books.save_ledger(_, now) {
   if handoff.finish called {
-    last Ledger.make_run(was, _) returned _ and ledger.only_edits(was, now)
+    last Ledger.make_run(was, _) returned _ and edits_or_joins(was, now)
   } else {
-    last books.read_ledger returned was and ledger.only_edits(was, now)
+    last books.read_ledger returned was and edits_or_joins(was, now)
   }
 }
 
@@ -255,6 +261,18 @@ fn run(path: Path, command: Command, edit output: Output) {
       :remove_credit => Command.remove(supplier, number, RemoveOptions { credit: true })
     }
   }
+
+  // Only `allow` lifts a stop, and only `join` joins. Its dry run saves nothing.
+  claim before Ledger.set_stopped(_, supplier, is_stopped) {
+    command == if is_stopped { Command.stop(supplier) } else { Command.allow(supplier) }
+  }
+
+  claim before joins.join(_, other, supplier) {
+    command is :join(asked, into, _) and asked == other and into == supplier
+  }
+
+  claim before Ledger.join(_, _, _, _) { command is :join(_, _, _) }
+  claim if command is :join(_, _, options) and options.dry_run { books.save_ledger never called }
 
   match command {
     :init => books.create(path)
