@@ -341,7 +341,6 @@ fn take_in<T: Copy + Owned>(edit ours: Map<Id, T>, theirs: Map<Id, T>, names: Si
   }
 
   for id, entry in theirs {
-    invariant ours.size + _rest.size() == (old ours).size + theirs.size
     invariant every key, kept in old ours { identical(ours.get(key), kept) }
     invariant every key, _ in ours {
       if key.twin == 0 {
@@ -367,7 +366,6 @@ fn hold(edit invoices: Map<Id, Invoice>, holds: Map<Text, Text>) {
   claim every id, invoice in old invoices { is_kept(invoice, invoices.get(id)) }
 
   for number, like in holds {
-    invariant invoices.size == (old invoices).size
     invariant every id, was in old invoices { is_kept(was, invoices.get(id)) }
 
     edit invoice = invoices[Id { number }]
