@@ -960,6 +960,24 @@ fn release_without_finish() {
 
 const recovered = "payrun: run-000001 was interrupted, and is now finished\n"
 
+test "a run that the build before joins left unfinished is finished" with scenarios {
+  with_books(() => {
+    if each(false, true) { release_without_finish() } else { stage_without_release() }
+    for path in ["books/ledger.json", "books/intent.json"] {
+      saved = read_file(path) else panic("a run has both")
+      earlier =
+        saved.replace(`,"is_stopped":false,"other_names":[]`, "").replace(`,"joined":{}`, "")
+      expect ["is_stopped", "other_names", "joined"].all(field => not earlier.contains(field))
+      write_file(path, earlier)
+    }
+
+    expect run_command("books {pay_january}").exit_code == 0
+    collected = collect()
+    expect collected.size == 1
+    check_agreement(collected)
+  })
+}
+
 test "a released run's notices are mended before they appear" with scenarios {
   with_books(() => {
     release_without_finish()
