@@ -18,7 +18,7 @@ collected since.
     payrun books reject Acme a1                   # or approve it
     payrun books pay --date 2027-01-07 --dry-run
     payrun books pay --date 2027-01-07            # without --date, it's today
-    payrun books status                           # also: invoices, credits
+    payrun books status                           # also: invoices, credits, suppliers
 
 That leaves a notice for each supplier in books/notices/run-000001/, and this in
 books/outbox/run-000001.csv:
@@ -36,6 +36,31 @@ the other commands. The exit code is 1 for a refusal or a failure, and 2 for a w
 should sync that folder before it acts on a file. Otherwise a power cut could undo a release that it
 has already passed on, and it would get that file again. Refusing a name that it has had before also
 works, but then ask it whether it has the file before you `cancel` a run.
+
+## Suppliers
+`add` ends with `new supplier NAME` for each account that it opens. If that's one you have already:
+
+    payrun books join "Cog Limited" "Cog Ltd" --dry-run
+    payrun books join "Cog Limited" "Cog Ltd"     # this can't be undone
+    payrun books stop "Cog Ltd"                   # until `allow`
+    payrun books suppliers
+
+**`join OTHER SUPPLIER`** makes them one, with SUPPLIER's name and place. Any of their names then
+finds them, and all their credits serve all their invoices. OTHER may be a name that you haven't had
+yet. An open invoice of OTHER's is held if it looks like any of SUPPLIER's, and one of SUPPLIER's if
+it looks like a settled one of OTHER's, even if it was approved. A line that begins `both settled:`
+is an invoice that you may have paid twice.
+
+A join is refused if both sides have an invoice's number, unless both are settled, or a credit's
+number or its copy, unless both are used up. `remove` one first. If both credits are partly used,
+neither can be removed, and the join has to wait until they're used up.
+
+**`stop SUPPLIER`** keeps them out of runs, and `pay` says how much it left out. A joined supplier is
+stopped if either side was. A stop is on the account, so it doesn't catch an invoice under a name that
+hasn't been joined to it.
+
+Don't go back to a build from before `join` and `stop`. It opens the books, but would pay a stopped
+supplier, and forget the stops and the other names.
 
 ## After a crash
 `pay` stages the file as outbox/.run-000001.staged, records its intent in intent.json, leaves an
@@ -66,12 +91,12 @@ mount that goes while `pay` is running.
 
 **A supplier who's spelled two ways.** A file is refused if a row's supplier has no invoices or
 credits, and one who has some, even from earlier in the file, has the same name apart from case,
-punctuation, symbols and spaces. The message gives the line and the other spelling. Use that spelling,
-or if they really are two, add a word to the new name. A supplier whose entries have all been removed
-has none.
+punctuation, symbols and spaces. Any of a joined supplier's names counts. The message gives the line
+and the other spelling. Use that spelling or `join` the new one to it, or if they really are two, add
+a word to the new name. A supplier whose entries have all been removed has none.
 
 This can't tell that "Acme Limited" or "Acne Ltd" is "Acme Ltd", or that "and" is "&". Suppliers who
-both have entries already stay apart, and take rows as before.
+both have entries already stay apart until they're joined, and take rows as before.
 
 **A date that's too far ahead.** `--date` may be at most 31 days after today, or any day in the past.
 A later one is refused before anything is released, even a staged run. A dry run may have any date,
@@ -88,22 +113,31 @@ before. If that invoice isn't settled yet, `remove` it and add it again.
 
 ## What's proved
 Of the ledger in memory, and of any run that isn't refused:
-- A run settles exactly the invoices that are open and due by its date, so none that's held, rejected
-  or already settled. No run, addition or correction alters or removes a settled invoice.
+- A run settles exactly the invoices that are open and due by its date, of suppliers who aren't
+  stopped, so none that's held, rejected or already settled. No run, addition, correction or join
+  alters or removes a settled invoice.
+- A run has no payment or notice for a stopped supplier, and leaves their invoices and credits as
+  they were. No run, addition or correction lifts a stop.
 - A run takes no more from a credit than it has left, and records just what it took. What's been
   used is never given back.
-- So over any number of runs, with any additions and corrections between them, no invoice is in two
-  runs, and all that they take from a credit adds up to no more than its amount.
+- So over any number of runs, with any additions, corrections and joins between them, no invoice is
+  in two runs, and all that they take from a credit adds up to no more than its amount.
 - A supplier's payment is their due invoices less all their unused credit, or nothing if that covers
   them. A run's total is the sum of its payments.
 - Adding a file changes no invoice or credit that's already there. A correction does what it says,
   and changes none of that supplier's other invoices or credits.
-- Once a file is added, two suppliers who have entries and the same bare name both had entries
+- A join keeps each invoice and credit of both sides just once, and changes none, except that it may
+  hold an open invoice. It changes no other supplier, and is stopped exactly if either side was.
+  Which invoices it holds is only tested.
+- Once two accounts are joined, any name that found either finds the joined one.
+- Once a file is added, two suppliers who have entries and share a bare name both had entries
   before. Working out a bare name, with no case, punctuation or spaces, is only tested.
 
 Of the steps that each command takes:
 - Only `pay` stages or releases a file, and never in a dry run. A new run has the `--date` that was
   given, and the ledger is given no correction but the one that was asked for.
+- Only `join` joins suppliers, and its dry run saves no change. Only `stop` and `allow` set whether a
+  supplier is stopped, and they ask for just what was typed.
 - A new run is dated at most 31 days after the day that was taken for today. With a later `--date`,
   the books aren't opened, except for a dry run.
 - A run is made only from the ledger that was read, or from the intent that has just replaced it.
@@ -128,13 +162,17 @@ Of the steps that each command takes:
 
 The proofs stop at the disk. They say which steps are taken, in what order and with what, and not
 what a step leaves there or what a later command reads. They know an invoice by its account and its
-exact number, so a copy under another number or supplier's name is a different invoice to them.
+exact number, and follow it through joins. So a copy under another number or in another account is a
+different invoice to them, even once the two accounts are joined.
 
 ## What's only tested
 - That the text of the file and of the notices has those amounts, so that they add up to the cent.
 - That a run which should succeed does, and that the ledger is saved and read back as it was.
 - Reading CSV, refusing amounts such as 1.500, adding its rows, finding a supplier's account by name,
   spotting duplicates and working out today's date.
+- Which joins are refused, what they hold and print, the order of what's joined, and that a row is
+  known under any of its supplier's names. src/model.tests compares histories of additions,
+  corrections, joins, stops and runs with a plain model. Other tests have the lists and the messages.
 - That a new supplier is refused only for a name like another's, and that the message gives it.
 - What each step does on disk, including the lock, the check for an earlier file and the mending of
   notices, and so that no invoice is in two released files across crashes. A simulation tries kills,
@@ -143,6 +181,7 @@ exact number, so a copy under another number or supplier's name is a different i
 - Whole histories. src/drawn.tests draws 80 steps at a time, with several runs, corrections and
   crashes, and checks rules 1 to 6 in NOTES.md over the notices and all that the collector took.
 - Size. test/large.py pays 100,000 invoices. With a million, `add` took 7 s and 800 MB, and `pay` 4 s.
+  test/large_join.py joins two suppliers with 100,000 between them. With a million, that took 6 s.
 - That an unmounted outbox isn't taken for a release, wherever a run was killed, and that a list
   that's left unread holds up no other command.
 
