@@ -1,9 +1,9 @@
 # Notes
 
 ## Open questions
-- **Should a stopped supplier who has no entries keep a near spelling out?** We take it that they
-  don't, like any supplier whose entries have all been removed. So if Bolt is stopped and emptied, a
-  row from "Bolt." opens an active account, and only `new supplier Bolt.` warns of it.
+- **Should the books forget what `clear` takes out?** We take it that they mustn't, or a file that's
+  sent again would be paid again, and its credits used again (rules 1, 2, 5 and 10). So a cleared entry
+  leaves the lists, but stays in ledger.json, which gets no smaller, and its number stays taken.
 
 ## Rules that must always hold
 1. No invoice appears in two released files.
@@ -11,14 +11,16 @@
 3. A supplier whose credits exceed their invoices gets no payment.
 4. Each file's total equals the sum of its notices, to the cent.
 5. An invoice isn't paid before it's due, or while it's held as a suspected duplicate.
-6. After any crash, an invoice is listed as paid, and its supplier has a notice, exactly if its file
-   was released, even if the collector has taken the file away.
+6. After any crash, an invoice is listed as paid (until it's cleared), and its supplier has a notice,
+   exactly if its file was released, even if the collector has taken the file away.
 7. No new run starts in an outbox that lacks the receipt of the last file that we released.
 8. Adding a file never splits a supplier in two over punctuation or spaces.
 9. No new run is dated more than 31 days ahead.
 10. A join loses and doubles nothing. What's settled stays settled, used credit stays used, and no
     entry in the books can be added again under any of its supplier's names.
 11. No run pays a stopped supplier or uses their credit.
+12. Clearing never takes out an invoice that isn't settled, or a credit that has anything left.
+13. Clearing never lifts a stop.
 
 ## Other rules
 - The payment file is a CSV of our own. It has one currency, and names each supplier without bank
@@ -40,6 +42,8 @@
   account that was only emptied.
 - A joined supplier is found by any of their names, and each counts when a near spelling is refused.
   If they have no entries, their first is refused if any of their names is near another supplier's.
+- While a supplier is stopped, their names keep a near spelling out even if they have no entries, in
+  a file and as a new name in `join`. Their own rows are checked only against other suppliers' names.
 - A join checks OTHER's spelling only if it has no account, even an empty one.
 - A join holds an open invoice of OTHER's that looks like any of SUPPLIER's, and one of SUPPLIER's
   that looks like a settled one of OTHER's, even if it was approved. Of several that it looks like,
@@ -69,6 +73,12 @@
 - Credits are used in the order that they were added, whatever their dates, and only against invoices
   that are due.
 - A rejected invoice can be approved later. A settled invoice or a used credit can't be changed.
+- `clear DATE` takes out the invoices that were settled by a run dated before DATE, and the used-up
+  credits whose own date is before it. It acts once: what's settled or used up later stays listed until
+  the next `clear`, whatever its dates.
+- Only `invoices` and `credits` leave out what's been cleared. Everywhere else it's still a settled
+  invoice or a used credit: its row is already known, its copies are held or refused, a join compares
+  it, and its supplier has entries. So a message may name an entry that's no longer listed.
 - Invoices that credits cover in full are settled against them. The supplier gets a notice for 0.00,
   and the rest of the credit waits for a later run.
 - A supplier who isn't paid has no rows in the file. A run that pays nobody has notices and no file.
