@@ -19,6 +19,9 @@ type Mark =
 pub type Index {
   first: Map<Mark, Text> = Map(),  // For each mark, the first document's supplier and number.
   pub readonly suppliers: Map<Text, Text> = Map(),  // For each bare name, its first spelling.
+
+  // For each bare name, the keys of the stopped suppliers who go by it, and how each spells it.
+  pub readonly stopped: Map<Text, Map<Text, Text>> = Map(),
 }
 
 pub fn Index.new() -> Index { Index {} }
@@ -65,6 +68,25 @@ pub fn Index.add_supplier(edit self, names: [Text]) -> Text? {
   earlier = bare_names.filter_map(bare => copy @suppliers.get(bare))
   for at, bare in bare_names { _ = @suppliers.get_or_insert(bare, names[at]) }
   copy earlier.first()
+}
+
+pub fn Index.add_stopped(edit self, key: Text, names: [Text]) {
+  for name in names {
+    _ = @stopped.get_or_insert(bare_name(name), Map()).get_or_insert(key, name)
+  }
+}
+
+// Gives a stopped supplier's name that only punctuation or spaces set apart from any of `names`,
+// which belong to the supplier with this key.
+pub fn Index.find_stopped(self, key: Text, names: [Text]) -> Text? {
+  for name in names {
+    spellings = @stopped.get(bare_name(name)) else continue
+    for other, spelling in spellings {
+      if other != key { return spelling }
+    }
+  }
+
+  none
 }
 
 // Symbols go too, since ` and ´ get typed for an apostrophe, and + for &. Accents and vowel signs

@@ -132,12 +132,13 @@ fn index_of(ledger: Ledger) -> Index {
   claim knows_suppliers(result, ledger)
 
   var index = Index()
-  for _, supplier in ledger.accounts {
+  for its_key, supplier in ledger.accounts {
     invariant every key, found in ledger.accounts {
       if not _rest.has(key) and has_entries(ledger, key) { knows_names(index, found) }
     }
 
     if supplier.has_entries() { _ = index.add_supplier(supplier.names()) }
+    if supplier.is_stopped { index.add_stopped(its_key, supplier.names()) }
 
     for id, invoice in supplier.invoices {
       _ = index.add_invoice(Document {
@@ -179,9 +180,10 @@ fn add_row(edit ledger: Ledger, edit index: Index, edit summary: Summary, row: R
   number = checked_name(row.number)
   amount = Amount.of(row.amount) else fail Problem.not_positive
   unopened = Account(supplier)
-  found = ledger.account(supplier) else unopened
+  its_key = ledger.key_of(supplier)
+  found = ledger.accounts.get(its_key) else unopened
   document = Document { account: found.name, supplier, number, date: row.date, amount }
-  check_supplier(found, edit index)
+  check_supplier(its_key, found, edit index)
 
   match row.kind {
     :invoice => {
@@ -224,8 +226,9 @@ fn add_row(edit ledger: Ledger, edit index: Index, edit summary: Summary, row: R
   }
 }
 
-// Refuses a supplier's first entry if another supplier's name is nearly one of theirs.
-fn check_supplier(supplier: Account, edit index: Index) {
+// Refuses a supplier's first entry if one of their names is nearly that of another supplier, who
+// has entries or is stopped.
+fn check_supplier(key: Text, supplier: Account, edit index: Index) {
   claim every bare, _ in (old index).suppliers { index.suppliers.has(bare) }
   claim if succeeds and not supplier.has_entries() {
     every bare: Text {
@@ -236,7 +239,11 @@ fn check_supplier(supplier: Account, edit index: Index) {
   }
 
   if supplier.has_entries() { return }
-  if index.add_supplier(supplier.names()) is some(other) { fail Problem.like_supplier(other) }
+
+  names = supplier.names()
+  if (index.add_supplier(names) else index.find_stopped(key, names)) is some(other) {
+    fail Problem.like_supplier(other)
+  }
 }
 
 // A line break in a name could forge a line of a notice.

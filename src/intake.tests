@@ -200,6 +200,37 @@ test "an emptied supplier's names are checked against others', and not against e
   }
 }
 
+test "each of a stopped supplier's names keeps a near spelling out, but not their own rows" {
+  var ledger = ledger_with_rows()
+  for name in ["Acme.", "Zed"] { ledger.join(name, "Acme") }
+  ledger.correct("Acme", "A-1", :remove_invoice)
+  ledger.correct("Acme", "C-1", :remove_credit)
+  ledger.set_stopped("Acme", true)
+
+  (near, name): (Text, Text) = each(("Ac-me", "Acme"), ("zed.", "Zed"))
+  expect add_rows(edit ledger, header + rows.replace("Acme", near)) fails BadRow(bad)
+    and bad == BadRow { line: 2, problem: :like_supplier(name) }
+  expect add_rows(edit ledger, header + rows.replace("Acme", each("ACME", "Acme.", "Zed")))
+    == Summary { invoices: 1, credits: 1 }
+}
+
+test "of two emptied suppliers with near names, one takes rows unless the other is stopped" {
+  var ledger = Ledger()
+  for name in ["Acme", "Acme."] {
+    ledger.add_credit(name, "C", Credit { date: Date { year: 2027, month: 1, day: 1 }, amount: 1 })
+    ledger.correct(name, "C", :remove_credit)
+    ledger.set_stopped(name, each(false, true))
+  }
+
+  (name, other): (Text, Text) = each(("Acme", "Acme."), ("Acme.", "Acme"))
+  text = header + rows.replace("Acme", name)
+  if ledger.account(other)?.is_stopped == true {
+    expect add_rows(edit ledger, text) fails BadRow(bad) and bad.problem == :like_supplier(other)
+  } else {
+    expect add_rows(edit ledger, text) == Summary { invoices: 1, credits: 1 }
+  }
+}
+
 // Spellings of one `firm` differ just in case, punctuation and spaces. Those with one `account`
 // are the same supplier.
 table Spelling | text: Str      | firm: Int | account: Int {
@@ -214,13 +245,18 @@ table Spelling | text: Str      | firm: Int | account: Int {
 }
 
 // `inherit` makes an entry as an earlier build would have, with no check on its supplier.
-type Step = add(List<(Spelling, Kind)>) | inherit(Spelling) | remove_all(Spelling)
+type Step =
+  | add(List<(Spelling, Kind)>)
+  | inherit(Spelling)
+  | remove_all(Spelling)
+  | stop(Spelling, Bool)
 
-// The model is a list of the entries, each with its supplier's spelling and its number.
+// The model is a list of the entries, each with its supplier's spelling and its number, and a list
+// of the suppliers who are stopped.
 test "a file is refused exactly if it would split a supplier, after any history" (
   steps: List<Step>,
 ) {
-  var ledger = Ledger(), entries = List<(Spelling, Kind, Text)>()
+  var ledger = Ledger(), entries = List<(Spelling, Kind, Text)>(), stopped = List<Spelling>()
   for at, step in steps {
     match step {
       :add(file) => {
@@ -228,8 +264,10 @@ test "a file is refused exactly if it would split a supplier, after any history"
         for row, (spelling, kind) in file {
           number = "{at + 1}x{row + 1}"
           text += "{kind.name},{spelling.text},{number},2027-01-01,2027-01-05,5\n"
-          alike = added.map(entry => entry.0).filter(other => other.firm == spelling.firm)
-          is_new = alike.all(other => other.account != spelling.account)
+          is_new = added.all(entry => entry.0.account != spelling.account)
+          alike = (added.map(entry => entry.0) + stopped).filter(
+            other => other.firm == spelling.firm and other.account != spelling.account
+          )
           if first_split is none and is_new and not alike.is_empty() {
             first_split = (row + 2, alike)
           }
@@ -264,6 +302,11 @@ test "a file is refused exactly if it would split a supplier, after any history"
         }
 
         entries.retain(entry => entry.0.account != spelling.account)
+      }
+      :stop(spelling, is_stopped) => if ledger.account(spelling.text) is not none {
+        ledger.set_stopped(spelling.text, is_stopped)
+        stopped.retain(other => other.account != spelling.account)
+        if is_stopped { stopped.push(spelling) }
       }
     }
   }

@@ -84,3 +84,19 @@ test "a name that's new is checked as in a file, but not against the supplier's 
   expect join(edit ledger, " Zed\u{a0}", "bolt inc")
     == Summary { other: "Zed", supplier: "Bolt", suspects: [] }
 }
+
+test "a new name can't be near a stopped supplier's, even if they have no entries" {
+  var ledger = Ledger()
+  for name in ["Bolt", "Cog"] { ledger.bill(name, "1") }
+  ledger.join("Cog Ltd", "Cog")
+  ledger.correct("Cog", "1", :remove_invoice)
+  ledger.set_stopped("Cog", true)
+
+  name: Text = each("Cog", "Cog Ltd")
+  expect refusal_of(ledger, "{name}.", "Bolt")
+    == "{name}. is new, but only punctuation or spaces set it apart from {name}"
+  expect refusal_of(ledger, "{name}.", "Cog") is none
+
+  ledger.set_stopped("Cog", false)
+  expect refusal_of(ledger, "{name}.", "Bolt") is none
+}

@@ -161,6 +161,23 @@ test "suppliers who are apart already take rows, and an emptied one is in nobody
   })
 }
 
+const stopped_ledger = `{"accounts":{"bolt ltd":{"name":"Bolt Ltd","invoices":{},"credits":{},`
+  + `"is_stopped":true,"other_names":[]}},"runs":[],"joined":{}}`
+
+test "a stopped supplier with no entries keeps a near spelling out, until they're allowed"
+    with scenarios {
+  with_empty_books(() => {
+    write_file("books/ledger.json", stopped_ledger)
+    write_file("in.csv", "{header}invoice,Bolt Ltd.,B-9,2026-12-01,2026-12-31,80.00\n")
+    expect refusal("add in.csv")
+      == "line 2: this supplier is new, but only punctuation or spaces set it apart from Bolt Ltd"
+    expect read_ledger() == stopped_ledger
+
+    _ = payrun("allow 'Bolt Ltd'")
+    expect payrun("add in.csv").ends_with("new supplier Bolt Ltd.\n")
+  })
+}
+
 test "books are never started over, or read as empty" with scenarios {
   with_books(() => {
     expect refusal("init").contains("already exists")
