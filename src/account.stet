@@ -34,10 +34,25 @@ pub Id is FromText {
 // An invoice that's `held` looks like the earlier one whose number it gives.
 pub type Status = open | held(like: Text) | rejected | settled(run: Int)
 
-pub data Invoice { date: Date, due: Date, amount: Amount, status: Status = :open }
+// An invoice or a credit that `is_cleared` is no longer listed. It's kept so that it's still known
+// if it's sent again, and so are its copies.
+pub data Invoice {
+  date: Date,
+  due: Date,
+  amount: Amount,
+  status: Status = :open,
+  is_cleared: Bool = false,
+} where not is_cleared or status is :settled(_), "an invoice is cleared, but isn't settled"
 
-pub data Credit { date: Date, amount: Amount, used: Money = 0 }
-  where 0 <= used <= amount, "a credit is used beyond its amount"
+pub data Credit { date: Date, amount: Amount, used: Money = 0, is_cleared: Bool = false }
+  where 0 <= used <= amount, "a credit is used beyond its amount",
+    not is_cleared or used == amount, "a credit is cleared, but has something left"
+
+pub Invoice is Json { omits_defaults = true }
+pub Credit is Json { omits_defaults = true }
+
+// How many entries were cleared.
+pub data Cleared { invoices: Int = 0, credits: Int = 0 }
 
 // What one run does for one supplier. `credits` has the part of each credit that it uses, and
 // `paid` is zero if those cover the invoices.
@@ -291,6 +306,24 @@ fn Account.check_unsettled(self, id: Id) {
 }
 
 pub fn Account.set_stopped(edit self, is_stopped: Bool) { @is_stopped = is_stopped }
+
+// Clears the invoices that one of `runs` settled, and the used-up credits from before `date`. Adds
+// those that weren't cleared already to `count`.
+pub fn Account.clear(edit self, runs: Set<Int>, date: Date, edit count: Cleared) {
+  for _, edit invoice in @invoices {
+    if not invoice.is_cleared and invoice.status is :settled(run) and runs.has(run) {
+      invoice.is_cleared = true
+      count.invoices += 1
+    }
+  }
+
+  for _, edit credit in @credits {
+    if not credit.is_cleared and credit.left() == 0 and credit.date < date {
+      credit.is_cleared = true
+      count.credits += 1
+    }
+  }
+}
 
 // Takes in another supplier's names, invoices and credits, after its own. `holds` has the numbers
 // of the open invoices to hold, and what each looks like.

@@ -5,7 +5,7 @@ import json { Json }
 import time { Date }
 import unicode
 import ./account {
-  Account, CantCorrect, Correction, Credit, Id, Invoice, Money, Settlement, TooLarge,
+  Account, CantCorrect, Cleared, Correction, Credit, Id, Invoice, Money, Settlement, TooLarge,
 }
 
 // `settlements` has the suppliers that had invoices due, by their keys.
@@ -196,6 +196,19 @@ pub fn Ledger.set_stopped(edit self, supplier: Str, is_stopped: Bool) {
 
   edit found = @accounts.get(@key_of(supplier)) else fail CantCorrect.no_supplier
   found.set_stopped(is_stopped)
+}
+
+// Clears the invoices that were settled by a run dated before `date`, and the used-up credits from
+// before it.
+pub fn Ledger.clear(edit self, date: Date) -> Cleared {
+  // A run may be dated before an earlier one, so these needn't be the first few.
+  var runs = Set<Int>(), count = Cleared {}
+  for at, run in @runs {
+    if run.date < date { runs.add(at + 1) }
+  }
+
+  for _, edit supplier in @accounts { supplier.clear(runs, date, edit count) }
+  count
 }
 
 // Makes `other`, who may have no account, one with `supplier`. `holds` is for `Account.join`.

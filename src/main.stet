@@ -33,9 +33,10 @@ type Command =
   | allow(supplier: Text)  // let a stopped supplier be paid again
   | pay(PayOptions)  // release a payment file for all that's due
   | cancel  // withdraw a run that was staged but not released
+  | clear(date: Date, ClearOptions)  // clear out what was finished before DATE (YYYY-MM-DD)
   | status  // list the runs, and whether each was released
-  | invoices  // list every invoice, as CSV
-  | credits  // list every credit, as CSV
+  | invoices  // list every invoice that isn't cleared, as CSV
+  | credits  // list every credit that isn't cleared, as CSV
   | suppliers  // list every supplier, as CSV
 
 data RemoveOptions {
@@ -51,10 +52,15 @@ data PayOptions {
   dry_run: Bool,  // show what would be paid, and release nothing
 }
 
+data ClearOptions {
+  dry_run: Bool,  // show how much would be cleared, and change nothing
+}
+
 Options is cli.Cli { books as "BOOKS", command as "COMMAND" }
 RemoveOptions is cli.Cli
 JoinOptions is cli.Cli
 PayOptions is cli.Cli { date as "--date YYYY-MM-DD" }
+ClearOptions is cli.Cli
 
 // This is the ledger on disk: the one that was read, or the intent once that has replaced it.
 spec fn is_current(ledger: Ledger) -> Bool {
@@ -313,6 +319,16 @@ fn run(path: Path, command: Command, edit output: Output) {
       if output.text.is_empty() { output.text = reports.nothing_due }
     }
     :cancel => output.text = "canceled {run_name(open(path, edit output).cancel())}\n"
+    :clear(date, options) => {
+      opened = open(path, edit output)
+      count = if options.dry_run {
+        opened.preview((edit ledger) => ledger.clear(date))
+      } else {
+        opened.change((edit ledger) => ledger.clear(date))
+      }
+
+      output.text = reports.cleared(count)
+    }
     :status => output.text = reports.status(open(path, edit output))
     :invoices => output.text = reports.invoices(open(path, edit output).ledger)
     :credits => output.text = reports.credits(open(path, edit output).ledger)

@@ -669,6 +669,106 @@ test "whatever fails, suppliers are joined wholly or not at all" with scenarios 
   )
 }
 
+// The build before `clear` saved this.
+const ledger_to_clear = `{"accounts":{"acme":{"name":"Acme","invoices":{`
+  + `"A-1":{"date":"2026-09-01","due":"2026-10-01","amount":100.00,"status":{"settled":1}},`
+  + `"A-2":{"date":"2026-09-02","due":"2026-10-02","amount":200.00,"status":{"settled":2}},`
+  + `"a2":{"date":"2026-09-02","due":"2026-10-02","amount":200.00,"status":{"held":"A-2 from Acme"}},`
+  + `"A-3":{"date":"2026-09-05","due":"2026-11-30","amount":300.00,"status":{"settled":3}},`
+  + `"A-4":{"date":"2026-09-06","due":"2026-10-06","amount":45.00,"status":"rejected"},`
+  + `"A-5":{"date":"2026-11-20","due":"2026-12-20","amount":150.00,"status":"open"}},`
+  + `"credits":{"C-1":{"date":"2026-09-10","amount":30.00,"used":30.00},`
+  + `"C-2":{"date":"2026-12-01","amount":20.00,"used":20.00}},"is_stopped":false,"other_names":[]},`
+  + `"bolt":{"name":"Bolt","invoices":{`
+  + `"B-1":{"date":"2026-09-03","due":"2026-10-01","amount":50.00,"status":{"settled":1}}},`
+  + `"credits":{"K-1":{"date":"2026-09-01","amount":80.00,"used":50.00}},`
+  + `"is_stopped":false,"other_names":[]},`
+  + `"cog ltd":{"name":"Cog Ltd","invoices":{`
+  + `"G-7":{"date":"2026-10-01","due":"2026-11-01","amount":40.00,"status":{"settled":2}}},`
+  + `"credits":{},"is_stopped":true,"other_names":["Cog Limited"]}},`
+  + `"runs":[{"date":"2026-10-01","total":70.00},{"date":"2026-11-02","total":240.00},`
+  + `{"date":"2026-12-01","total":280.00}],"joined":{"cog limited":"cog ltd"}}`
+
+fn with_books_to_clear(scene: fn()) {
+  with_saved_books(ledger_to_clear, () => {
+    for run in 2..=3 { write_file("books/outbox/.run-00000{run}.receipt", "") }
+    scene()
+  })
+}
+
+test "what was finished before the date is cleared, and all else stays" with scenarios {
+  with_books_to_clear(() => {
+    (status, suppliers) = (payrun("status"), payrun("suppliers"))
+    expect payrun("clear 2026-12-01 --dry-run") == "cleared 4 invoices and 1 credit\n"
+    expect read_ledger() == ledger_to_clear
+    expect payrun("clear 2026-12-01") == "cleared 4 invoices and 1 credit\n"
+    expect payrun("invoices") == """
+      supplier,number,date,due,amount,status,detail
+      Acme,a2,2026-09-02,2026-10-02,200.00,held,looks like A-2 from Acme
+      Acme,A-3,2026-09-05,2026-11-30,300.00,settled,run-000003
+      Acme,A-4,2026-09-06,2026-10-06,45.00,rejected,
+      Acme,A-5,2026-11-20,2026-12-20,150.00,open,
+
+      """
+    expect payrun("credits") == """
+      supplier,number,date,amount,used,left
+      Acme,C-2,2026-12-01,20.00,20.00,0.00
+      Bolt,K-1,2026-09-01,80.00,50.00,30.00
+
+      """
+    expect payrun("suppliers") == """
+      supplier,status,open,held,credit,other_names
+      Acme,active,150.00,200.00,0.00,
+      Bolt,active,0.00,0.00,30.00,
+      Cog Ltd,stopped,0.00,0.00,0.00,Cog Limited
+
+      """
+    expect (payrun("status"), payrun("suppliers")) == (status, suppliers)
+
+    expect payrun("pay --date 2026-12-20") == "released run-000004: 150.00 in 1 payment, 1 notice\n"
+    expect payrun("clear 2026-12-20") == "cleared 1 invoice and 1 credit\n"
+    expect payrun("clear 2026-12-20") == "cleared 0 invoices and 0 credits\n"
+  })
+}
+
+test "clear takes any day, and nothing else" with scenarios {
+  with_books_to_clear(() => {
+    for date in ["", "--dry-run", "2026-02-30", "2026", "1/12/2026", "2026-12-01 2026-12-02"] {
+      expect run_command("books clear {date}").exit_code == 2
+    }
+
+    expect read_ledger() == ledger_to_clear
+    expect payrun("clear 0001-01-01") == "cleared 0 invoices and 0 credits\n"
+    expect payrun("clear 9999-12-31") == "cleared 5 invoices and 2 credits\n"
+  })
+}
+
+test "clear goes by each run's date, and leaves what a later run finishes" with scenarios {
+  with_books_to_clear(() => {
+    _ = payrun("clear 2026-11-01")
+    write_file("in.csv", "{header}invoice,Bolt,B-2,2026-09-04,2026-09-05,30\n")
+    for command in ["add in.csv", "pay --date 2026-09-30"] { _ = payrun(command) }
+    expect payrun("invoices").contains("Bolt,B-2,") and payrun("credits").contains("Bolt,K-1,")
+
+    expect payrun("clear 2026-11-01") == "cleared 1 invoice and 1 credit\n"
+    expect not (payrun("invoices") + payrun("credits")).contains("Bolt")
+  })
+}
+
+test "clear finishes a released run first, and leaves its file and notices alone" with scenarios {
+  with_books(() => {
+    release_without_finish()
+    expect run_command("books clear 2027-01-08")
+      == CommandResult { stdout: "cleared 3 invoices and 1 credit\n", stderr: recovered }
+    expect files_in("outbox").filter_map(read_file) == ["", january_file]
+    expect files_in("notices").filter_map(read_file) == january_notices
+  })
+}
+
+test "whatever fails, the books are cleared wholly or not at all" with scenarios {
+  with_books_to_clear(() => check_all_or_nothing("books clear 2026-12-01", reads: lists))
+}
+
 test "a run that pays nobody has notices and no file" with scenarios {
   with_books(() => {
     write_file("more.csv", "{header}credit,Acme,C-2,2027-01-06,,120.05\n")
@@ -1120,6 +1220,8 @@ test "a staged run holds up every change and dry run" with scenarios {
       "join Bolt Acme",
       "join Zed Acme --dry-run",
       "pay --dry-run",
+      "clear 2027-01-01",
+      "clear 2027-01-01 --dry-run",
     )
     expect refusal(command) == "run-000001 is staged, so first pay it or cancel it"
   })

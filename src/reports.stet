@@ -2,7 +2,7 @@
 import csv
 import time { Date }
 import unicode
-import ./account { Id, Money }
+import ./account { Cleared, Id, Money }
 import ./books { Books }
 import ./intake
 import ./joins
@@ -30,6 +30,11 @@ pub fn joined(summary: joins.Summary) -> Text {
   }
 
   text
+}
+
+pub fn cleared(count: Cleared) -> Text {
+  invoices = count.invoices.with_noun("invoice", "invoices")
+  "cleared {invoices} and {count.credits.with_noun("credit", "credits")}\n"
 }
 
 fn like_line(label: Str, number: Str, supplier: Str, like: Str) -> Text {
@@ -102,6 +107,7 @@ pub fn invoices(ledger: Ledger) -> Text {
   sheet.write_row(["supplier", "number", "date", "due", "amount", "status", "detail"])
   for _, account in ledger.accounts {
     for id, invoice in account.invoices {
+      if invoice.is_cleared { continue }
       (status, detail): (Text, Text) = match invoice.status {
         :open => ("open", "")
         :held(like) => ("held", "looks like {like}")
@@ -129,6 +135,7 @@ pub fn credits(ledger: Ledger) -> Text {
   sheet.write_row(["supplier", "number", "date", "amount", "used", "left"])
   for _, account in ledger.accounts {
     for id, credit in account.credits {
+      if credit.is_cleared { continue }
       sheet.write_row([
         account.name,
         id.number,
