@@ -755,6 +755,60 @@ test "clear goes by each run's date, and leaves what a later run finishes" with 
   })
 }
 
+test "what's been cleared isn't paid or used again, however it comes back" with scenarios {
+  with_books_to_clear(() => {
+    _ = payrun("clear 2026-12-01")
+    write_file(
+      "in.csv",
+      """
+        {header}invoice,Acme,A-1,2026-09-01,2026-10-01,100
+        credit,Acme,C-1,2026-09-10,,30
+        invoice,Cog Limited,G-7,2026-10-01,2026-11-01,40
+        invoice,Bolt,b01,2026-09-04,2026-10-01,51
+        invoice,Acne,A-1,2026-09-01,2026-10-01,100
+        """,
+    )
+    expect payrun("add in.csv") == """
+      added 2 invoices and 0 credits, and skipped 3 already known
+      held b01 from Bolt, which looks like B-1 from Bolt
+      held A-1 from Acne, which looks like A-1 from Acme
+      new supplier Acne
+
+      """
+    expect refusal("remove Acme A-1") == "that invoice has been settled, so it can't be changed"
+    expect refusal("remove Acme C-1 --credit")
+      == "that credit has been used, so it can't be removed"
+    expect payrun("pay --date 2026-12-20") == "released run-000004: 150.00 in 1 payment, 1 notice\n"
+
+    _ = payrun("allow 'Cog Ltd'")
+    (row, reason): (Text, Text) = each(
+      ("invoice,Acme,A-1,2026-09-01,2026-10-01,101", "with another date or amount"),
+      ("credit,Acme,c01,2026-09-11,,30", "looks like a copy of C-1 from Acme"),
+      ("invoice,Cog Ltd.,G-7,2026-10-02,2026-11-01,40", "set it apart from Cog Ltd"),
+    )
+    write_file("in.csv", header + row)
+    expect refusal("add in.csv").ends_with(reason)
+  })
+}
+
+test "a join compares what's been cleared, and doesn't bring it back" with scenarios {
+  with_saved_books(ledger_to_join, () => {
+    joined = payrun("{join_acme} --dry-run")
+    expect payrun("clear 2027-01-01") == "cleared 3 invoices and 1 credit\n"
+    expect payrun(join_acme) == joined
+    expect not payrun("invoices").contains("settled") and not payrun("credits").contains("CN-7")
+  })
+}
+
+test "a ledger that hides an unfinished entry isn't read" with scenarios {
+  with_books_to_clear(() => {
+    _ = payrun("clear 2026-12-01")
+    (was, now): (Text, Text) = each((`{"settled":1}`, `"open"`), (`"used":30.00`, `"used":29.99`))
+    write_file("books/ledger.json", read_ledger().replace(was, now))
+    expect refusal("pay").contains("is cleared, but")
+  })
+}
+
 test "clear finishes a released run first, and leaves its file and notices alone" with scenarios {
   with_books(() => {
     release_without_finish()
@@ -1408,6 +1462,16 @@ test "a join or a stop acts wholly before or after another command" with scenari
     check_concurrent(
       each("books {join_acme}", "books stop 'Acme Limited'"),
       each("books {pay_january}", "books join 'Acme Ltd' Bolt"),
+    )
+  })
+}
+
+test "a clear acts wholly before or after another command" with scenarios {
+  set_time_limit(120s)
+  with_books_to_clear(() => {
+    check_concurrent(
+      "books clear 2027-02-01",
+      each("books {pay_january}", "books stop Acme", "books clear 2026-12-01"),
     )
   })
 }

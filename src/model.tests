@@ -1,5 +1,5 @@
-// Takes a ledger and a plain model through the same additions, corrections, joins, stops and runs.
-// The model uses none of the program's code.
+// Takes a ledger and a plain model through the same additions, corrections, joins, stops, runs and
+// clears. The model uses none of the program's code.
 import json
 import random
 import time { Date }
@@ -21,8 +21,16 @@ table Number | text: Str | form: Int | digits: Int {
 
 type State = open | held | rejected | settled
 
-data Bill { number: Number, day: Int, amount: Int, state: State = :open }
-data Note { number: Number, amount: Int, used: Int = 0 }
+data Bill {
+  number: Number,
+  day: Int,
+  amount: Int,
+  state: State = :open,
+  run_day: Int? = none,
+  is_listed: Bool = true,
+}
+
+data Note { number: Number, day: Int, amount: Int, used: Int = 0, is_listed: Bool = true }
 
 data Supplier {
   names: List<Text>,
@@ -72,7 +80,10 @@ fn Model.add_bill(edit self, name: Text, bill: Bill) -> Bool {
 fn Model.add_note(edit self, name: Text, note: Note) -> Bool {
   at = @open(name)
   had = @suppliers[at].notes.filter(one => one.number == note.number)
-  if not had.is_empty() { return had.any(one => one.amount == note.amount) }
+  if not had.is_empty() {
+    return had.any(one => (one.day, one.amount) == (note.day, note.amount))
+  }
+
   if @suppliers[at].notes.any(one => are_copies(one, note)) { return false }
   @suppliers[at].notes.push(note)
   true
@@ -149,13 +160,13 @@ fn Model.join(edit self, other_name: Text, name: Text) -> List<(Text, Text, Bool
 }
 
 // Gives what each supplier is paid.
-fn Model.pay(edit self) -> List<(Text, Int)> {
+fn Model.pay(edit self, day: Int) -> List<(Text, Int)> {
   var payments = List<(Text, Int)>()
   for edit supplier in @suppliers {
     var owed = supplier.bills.filter(bill => bill.state is :open).sum(bill => bill.amount)
     if owed == 0 or supplier.is_stopped { continue }
     for edit bill in supplier.bills {
-      if bill.state is :open { bill.state = :settled }
+      if bill.state is :open { bill = Bill { ..bill, state: :settled, run_day: day } }
     }
 
     for edit note in supplier.notes {
@@ -168,6 +179,28 @@ fn Model.pay(edit self) -> List<(Text, Int)> {
   }
 
   payments
+}
+
+// Gives how many invoices and credits it took out.
+fn Model.clear(edit self, day: Int) -> (Int, Int) {
+  var bills = 0, notes = 0
+  for edit supplier in @suppliers {
+    for edit bill in supplier.bills {
+      if bill.run_day is some(run_day) and run_day < day {
+        if bill.is_listed { bills += 1 }
+        bill.is_listed = false
+      }
+    }
+
+    for edit note in supplier.notes {
+      if note.used == note.amount and note.day < day {
+        if note.is_listed { notes += 1 }
+        note.is_listed = false
+      }
+    }
+  }
+
+  (bills, notes)
 }
 
 fn number_of(id: Id) -> Number {
@@ -187,11 +220,15 @@ fn as_model(ledger: Ledger) -> List<Supplier> {
         :rejected => :rejected
         :settled(_) => :settled
       },
+      run_day: if invoice.status is :settled(run) { ledger.runs[run - 1].date.day } else { none },
+      is_listed: not invoice.is_cleared,
     }),
     notes: found.credits.map((id, credit) => Note {
       number: number_of(id),
+      day: credit.date.day,
       amount: credit.amount.units,
       used: credit.used.units,
+      is_listed: not credit.is_cleared,
     }),
     is_stopped: found.is_stopped,
   })
@@ -222,13 +259,16 @@ fn take_step(edit rng: random.Rng, edit saved: Text, edit model: Model) {
   (name, other) = (names[rng.below(names.size)], names[rng.below(names.size)])
   number = Number.all[rng.below(Number.all.size)]
   (day, amount) = (rng.between(1, 3), rng.between(1, 3))
-  match rng.below(16) {
+
+  // Every invoice is due by this date. The runs' dates come in any order.
+  date = Date.of(2027, 1, rng.between(7, 9)) else panic("that's a day in January")
+  match rng.below(17) {
     0..=5 => expect add_row(
       edit saved,
       "invoice,{name},{number.text},2027-01-0{day},2027-01-07,0.0{amount}",
     ) == model.add_bill(name, Bill { number, day, amount })
-    6..=7 => expect add_row(edit saved, "credit,{name},{number.text},2027-01-01,,0.0{amount}")
-      == model.add_note(name, Note { number, amount })
+    6..=7 => expect add_row(edit saved, "credit,{name},{number.text},{date},,0.0{amount}")
+      == model.add_note(name, Note { number, day: date.day, amount })
     8..=10 => {
       correction = corrections[rng.below(corrections.size)]
       done = attempt(edit saved, (edit ledger) => {
@@ -254,14 +294,14 @@ fn take_step(edit rng: random.Rng, edit saved: Text, edit model: Model) {
       )
       expect reported == model.join(other, name)
     }
+    13 => {
+      count = attempt(edit saved, (edit ledger) => ledger.clear(date))
+      expect count.map(cleared => (cleared.invoices, cleared.credits)) == model.clear(date.day)
+    }
     else => {
-      run = attempt(edit saved, (edit ledger) => ledger.make_run(Date {
-        year: 2027,
-        month: 1,
-        day: 7,
-      }))
-
-      expect run?.settlements.map((_, made) => (made.supplier, made.paid.units)) == model.pay()
+      run = attempt(edit saved, (edit ledger) => ledger.make_run(date))
+      expect run?.settlements.map((_, made) => (made.supplier, made.paid.units))
+        == model.pay(date.day)
     }
   }
 }
@@ -279,7 +319,7 @@ fn check_history(seed: Int) -> Ledger {
 
 test "the ledger agrees with the model after every step" (seed: Int) { _ = check_history(seed) }
 
-test "the histories reach numbers that are there twice, and three times" {
+test "the histories reach numbers that are there twice, and three times, and clear some" {
   accounts =
     List.filled_by(200, seed => check_history(seed)).flat_map(ledger => ledger.accounts.values())
   expect accounts.count(found => found.credits.any((id, _) => id.twin > 0)) >= 5
@@ -288,4 +328,8 @@ test "the histories reach numbers that are there twice, and three times" {
       (id, _) => found.invoices.count((other, _) => other.number == id.number) > 2
     )
   ) >= 3
+  expect accounts.count(
+    found => found.invoices.any((id, invoice) => id.twin > 0 and invoice.is_cleared)
+  ) >= 5
+  expect accounts.count(found => found.credits.any((_, credit) => credit.is_cleared)) >= 5
 }
