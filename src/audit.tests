@@ -75,13 +75,17 @@ fn read_payments(file: Str) -> List<Advice> {
   payments
 }
 
-// Checks rules 1, 2, 4 and 6, given every file that has been released, in order. Returns the
-// notices, in order too.
-pub fn audit(files: [Text]) -> List<Advice> {
+// The notices that have appeared, in order.
+pub fn read_notices() -> List<Advice> {
+  files_in("notices").filter(path => not path.contains("/.")).map(path => read_notice(path))
+}
+
+// Checks rules 1, 2, 4 and 6, given every file that has been released, in order, and the entries
+// that should have been cleared. Returns the notices.
+pub fn audit(files: [Text], cleared: Set<Id>) -> List<Advice> {
   invoices = list("invoices")  // This finishes a run that was interrupted after its release.
   credits = list("credits")
-  notices =
-    files_in("notices").filter(path => not path.contains("/.")).map(path => read_notice(path))
+  notices = read_notices()
 
   // Rules 4 and 6: the files and the notices say the same, line for line.
   expect files.flat_map(file => read_payments(file)) == notices.filter(notice => notice.paid > 0)
@@ -100,6 +104,9 @@ pub fn audit(files: [Text]) -> List<Advice> {
     }
   }
 
+  settled.retain((id, _) => not cleared.has(id))
+  used.retain((id, _) => not cleared.has(id))
+
   // Rule 6: those invoices are listed as settled, by that run and in full, and no others are.
   expect settled == Map.of(
     invoices.filter(row => row[5] == "settled"),
@@ -108,8 +115,9 @@ pub fn audit(files: [Text]) -> List<Advice> {
 
   // Rule 2
   for row in credits {
-    taken = used.swap_remove(Id { kind: :credit, supplier: row[0], number: row[1] }) else 0
-    expect taken <= money(row[3]) and taken == money(row[4])
+    id = Id { kind: :credit, supplier: row[0], number: row[1] }
+    taken = used.swap_remove(id) else 0
+    expect not cleared.has(id) and taken <= money(row[3]) and taken == money(row[4])
   }
 
   expect used.is_empty()

@@ -46,7 +46,13 @@ type Command =
 // A kill comes just before that file operation, and the disk fails after that many syncs.
 type Fault = kill(operation: Int) | kill_and_power_loss(operation: Int) | disk_error(syncs: Int)
 
-type Step = run(Command, Fault?) | collect | lose_staged_notice | power_loss | audit
+type Step =
+  | run(Command, Fault?)
+  | clear(day: Int)
+  | collect
+  | lose_staged_notice
+  | power_loss
+  | audit
 
 fn draw_entry(edit rng: random.Rng) -> Entry {
   supplier: Text = if rng.chance(0.5) { "Acme" } else { "Bolton" }
@@ -89,11 +95,12 @@ fn draw_fault(edit rng: random.Rng, command: Command) -> Fault? {
 }
 
 fn draw_step(edit rng: random.Rng, edit drawn: List<Entry>) -> Step {
-  match rng.below(16) {
+  match rng.below(17) {
     0..=1 => :collect
     2..=3 => :lose_staged_notice
     4 => :power_loss
     5 => :audit
+    6 => :clear(rng.between(1, last_day + 1))
     else => {
       command = draw_command(edit rng, edit drawn)
       :run(command, draw_fault(edit rng, command))
@@ -162,6 +169,7 @@ type Witness {
   kept: Map<Id, Int> = Map(),       // What's surely in the books, and how many runs came before it.
   approved: Set<Id> = Set(),        // What may have been approved.
   rejected: Set<Id> = Set(),        // What's surely rejected.
+  cleared: Set<Id> = Set(),
 }
 
 fn Witness.note(edit self, command: Command, succeeded: Bool) {
@@ -183,6 +191,25 @@ fn Witness.note(edit self, command: Command, succeeded: Bool) {
   }
 }
 
+// This has no faults, so that the notices show just what it takes out.
+fn Witness.clear(edit self, day: Int) {
+  ran = run_command("books clear {january(day)}")
+  if ran.exit_code == 1 and ran.stderr.contains("is staged") { return }
+  expect ran.exit_code == 0
+
+  var taken = Map<Id, Money>()
+  for notice in audit.read_notices() {
+    for id, part in notice.parts {
+      taken.get_or_insert(id, 0) += part.abs()
+
+      // Every credit is from December.
+      if taken[id] == @entries[id].amount() and (id.kind is :credit or notice.date < january(day)) {
+        @cleared.add(id)
+      }
+    }
+  }
+}
+
 fn runs_with_notices() -> Int {
   Set.of(
     files_in("notices")
@@ -195,7 +222,7 @@ fn runs_with_notices() -> Int {
 fn Witness.check(edit self) {
   @files += collect()
   var taken = Map<Id, Money>()
-  for notice in audit.audit(@files) {
+  for notice in audit.audit(@files, @cleared) {
     for id, part in notice.parts {
       entry = @entries[id]
       taken.get_or_insert(id, 0) += part.abs()
@@ -223,6 +250,7 @@ fn Witness.check(edit self) {
 fn Witness.take_step(edit self, step: Step) {
   match step {
     :run(command, fault) => @note(command, command.run(fault))
+    :clear(day) => @clear(day)
     :collect => @files += collect()
     :lose_staged_notice => if files_in("notices").first_where(path => path.contains("/."))
         is some(path) {
@@ -235,8 +263,9 @@ fn Witness.take_step(edit self, step: Step) {
 
 const steps_per_history = 80
 
-// How far a history got: its files, and the steps that it took with a run staged or half finished.
-pub data Reach { files: Int = 0, staged: Int = 0, unfinished: Int = 0 }
+// How far a history got: its files, the entries that it cleared, and the steps that it took with a
+// run staged or half finished.
+pub data Reach { files: Int = 0, cleared: Int = 0, staged: Int = 0, unfinished: Int = 0 }
 
 // Takes empty books through the history that `seed` stands for, and then pays all that's left.
 pub fn check_history(seed: Int) -> Reach {
@@ -255,8 +284,12 @@ pub fn check_history(seed: Int) -> Reach {
   witness.check()
 
   // Nothing was lost, and nothing is left unpaid without a reason.
-  listed = payrun("invoices") + payrun("credits")
-  expect witness.kept.all((id, _) => listed.contains("\n{id.supplier},{id.number},"))
-  expect not listed.contains(",open,")
-  Reach { ..reach, files: witness.files.size }
+  (invoices, credits) = (payrun("invoices"), payrun("credits"))
+  for id, _ in witness.kept {
+    listed = if id.kind is :invoice { invoices } else { credits }
+    expect listed.contains("\n{id.supplier},{id.number},") != witness.cleared.has(id)
+  }
+
+  expect not invoices.contains(",open,")
+  Reach { ..reach, files: witness.files.size, cleared: witness.cleared.size }
 }

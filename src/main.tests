@@ -1502,7 +1502,7 @@ test "the drawn histories have many runs, and crashes in the middle of them" wit
       _ = payrun("init")
     }
 
-    expect all.sum(reach => reach.files) >= 24
+    expect all.sum(reach => reach.files) >= 24 and all.sum(reach => reach.cleared) >= 24
     expect all.sum(reach => reach.staged) >= 16 and all.sum(reach => reach.unfinished) >= 8
   })
 }
