@@ -1,5 +1,5 @@
 #!/usr/bin/env python3
-"""Pays 100,000 invoices in two runs, and checks the files and notices against its own sums."""
+"""Pays 100,000 invoices in two runs, checks the files and notices against its own sums, and clears them."""
 import csv
 import os
 import random
@@ -60,3 +60,16 @@ for run, month in [("run-000001", "01"), ("run-000002", "02")]:
 assert payrun("add", "in.csv").startswith("added 0 invoices and 0 credits")
 assert payrun("invoices").count(",settled,") == INVOICES
 assert {row["supplier"]: Decimal(row["left"]) for row in csv.DictReader(payrun("credits").splitlines())} == credits
+
+# Clear January's run, and then the rest. The same file still adds nothing, and nothing is paid again.
+before = [payrun("suppliers"), payrun("status")]
+january = sum(month == "01" for _, _, month, _ in invoices)
+used_up = sum(left == 0 for left in credits.values())
+assert payrun("clear", "2026-02-20") == f"cleared {january:,} invoices and {used_up:,} credits\n"
+assert payrun("invoices").count(",run-000002\n") == INVOICES - january
+assert payrun("clear", "2026-02-21") == f"cleared {INVOICES - january:,} invoices and 0 credits\n"
+assert len(payrun("invoices").splitlines()) == 1
+assert {row["supplier"] for row in csv.DictReader(payrun("credits").splitlines())} == {name for name in credits if credits[name]}
+assert payrun("add", "in.csv").startswith("added 0 invoices and 0 credits")
+assert payrun("pay", "--date", "2026-02-20") == "nothing is due\n"
+assert [payrun("suppliers"), payrun("status")] == before
