@@ -108,7 +108,7 @@ pub type Account {
   pub readonly is_stopped: Bool = false,      // Runs leave them out.
   pub readonly other_names: List<Text> = [],  // Those that were joined to them.
 }
-  claim every method { keeps_history(old self, self) }
+  claim every method except [clear] { keeps_history(old self, self) }
 
 pub Account is Json
 
@@ -122,6 +122,7 @@ pub spec fn keeps_history(was: Account, now: Account) -> Bool {
         now.credits.get(id) is some(kept)
           and kept.amount == credit.amount
           and kept.used >= credit.used
+          and kept.is_cleared == credit.is_cleared
       }
     })
 }
@@ -146,8 +147,8 @@ pub spec fn Account.joined_credit(self, id: Id) -> Id {
 // All that a join may do to an invoice is to hold it, if it's open.
 pub spec fn is_kept(was: Invoice, now: Invoice?) -> Bool {
   now is some(kept)
-    and kept == Invoice { ..was, status: kept.status }
     and (kept.status == was.status or (was.status is :open and kept.status is :held(_)))
+    and kept == Invoice { ..was, status: kept.status }
 }
 
 // Each entry of either side is there, with an id of its own, and there are no others.
@@ -165,6 +166,31 @@ pub spec fn is_joined(supplier: Account, other: Account, now: Account) -> Bool {
     and (every id, credit in other.credits {
       not supplier.credits.has(supplier.joined_credit(id))
         and now.credits.get(supplier.joined_credit(id)) == credit
+    })
+}
+
+// All that clearing may do is to mark settled invoices and used-up credits. None is forgotten.
+pub spec fn only_clears(was: Account, now: Account) -> Bool {
+  now.name == was.name
+    and now.is_stopped == was.is_stopped
+    and now.other_names == was.other_names
+    and (every id: Id {
+      if was.invoices.get(id) is some(invoice) {
+        now.invoices.get(id) == invoice
+          or (invoice.status is :settled(_)
+            and now.invoices.get(id) == Invoice { ..invoice, is_cleared: true })
+      } else {
+        not now.invoices.has(id)
+      }
+    })
+    and (every id: Id {
+      if was.credits.get(id) is some(credit) {
+        now.credits.get(id) == credit
+          or (credit.used == credit.amount
+            and now.credits.get(id) == Credit { ..credit, is_cleared: true })
+      } else {
+        not now.credits.has(id)
+      }
     })
 }
 
@@ -310,6 +336,16 @@ pub fn Account.set_stopped(edit self, is_stopped: Bool) { @is_stopped = is_stopp
 // Clears the invoices that one of `runs` settled, and the used-up credits from before `date`. Adds
 // those that weren't cleared already to `count`.
 pub fn Account.clear(edit self, runs: Set<Int>, date: Date, edit count: Cleared) {
+  claim only_clears(old self, self)
+  claim every id, was in old @invoices {
+    @invoices.get(id)?.is_cleared
+      == (was.is_cleared or (was.status is :settled(run) and runs.has(run)))
+  }
+
+  claim every id, was in old @credits {
+    @credits.get(id)?.is_cleared == (was.is_cleared or (was.used == was.amount and was.date < date))
+  }
+
   for _, edit invoice in @invoices {
     if not invoice.is_cleared and invoice.status is :settled(run) and runs.has(run) {
       invoice.is_cleared = true

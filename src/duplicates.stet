@@ -70,7 +70,18 @@ pub fn Index.add_supplier(edit self, names: [Text]) -> Text? {
   copy earlier.first()
 }
 
+pub spec fn Index.has_stopped(self, bare: Text, key: Text) -> Bool {
+  @stopped.get(bare) is some(spellings) and spellings.has(key)
+}
+
 pub fn Index.add_stopped(edit self, key: Text, names: [Text]) {
+  claim every name in names { @has_stopped(bare_name(name), key) }
+  claim every bare: Text {
+    every other: Text {
+      if (old self).has_stopped(bare, other) { @has_stopped(bare, other) }
+    }
+  }
+
   for name in names {
     _ = @stopped.get_or_insert(bare_name(name), Map()).get_or_insert(key, name)
   }
@@ -79,6 +90,12 @@ pub fn Index.add_stopped(edit self, key: Text, names: [Text]) {
 // Gives a stopped supplier's name that only punctuation or spaces set apart from any of `names`,
 // which belong to the supplier with this key.
 pub fn Index.find_stopped(self, key: Text, names: [Text]) -> Text? {
+  claim (result is none) == every name in names {
+    every other: Text {
+      if @has_stopped(bare_name(name), other) { other == key }
+    }
+  }
+
   for name in names {
     spellings = @stopped.get(bare_name(name)) else continue
     for other, spelling in spellings {

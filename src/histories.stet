@@ -1,8 +1,8 @@
 // Rules 1 and 2 over a ledger's whole life. The claims in main.stet say that each ledger that's
-// saved follows from the one that was read, in one of the three ways that `is_history` allows.
+// saved follows from the one that was read, in one of the four ways that `is_history` allows.
 part of ledger
 
-pub spec type Change = edited | ran(Run) | joined(from: Text, into: Text)
+pub spec type Change = edited | ran(Run) | joined(from: Text, into: Text) | cleared
 
 // Where an invoice or a credit is kept.
 pub spec data Place { supplier: Text, id: Id }
@@ -19,6 +19,7 @@ spec fn follows(was: Ledger, now: Version) -> Bool {
     :edited => only_edits(was, now.ledger)
     :ran(run) => keeps_histories(was, now.ledger) and is_run(was, now.ledger, run)
     :joined(from, into) => is_join(was, now.ledger, from, into)
+    :cleared => only_clears(was, now.ledger)
   }
 }
 

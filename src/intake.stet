@@ -77,6 +77,40 @@ spec fn splits_nobody(was: Ledger, now: Ledger) -> Bool {
   }
 }
 
+// Nobody got their first entries with a name that's so near to another, stopped supplier's.
+spec fn dodges_no_stop(was: Ledger, now: Ledger) -> Bool {
+  every key, one in now.accounts {
+    every other_key, other in was.accounts {
+      if key != other_key
+          and has_entries(now, key)
+          and other.is_stopped
+          and (any bare: Text { goes_by(one, bare) and goes_by(other, bare) }) {
+        has_entries(was, key)
+      }
+    }
+  }
+}
+
+spec fn knows_stop(index: Index, key: Text, supplier: Account) -> Bool {
+  every bare: Text {
+    if goes_by(supplier, bare) { index.has_stopped(bare, key) }
+  }
+}
+
+spec fn knows_stops(index: Index, ledger: Ledger) -> Bool {
+  every key, found in ledger.accounts {
+    if found.is_stopped { knows_stop(index, key, found) }
+  }
+}
+
+spec fn avoids_stops(index: Index, key: Text, supplier: Account) -> Bool {
+  every bare: Text {
+    every other: Text {
+      if goes_by(supplier, bare) and index.has_stopped(bare, other) { other == key }
+    }
+  }
+}
+
 spec fn knows_names(index: Index, supplier: Account) -> Bool {
   every bare: Text {
     if goes_by(supplier, bare) { index.suppliers.has(bare) }
@@ -93,6 +127,7 @@ spec fn knows_suppliers(index: Index, ledger: Ledger) -> Bool {
 pub fn add_rows(edit ledger: Ledger, text: Str) -> Summary {
   claim only_adds(old ledger, ledger)
   claim if succeeds { splits_nobody(old ledger, ledger) }
+  claim if succeeds { dodges_no_stop(old ledger, ledger) }
 
   accounts_before = ledger.accounts.size
   var index = index_of(ledger), summary = Summary {}
@@ -105,6 +140,7 @@ pub fn add_rows(edit ledger: Ledger, text: Str) -> Summary {
   while reader.next() {
     invariant only_adds(old ledger, ledger)
     invariant splits_nobody(old ledger, ledger) and knows_suppliers(index, ledger)
+    invariant dodges_no_stop(old ledger, ledger) and knows_stops(index, old ledger)
 
     row = reader.decode<Row>(csv.RecordOptions { trim_cells: true })
     if reader.get("amount") is some(cell) and has_three_places(cell) {
@@ -130,11 +166,16 @@ fn has_three_places(cell: Str) -> Bool {
 
 fn index_of(ledger: Ledger) -> Index {
   claim knows_suppliers(result, ledger)
+  claim knows_stops(result, ledger)
 
   var index = Index()
   for its_key, supplier in ledger.accounts {
     invariant every key, found in ledger.accounts {
       if not _rest.has(key) and has_entries(ledger, key) { knows_names(index, found) }
+    }
+
+    invariant every key, found in ledger.accounts {
+      if not _rest.has(key) and found.is_stopped { knows_stop(index, key, found) }
     }
 
     if supplier.has_entries() { _ = index.add_supplier(supplier.names()) }
@@ -168,6 +209,17 @@ fn add_row(edit ledger: Ledger, edit index: Index, edit summary: Summary, row: R
   claim only_adds(old ledger, ledger)
   claim if succeeds and knows_suppliers(old index, old ledger) {
     splits_nobody(old ledger, ledger) and knows_suppliers(index, ledger)
+  }
+
+  claim identical(index.stopped, (old index).stopped)
+
+  // A supplier's first entry is refused if another who's stopped has one of their bare names.
+  claim if succeeds {
+    every key, one in ledger.accounts {
+      if has_entries(ledger, key) and not has_entries(old ledger, key) {
+        avoids_stops(old index, key, one)
+      }
+    }
   }
 
   claim every key, before in (old ledger).accounts {
@@ -230,6 +282,7 @@ fn add_row(edit ledger: Ledger, edit index: Index, edit summary: Summary, row: R
 // has entries or is stopped.
 fn check_supplier(key: Text, supplier: Account, edit index: Index) {
   claim every bare, _ in (old index).suppliers { index.suppliers.has(bare) }
+  claim if succeeds and not supplier.has_entries() { avoids_stops(old index, key, supplier) }
   claim if succeeds and not supplier.has_entries() {
     every bare: Text {
       if goes_by(supplier, bare) {

@@ -20,7 +20,7 @@ pub type Ledger {
   pub readonly runs: List<PastRun>,
   joined: Map<Text, Text> = Map(),  // For the key of each other name, its supplier's.
 }
-  claim every method except [join] { keeps_histories(old self, self) }
+  claim every method except [join, clear] { keeps_histories(old self, self) }
   claim every method except [join, set_stopped] { keeps_stops(old self, self) }
 
 pub Ledger is Json { is_saved = true }
@@ -45,6 +45,33 @@ pub spec fn is_join(was: Ledger, now: Ledger, from: Text, into: Text) -> Bool {
     and every key: Text {
       if key != from and key != into { identical(now.accounts.get(key), was.accounts.get(key)) }
     }
+}
+
+// What a clear may do.
+pub spec fn only_clears(was: Ledger, now: Ledger) -> Bool {
+  identical(now.runs, was.runs) and identical(now.joined, was.joined) and every key: Text {
+    if was.accounts.get(key) is some(before) {
+      now.accounts.get(key) is some(after) and account.only_clears(before, after)
+    } else {
+      not now.accounts.has(key)
+    }
+  }
+}
+
+spec fn is_settled_before(invoice: Invoice, runs: [PastRun], date: Date) -> Bool {
+  invoice.status is :settled(run) and 1 <= run <= runs.size and runs[run - 1].date < date
+}
+
+// Just what was finished before `date` is cleared, along with what was cleared already.
+spec fn clears_finished(was: Account, now: Account, runs: [PastRun], date: Date) -> Bool {
+  (every id, invoice in was.invoices {
+    now.invoices.get(id)?.is_cleared
+      == (invoice.is_cleared or is_settled_before(invoice, runs, date))
+  })
+    and (every id, credit in was.credits {
+      now.credits.get(id)?.is_cleared
+        == (credit.is_cleared or (credit.used == credit.amount and credit.date < date))
+    })
 }
 
 // What adding, correcting, stopping and allowing may do.
@@ -201,13 +228,34 @@ pub fn Ledger.set_stopped(edit self, supplier: Str, is_stopped: Bool) {
 // Clears the invoices that were settled by a run dated before `date`, and the used-up credits from
 // before it.
 pub fn Ledger.clear(edit self, date: Date) -> Cleared {
+  claim only_clears(old self, self)
+  claim every key, before in old @accounts {
+    @accounts.get(key) is some(after) and clears_finished(before, after, @runs, date)
+  }
+
   // A run may be dated before an earlier one, so these needn't be the first few.
   var runs = Set<Int>(), count = Cleared {}
   for at, run in @runs {
+    invariant every number: Int {
+      runs.has(number) == (1 <= number <= at and @runs[number - 1].date < date)
+    }
+
     if run.date < date { runs.add(at + 1) }
   }
 
-  for _, edit supplier in @accounts { supplier.clear(runs, date, edit count) }
+  for _, edit supplier in @accounts {
+    invariant every key, before in old @accounts {
+      if _rest.has(key) {
+        identical(@accounts[key], before)
+      } else {
+        account.only_clears(before, @accounts[key])
+          and clears_finished(before, @accounts[key], @runs, date)
+      }
+    }
+
+    supplier.clear(runs, date, edit count)
+  }
+
   count
 }
 

@@ -198,18 +198,19 @@ claim before books.save_ledger(_, _) {
     and (last handoff.has_intent returned false or handoff.finish returned _)
 }
 
-spec fn edits_or_joins(was: Ledger, now: Ledger) -> Bool {
-  ledger.only_edits(was, now) or any from: Text {
+spec fn edits_clears_or_joins(was: Ledger, now: Ledger) -> Bool {
+  ledger.only_edits(was, now) or ledger.only_clears(was, now) or any from: Text {
     any into: Text { ledger.is_join(was, now, from, into) }
   }
 }
 
-// Saving it never alters a settled invoice, gives back used credit, or adds or forgets a run.
+// Saving it never alters a settled invoice, except to mark it as cleared. Nor does it give back
+// used credit, or add or forget a run.
 claim before books.save_ledger(_, now) {
   if handoff.finish called {
-    last Ledger.make_run(was, _) returned _ and edits_or_joins(was, now)
+    last Ledger.make_run(was, _) returned _ and edits_clears_or_joins(was, now)
   } else {
-    last books.read_ledger returned was and edits_or_joins(was, now)
+    last books.read_ledger returned was and edits_clears_or_joins(was, now)
   }
 }
 
@@ -279,6 +280,10 @@ fn run(path: Path, command: Command, edit output: Output) {
 
   claim before Ledger.join(_, _, _, _) { command is :join(_, _, _) }
   claim if command is :join(_, _, options) and options.dry_run { books.save_ledger never called }
+
+  // Only `clear` clears, by the date that was asked for. Its dry run saves nothing.
+  claim before Ledger.clear(_, date) { command is :clear(asked, _) and asked == date }
+  claim if command is :clear(_, options) and options.dry_run { books.save_ledger never called }
 
   match command {
     :init => books.create(path)
