@@ -62,6 +62,18 @@ hasn't been joined to it.
 Don't go back to a build from before `join` and `stop`. It opens the books, but would pay a stopped
 supplier, and forget the stops and the other names.
 
+## Closing a year
+    payrun books clear 2027-01-01 --dry-run
+    payrun books clear 2027-01-01                 # this can't be undone
+
+**`clear DATE`** takes out of `invoices` each one that was settled by a run dated before DATE, and out
+of `credits` each used-up one whose own date is before DATE. It says how many, and DATE may be any day.
+All else stays as it was, including stops, runs, payment files, receipts and notices.
+
+The books still know what's been cleared, so that it's never paid or used again. Its row is skipped as
+already known, its copies are held or refused, and its number stays taken. So ledger.json gets no
+smaller. Once anything is cleared, the build before `clear` refuses the books as damaged.
+
 ## After a crash
 `pay` stages the file as outbox/.run-000001.staged, records its intent in intent.json, leaves an
 empty receipt as outbox/.run-000001.receipt, and releases the file with one rename. The next command,
@@ -90,10 +102,10 @@ that `init` left beneath it. Nor can it tell the outbox from a copy that has the
 mount that goes while `pay` is running.
 
 **A supplier who's spelled two ways.** A file is refused if a row's supplier has no invoices or
-credits, and one who has some, even from earlier in the file, has the same name apart from case,
-punctuation, symbols and spaces. Any of a joined supplier's names counts. The message gives the line
-and the other spelling. Use that spelling or `join` the new one to it, or if they really are two, add
-a word to the new name. A supplier whose entries have all been removed has none.
+credits, and another who is stopped or has some, even from earlier in the file, has the same name apart
+from case, punctuation, symbols and spaces. Any of a joined supplier's names counts. The message gives
+the line and the other spelling. Use that spelling or `join` the new one to it, or if they really are
+two, add a word to the new name. Entries that were cleared still count, and removed ones don't.
 
 This can't tell that "Acme Limited" or "Acne Ltd" is "Acme Ltd", or that "and" is "&". Suppliers who
 both have entries already stay apart until they're joined, and take rows as before.
@@ -120,8 +132,8 @@ Of the ledger in memory, and of any run that isn't refused:
   they were. No run, addition or correction lifts a stop.
 - A run takes no more from a credit than it has left, and records just what it took. What's been
   used is never given back.
-- So over any number of runs, with any additions, corrections and joins between them, no invoice is
-  in two runs, and all that they take from a credit adds up to no more than its amount.
+- So over any number of runs, with any additions, corrections, joins and clears between them, no
+  invoice is in two runs, and all that they take from a credit adds up to no more than its amount.
 - A supplier's payment is their due invoices less all their unused credit, or nothing if that covers
   them. A run's total is the sum of its payments.
 - Adding a file changes no invoice or credit that's already there. A correction does what it says,
@@ -130,14 +142,19 @@ Of the ledger in memory, and of any run that isn't refused:
   hold an open invoice. It changes no other supplier, and is stopped exactly if either side was.
   Which invoices it holds is only tested.
 - Once two accounts are joined, any name that found either finds the joined one.
-- Once a file is added, two suppliers who have entries and share a bare name both had entries
-  before. Working out a bare name, with no case, punctuation or spaces, is only tested.
+- A clear marks as cleared exactly the invoices that were settled by a run dated before its date, and
+  the used-up credits from before it. It changes nothing else, so it lifts no stop and forgets no entry.
+  Its counts, and that the lists leave out just what's marked, are only tested.
+- Once a file is added, two suppliers who have entries and share a bare name both had entries before,
+  and nobody has got their first entry while sharing one with another who's stopped. Working out a
+  bare name, with no case, punctuation or spaces, is only tested.
 
 Of the steps that each command takes:
 - Only `pay` stages or releases a file, and never in a dry run. A new run has the `--date` that was
   given, and the ledger is given no correction but the one that was asked for.
 - Only `join` joins suppliers, and its dry run saves no change. Only `stop` and `allow` set whether a
   supplier is stopped, and they ask for just what was typed.
+- Only `clear` asks the ledger to clear, by the date that was typed, and its dry run saves no change.
 - A new run is dated at most 31 days after the day that was taken for today. With a later `--date`,
   the books aren't opened, except for a dry run.
 - A run is made only from the ledger that was read, or from the intent that has just replaced it.
@@ -157,7 +174,7 @@ Of the steps that each command takes:
 - Staged files are cleared only with no intent, and an intent is withdrawn only if its file was
   found still staged.
 - Apart from `init` and a run, the ledger is saved only with no intent, and with the same runs as
-  were read, no settled invoice altered and no used credit given back.
+  were read, no used credit given back, and no settled invoice altered except to mark it as cleared.
 - The code that opens the books prints no results. It hands them back to be printed afterwards.
 
 The proofs stop at the disk. They say which steps are taken, in what order and with what, and not
@@ -171,23 +188,27 @@ different invoice to them, even once the two accounts are joined.
 - Reading CSV, refusing amounts such as 1.500, adding its rows, finding a supplier's account by name,
   spotting duplicates and working out today's date.
 - Which joins are refused, what they hold and print, the order of what's joined, and that a row is
-  known under any of its supplier's names. src/model.tests compares histories of additions,
-  corrections, joins, stops and runs with a plain model. Other tests have the lists and the messages.
-- That a new supplier is refused only for a name like another's, and that the message gives it.
+  known under any of its supplier's names, even once it's cleared. src/model.tests compares histories
+  of additions, corrections, joins, stops, runs and clears with a plain model. Other tests have the
+  lists and the messages.
+- That a new supplier is refused only for a name like another's, that the message gives it, and the
+  same check on a new name in `join`.
 - What each step does on disk, including the lock, the check for an earlier file and the mending of
   notices, and so that no invoice is in two released files across crashes. A simulation tries kills,
   power cuts and disk errors, with a collector, and commands at the same time. test/kill.py kills the
   real program at its renames and syncs.
-- Whole histories. src/drawn.tests draws 80 steps at a time, with several runs, corrections and
-  crashes, and checks rules 1 to 6 in NOTES.md over the notices and all that the collector took.
-- Size. test/large.py pays 100,000 invoices. With a million, `add` took 7 s and 800 MB, and `pay` 4 s.
-  test/large_join.py joins two suppliers with 100,000 between them. With a million, that took 6 s.
+- Whole histories. src/drawn.tests draws 80 steps at a time, with several runs, corrections, clears
+  and crashes, and checks rules 1 to 6 in NOTES.md over the notices and all that the collector took.
+- Size. test/large.py pays and clears 100,000 invoices. With a million, `add` took 7 s and 800 MB, `pay`
+  4 s and `clear` 1 s. test/large_join.py joins two suppliers with 100,000 between them. With a
+  million, that took 6 s.
 - That an unmounted outbox isn't taken for a release, wherever a run was killed, and that a list
   that's left unread holds up no other command.
 
 ## What's checked at run time
-Each of these is refused: a run whose sums overflow, a ledger that can't be read, a run from a ledger
-that's older than a receipt, a file or notices, and an interrupted run whose staged file or intent no
-longer matches the ledger. For such a run, the proofs above show that the comparison is always made.
+Each of these is refused: a run whose sums overflow, a ledger that can't be read or that has an
+unfinished entry marked as cleared, a run from a ledger that's older than a receipt, a file or notices,
+and an interrupted run whose staged file or intent no longer matches the ledger. For such a run, the
+proofs above show that the comparison is always made.
 Nothing checks for edits by hand to ledger.json between runs, to staged files while `pay` is running,
 or to notices that have appeared.
