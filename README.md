@@ -124,7 +124,7 @@ This can't catch a 1.500 that a spreadsheet has already shortened to 1.5, or men
 before. If that invoice isn't settled yet, `remove` it and add it again.
 
 ## What's proved
-Of the ledger in memory, and of any run that isn't refused:
+An entry is an invoice or a credit. These hold of the ledger in memory, for a command that isn't refused:
 - A run settles exactly the invoices that are open and due by its date, of suppliers who aren't
   stopped, so none that's held, rejected or already settled. No run, addition, correction or join
   alters or removes a settled invoice.
@@ -136,30 +136,34 @@ Of the ledger in memory, and of any run that isn't refused:
   invoice is in two runs, and all that they take from a credit adds up to no more than its amount.
 - A supplier's payment is their due invoices less all their unused credit, or nothing if that covers
   them. A run's total is the sum of its payments.
-- Adding a file changes no invoice or credit that's already there. A correction does what it says,
-  and changes none of that supplier's other invoices or credits.
+- Adding a file changes no entry that's already there. A correction (`approve`, `reject` or `remove`)
+  does what it says, and changes none of that supplier's other entries.
 - A join keeps each invoice and credit of both sides just once, and changes none, except that it may
   hold an open invoice. It changes no other supplier, and is stopped exactly if either side was.
   Which invoices it holds is only tested.
-- Once two accounts are joined, any name that found either finds the joined one.
+- Straight after two accounts are joined, any name that found either finds the joined one. That it
+  still does after later commands, and that a new name given to `join` does, are only tested.
 - A clear marks as cleared exactly the invoices that were settled by a run dated before its date, and
   the used-up credits from before it. It changes nothing else, so it lifts no stop and forgets no entry.
   Its counts, and that the lists leave out just what's marked, are only tested.
-- Once a file is added, two suppliers who have entries and share a bare name both had entries before,
-  and nobody has got their first entry while sharing one with another who's stopped. Working out a
-  bare name, with no case, punctuation or spaces, is only tested.
+- No file gives a supplier their first entry if their name is a near spelling of another's who has
+  entries or is stopped. What counts as near (the same but for case, punctuation, symbols and spaces)
+  is only tested.
 
 Of the steps that each command takes:
 - Only `pay` stages or releases a file, and never in a dry run. A new run has the `--date` that was
   given, and the ledger is given no correction but the one that was asked for.
-- Only `join` joins suppliers, and its dry run saves no change. Only `stop` and `allow` set whether a
-  supplier is stopped, and they ask for just what was typed.
-- Only `clear` asks the ledger to clear, by the date that was typed, and its dry run saves no change.
-- A new run is dated at most 31 days after the day that was taken for today. With a later `--date`,
-  the books aren't opened, except for a dry run.
+- Only `join` joins suppliers. That it joins the two that were typed, the right way round, is only
+  tested.
+- Apart from a join, only `stop` and `allow` stop or allow a supplier, for the name that was typed.
+- Only `clear` starts a clear, by the date that was typed.
+- A dry run of `join` or `clear` saves no change of its own. Like any command, it may first finish an
+  interrupted run that had been released.
+- A new run is dated at most 31 days after today. With a later `--date`, the books aren't opened,
+  except for a dry run.
 - A run is made only from the ledger that was read, or from the intent that has just replaced it.
-- A run is staged with the very ledger that it left, and never while there's an intent. Staging is
-  given that run's file, and a notice for each of its suppliers.
+- A run is staged with the ledger as it leaves it, and never while there's an intent. Staging is given
+  that run's file, and as many notices as it has suppliers.
 - A new run is staged only once the outbox has been found to have the receipt of the latest run that
   released a file, if any did.
 - An intent is recorded only after staging, and a file is released only with an intent and a receipt.
@@ -177,20 +181,25 @@ Of the steps that each command takes:
   were read, no used credit given back, and no settled invoice altered except to mark it as cleared.
 - The code that opens the books prints no results. It hands them back to be printed afterwards.
 
-The proofs stop at the disk. They say which steps are taken, in what order and with what, and not
-what a step leaves there or what a later command reads. They know an invoice by its account and its
-exact number, and follow it through joins. So a copy under another number or in another account is a
-different invoice to them, even once the two accounts are joined.
+These rules share three gaps:
+- They stop at the disk. They say which steps are taken, in what order and with what, and not what a
+  step leaves there or what a later command reads.
+- They don't cover what the payment file and the notices say.
+- They know a supplier by their account, and an entry by its account and exact number. So they don't
+  keep a copy with another number or in another account from being paid or used, even once the accounts
+  are joined. Nor do they say that a row reaches the account that has its supplier's credits or stop.
 
 ## What's only tested
-- That the text of the file and of the notices has those amounts, so that they add up to the cent.
-- That a run which should succeed does, and that the ledger is saved and read back as it was.
+- That the file and the notices have the run's suppliers, numbers and amounts, so that each supplier
+  gets their own notice and the notices add up to the file's total.
+- That a command which should succeed does and saves its change, and that the ledger is read back as
+  it was.
 - Reading CSV, refusing amounts such as 1.500, adding its rows, finding a supplier's account by name,
   spotting duplicates and working out today's date.
-- Which joins are refused, what they hold and print, the order of what's joined, and that a row is
-  known under any of its supplier's names, even once it's cleared. src/model.tests compares histories
-  of additions, corrections, joins, stops, runs and clears with a plain model. Other tests have the
-  lists and the messages.
+- Which joins are refused, what they hold and print, the order in which entries are listed and credits
+  used, and that a row is known under any of its supplier's names, even once it's cleared.
+  src/model.tests compares histories of additions, corrections, joins, stops, runs and clears with a
+  plain model. Other tests have the lists and the messages.
 - That a new supplier is refused only for a name like another's, that the message gives it, and the
   same check on a new name in `join`.
 - What each step does on disk, including the lock, the check for an earlier file and the mending of
