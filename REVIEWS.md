@@ -67,3 +67,72 @@ I saw each of these. The documents allow them, or don't rule them out, but each 
   and 8 s to write 30,000 lost notices again.
 
 I didn't try real mounts or power cuts.
+
+## 2027-01-07, at d921ec3
+A second look at the same code, so the two bugs above are still open. I found one more.
+
+### 3. `status` on a copy of the books makes the real ones count an unreleased file as paid
+Add this row to new books, and copy ledger.json and notices/ to a folder `copy`, as for a standby machine
+that mounts the same outbox. I moved the outbox between them in place of a mount.
+
+    invoice,Acme,A1,2027-01-01,2027-01-05,1200.00
+
+    strace -f -o /dev/null -e inject=renameat:signal=KILL:when=2 payrun books pay
+    payrun books status      # run-000001 2027-01-07 staged, not released
+    mv books/outbox copy/; payrun copy status; mv copy/outbox books/
+    payrun books status
+
+**Right:** the run is still staged, or the command is refused. No file was released, so A1 isn't settled
+and Acme has no notice (rule 6). Only payrun wrote to the outbox, as NOTES.md assumes, and nothing says
+that an outbox is for one set of books.
+
+**Seen:** the copy prints `no runs yet`, and the staged file has gone, though its receipt is still there.
+The real books then say `run-000001 2027-01-07 released, 1200.00`. A1 is settled for good, Acme's notice
+says `Amount paid  1200.00`, and `pay` says that nothing is due. The collector never gets a file.
+
+It takes other books with the same next run number, and I saw it in three more ways:
+- With no crash, when the copy's `status` comes while a slowed `pay` is between its receipt and its release.
+- With `invoices` on unrelated new books that have the same outbox.
+- With one folder and no mount. After the kill, move ledger.json and intent.json aside, put the backup of
+  ledger.json there, run `status`, and put both back.
+
+### For the owner to decide
+I saw each of these too, and none is in the list above.
+- **The cure for a lost ledger uses a run's name again.** After the steps in NOTES.md, the next run was a
+  second run-000001.csv, with other payments under the same references. README.md lets the collector
+  refuse a name that it has had, and those invoices would then be settled but never paid. Adding the old
+  file again after those steps also brought back a used-up credit of 200.00, which was taken twice.
+- **Two suppliers can be taken for one, in silence.** Invoices for 100.00 from Weiß GmbH and 900.00 from
+  Weiss GmbH make one payment of 1000.00 to Weiß GmbH. Both are WEISS in capitals, but they're two surnames.
+- **Capitals that drop their accents are another supplier.** That's how Greek is written, and often French.
+  Παπαδόπουλος is paid despite a larger credit from ΠΑΠΑΔΟΠΟΥΛΟΣ, and A1 from both Société Morel and SOCIETE
+  MOREL, a day apart, is paid twice. Only `new supplier` shows it. Should these be near spellings?
+- **`remove` is forgotten.** When the same file is added again, a removed invoice comes back and is paid.
+  A credit that was removed as CN-17 and entered again as CN-71 is used under both numbers.
+- **A credit's copy with another amount is used too.** CN-7 for 200.00 and CN7 for 240.00 take 440.00.
+  With the exact number it would be refused, and as an invoice it would be held.
+- **Two real credits can refuse a file.** CN-2026-11-01 "looks like a copy of" CN-2026-01-11 if both are
+  for 50.00, as a fixed rebate would be. There's no `approve` for a credit, so it needs a false number.
+- **`pay` doesn't mention held invoices.** It says `nothing is due` when one is held and overdue. A join
+  can hold the good invoice because it looks like its rejected copy, and then neither is paid.
+- **Some slips in a file pass as valid CSV.** With a last column `note`, a lone `"` as a ditto mark on two
+  rows swallows the second, so a credit was lost. An unquoted 1,200.00 on a row that leaves out its note is
+  read as 1.00. A `currency` column is ignored, so 1200 JPY is added as 1200.00.
+- **Nothing checks that notices/ is mounted.** With an empty folder in its place, the file is released,
+  and its notices are left where the sender won't see them.
+- **A name with a direction mark is refused,** as for "control characters", though NOTES.md says that names
+  match whatever characters can't be seen. U+200E and U+200F are common in pasted Hebrew and Arabic.
+
+### Tried, with nothing wrong
+- 668 runs of `pay` with SIGINT, SIGTERM, SIGHUP or EINTR at a file call, limits on open files and file
+  size, and closed or full output. With those last two, `pay` exits with 1 though it has released its file.
+- `init` and `add` killed at each step, and 600 chains of `pay`, `cancel` and `status` with 970 kills among
+  them, so that recovery was killed too. A third were runs that credits covered.
+- Books from four earlier commits, built with today's toolchain and killed at each rename and sync of a
+  run, then finished, cleared and given their file again by this build. Each file was released once.
+- Every character from U+00A0 up in names and numbers, through the ledger, the file and the notices.
+- Repeated columns, other ways to write 1.500, misspelled and empty options, a file from a pipe, paths and
+  stray files that aren't UTF-8, the ledger's mode and group, and a lock that's held for 70 s.
+- A name of 3 MB, 16,000 columns, and 2,000 runs and joins on one supplier: under a second for each command.
+
+I didn't try real mounts, power cuts or a second user.
