@@ -1,7 +1,7 @@
 // What the tests share. Most of it acts on a simulated machine, whose books are in `books`.
 import io
 import sim
-import server/scenarios { HostProcess, main_host, run_command, start_command }
+import server/scenarios { CommandResult, HostProcess, main_host, run_command, start_command }
 
 // Runs a command that has to succeed, and returns what it printed.
 pub fn payrun(arguments: Str) -> Text {
@@ -26,6 +26,24 @@ pub fn files_in(folder: Str) -> List<Text> {
 // Changes the machine's files, as a person at its shell would.
 pub fn by_hand(change: fn() fails io.Error) {
   main_host().run_function(() => change() catch e { panic("{e}") })
+}
+
+// Makes other books in `other`, from the ledger and any intent as they are now.
+pub fn copy_books() {
+  by_hand(() => {
+    io.make_folders("other/notices")
+    for name in ["ledger.json", "intent.json"] {
+      if io.exists("books/{name}") { io.copy_file("books/{name}", "other/{name}") }
+    }
+  })
+}
+
+// Runs a command on those, with the same outbox. It's moved there and back in place of a mount.
+pub fn on_other_books(arguments: Str) -> CommandResult {
+  by_hand(() => io.rename("books/outbox", "other/outbox"))
+  ran = run_command("other {arguments}")
+  by_hand(() => io.rename("other/outbox", "books/outbox"))
+  ran
 }
 
 // Takes the released files away as a collector does, durably, and returns what they held.

@@ -5,7 +5,9 @@ import server/scenarios {
   read_file, run_command, write_file,
 }
 import ./drawn
-import ./helpers { by_hand, collect, files_in, interrupt, payrun, refusal }
+import ./helpers {
+  by_hand, collect, copy_books, files_in, interrupt, on_other_books, payrun, refusal,
+}
 
 const header = "kind,supplier,number,date,due,amount\n"
 
@@ -1439,6 +1441,58 @@ test "wherever a run is killed, no other folder can answer for its outbox" with 
     check_agreement(collected)
     _ = payrun(pay_january)
     expect collected + collect() == [january_file]
+  })
+}
+
+test "a copy of the books leaves a staged file and its receipt, and is refused" with scenarios {
+  with_books(() => {
+    copy_books()
+    stage_without_release()
+    staged = files_in("outbox")
+    ran = on_other_books(each("status", "invoices", "add january.csv", "cancel", pay_january))
+    expect ran.exit_code == 1 and ran.stdout == "" and ran.stderr.contains(".run-000001.staged")
+    expect files_in("outbox") == staged
+    expect payrun("status") == "run-000001 2027-01-07 staged, not released\n"
+
+    _ = payrun(pay_january)
+    expect collect() == [january_file] and on_other_books("status").stdout == "no runs yet\n"
+  })
+}
+
+test "a backup that stands in for the books leaves their staged run alone" with scenarios {
+  with_books(() => {
+    stage_without_release()
+    staged = files_in("outbox") + files_in("notices")
+    by_hand(() => io.rename("books/intent.json", "aside.json"))
+    expect refusal("status").contains(".run-000001.staged")
+    expect files_in("outbox") + files_in("notices") == staged
+
+    if each(true, false) {
+      by_hand(() => io.rename("aside.json", "books/intent.json"))
+      expect payrun("status") == "run-000001 2027-01-07 staged, not released\n"
+    } else {
+      remove_file("books/outbox/.run-000001.receipt")  // The way out, if the intent is lost.
+      expect payrun("status") == "no runs yet\n" and files_in("outbox").is_empty()
+    }
+
+    _ = payrun(pay_january)
+    expect collect() == [january_file]
+  })
+}
+
+test "a copy's status at any step of a run doesn't stop its file" with scenarios {
+  set_time_limit(120s)
+  with_books(() => {
+    copy_books()
+    _ = interrupt(pay_january, each(1..=most_operations), _ => {
+      is_staged = read_file("books/outbox/.run-000001.staged") is not none
+      ran = on_other_books("status")
+      expect ran.exit_code == if is_staged { 1 } else { 0 }
+      expect ran.stderr.contains(".run-000001.staged") == is_staged
+    })
+
+    expect collect() == [january_file]
+    check_agreement([january_file])
   })
 }
 
