@@ -8,6 +8,7 @@ import ./drawn
 import ./helpers {
   by_hand, collect, copy_books, files_in, interrupt, on_other_books, payrun, refusal,
 }
+import ./overlap { Meddling }
 
 const header = "kind,supplier,number,date,due,amount\n"
 
@@ -1493,6 +1494,59 @@ test "a copy's status at any step of a run doesn't stop its file" with scenarios
 
     expect collect() == [january_file]
     check_agreement([january_file])
+  })
+}
+
+// The other books are a copy from before the run, or from that moment.
+fn check_overlap_with_run(is_killed: Bool) {
+  with_books(() => {
+    copy_books()
+    meddling = each(Meddling.all)
+    is_fresh = each(false, true)
+    was_paused = interrupt(pay_january, each(1..=most_operations), process => {
+      if is_killed { process.signal(:kill) }
+      if is_fresh { copy_books() }
+      overlap.meddle(meddling)
+    })
+
+    if was_paused { overlap.check_both() }
+  })
+}
+
+test "whatever other books do during a run, only a released file counts as paid" with scenarios {
+  set_time_limit(240s)
+  check_overlap_with_run(is_killed: false)
+}
+
+test "whatever other books do after a crash, only a released file counts as paid" with scenarios {
+  set_time_limit(240s)
+  check_overlap_with_run(is_killed: true)
+}
+
+// What a crash leaves. In the last case, other books have cleared the staged file away since.
+type Leftover = with_receipt | without_receipt | without_intent | without_file
+
+test "whatever other books do during a recovery, only a released file counts as paid"
+    with scenarios {
+  set_time_limit(240s)
+  with_books(() => {
+    copy_books()
+    stage_without_release()
+    leftover = each(Leftover.all)
+    if leftover is :with_receipt {
+      copy_books()
+    } else {
+      remove_file("books/outbox/.run-000001.receipt")
+    }
+
+    if leftover is :without_intent { remove_file("books/intent.json") }
+    if leftover is :without_file { remove_file("books/outbox/.run-000001.staged") }
+
+    meddling = each(Meddling.pay_the_same, Meddling.stage_the_same, Meddling.stage_less)
+    operation = each(1..=60)
+    was_paused = interrupt("cancel", operation, _ => overlap.meddle(meddling))
+    if operation == 60 { expect not was_paused }
+    if was_paused { overlap.check_both() }
   })
 }
 

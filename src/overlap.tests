@@ -1,0 +1,57 @@
+// What other books may do in the same outbox, and the rule that has to hold whatever they do.
+import io
+import server/scenarios { read_file, run_command }
+import ./helpers { by_hand, collect, on_other_books }
+
+// Without A-2, their run has the same number and another file.
+pub type Meddling = look | start_again | pay_the_same | pay_less | stage_the_same | stage_less
+
+// Any of these commands may be refused.
+pub fn meddle(meddling: Meddling) {
+  if meddling is :start_again {
+    by_hand(() => io.remove_tree("other"))
+    by_hand(() => io.make_folders("other"))
+    _ = on_other_books("init")
+  }
+
+  _ = on_other_books("status")
+  if meddling is :look | :start_again { return }
+  if meddling is :pay_less | :stage_less {
+    for command in ["cancel", "reject Acme A-2"] { _ = on_other_books(command) }
+  }
+
+  before = read_file("other/ledger.json") else panic("there's a ledger")
+  paid = on_other_books("pay --date 2027-01-07")
+  if meddling is :stage_the_same | :stage_less and paid.stdout.starts_with("released") {
+    // Leave it as a crash just before its release would.
+    by_hand(() => {
+      io.rename("other/ledger.json", "other/intent.json")
+      io.save("other/ledger.json", before)
+      io.rename("books/outbox/run-000001.csv", "books/outbox/.run-000001.staged")
+      io.rename("other/notices/run-000001", "other/notices/.run-000001.staged")
+    })
+  }
+}
+
+// Checks that each set of books counts its run as released, or has notices, only if the collector
+// has that run's file. That has to hold after both have tried to pay again, too.
+pub fn check_both() {
+  var files = List<Text>()
+  for command in ["status", "pay --date 2027-01-07"] {
+    _ = run_command("books {command}")
+    _ = on_other_books(command)
+    files += collect()
+    expect files.size <= 1  // They have the same invoices.
+
+    (ours, theirs) = (run_command("books status"), on_other_books("status"))
+    for (folder, status) in [("books", ours), ("other", theirs)] {
+      total = status.stdout.cut_text("released, ").1
+      if total is some(amount) { expect files.any(file => file.ends_with(",{amount}")) }
+      notice = read_file("{folder}/notices/run-000001/000001-0001-acme.txt")
+      expect (notice is none) == (total is none)
+    }
+
+    // Nor is a file that was released forgotten.
+    expect (ours.stdout + theirs.stdout).contains("released, ") == (files.size == 1)
+  }
+}
