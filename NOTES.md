@@ -21,6 +21,7 @@
 11. No run pays a stopped supplier or uses their credit.
 12. Clearing never takes out an invoice that isn't settled, or a credit that has anything left.
 13. Clearing never lifts a stop.
+14. A run counts as released only if its file was, whatever is run on other books.
 
 ## Other rules
 - The payment file is a CSV of our own. It has one currency, and names each supplier without bank
@@ -99,10 +100,15 @@
   been collected, move their receipts and notices away.
 - While outbox/.payrun is missing, no run starts, and a missing staged file isn't taken as released.
   Mend the collector or the mount, and make the file again.
-- A staged file that has gone counts as released only if its receipt is there. Otherwise every
-  command is refused until the right outbox is back. If it's lost, ask the collector: if it got the
-  file, make the receipt, and if it didn't, delete intent.json and any receipt for that run. A run
-  that was released by a build from before receipts, and not finished, needs its receipt made too.
+- A staged file that has gone counts as released only if its receipt is there, and has that file's
+  digest or is blank. Otherwise every command is refused until the right outbox is back. If it's lost,
+  ask the collector: if it got the file, make the receipt, and if it didn't, delete intent.json and
+  any receipt for that run. A run that was released by a build from before receipts, and not finished,
+  needs its receipt made too.
+- Books that find their next run's file staged with its receipt refuse every command but `init`, and
+  change nothing, if they have no intent or it's for another file.
+- A command locks outbox/.payrun while it makes a run, or deals with a staged or interrupted one, so
+  its user has to be able to write that file. If other books have the lock, it's refused at once.
 - Commands on the same books wait for each other, but never for another's output to be read. Each
   needs to write there, since it may recover.
 - outbox/ and notices/ can't be symbolic links. Give the collector a link to the outbox, or mount it.

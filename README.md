@@ -75,19 +75,35 @@ already known, its copies are held or refused, and its number stays taken. So le
 smaller. Once anything is cleared, the build before `clear` refuses the books as damaged.
 
 ## After a crash
-`pay` stages the file as outbox/.run-000001.staged, records its intent in intent.json, leaves an
-empty receipt as outbox/.run-000001.receipt, and releases the file with one rename. The next command,
-whichever it is, then finds one of these:
+`pay` stages the file as outbox/.run-000001.staged, records its intent in intent.json, leaves the
+file's SHA-256 as a receipt in outbox/.run-000001.receipt, and releases the file with one rename. The
+next command, whichever it is, then finds one of these:
 
 | intent.json | The staged file | So |
 |-|-|-|
-| missing | either | Nothing happened, and whatever was staged is cleared away. |
+| missing | missing, or with no receipt | Nothing happened, and whatever was staged is cleared away. |
+| missing | there, with its receipt | Other books staged it, so the command is refused. |
 | there | there | It wasn't released. `pay` releases that same file, and `cancel` withdraws it. |
 | there | missing | It was released. Its notices appear, and its invoices are listed as settled. |
-| there | missing, with no receipt | The outbox may not be mounted, so the command is refused. |
+| there | missing, with no receipt or another file's | The outbox may not be mounted, or other books have used it, so the command is refused. |
 
-So never delete a staged file or a receipt by hand. Staged notices matter less: any that were
-deleted or changed after the crash are written again.
+So never delete a staged file by hand, or a receipt except as below. Staged notices matter less: any
+that were deleted or changed after the crash are written again.
+
+**An outbox is for one set of books.** If a standby copy or a backup uses it too, neither counts a run
+as released unless its file was, but either may be refused. The ways out are:
+- *"other books are using the outbox".* Try again once their command has ended.
+- *"these books have no record of" a staged file.* Run `pay` or `cancel` on the books that staged it,
+  which means putting back their ledger.json and intent.json if a backup is standing in. If those are
+  lost, delete that run's receipt, and leave the staged file. It wasn't released, and the next command
+  clears it away, or `cancel` does if these books have an intent.
+- *The staged file "has gone",* and the right outbox is mounted. Other books cleared or canceled it.
+  Check that the collector never had that file, and delete intent.json. If the other books have
+  released a run of their own since, carry on with those, as only they know what it paid.
+
+This relies on a lock on outbox/.payrun, so a share has to carry file locks between its machines. Every
+set of books needs this build, since an earlier one still deletes the staged file. The blank receipts
+of an earlier build, or made by hand, are accepted for any file.
 
 ## Slips that are refused
 Each of these refusals exits with 1, and changes nothing.
@@ -166,17 +182,20 @@ Of the steps that each command takes:
   that run's file, and as many notices as it has suppliers.
 - A new run is staged only once the outbox has been found to have the receipt of the latest run that
   released a file, if any did.
-- An intent is recorded only after staging, and a file is released only with an intent and a receipt.
+- An intent is recorded only after staging, and a file is released only with an intent, and a receipt
+  that was given its digest.
 - A file is released only if the intent is what its run leaves, that run's notices have just been
   staged or mended, and the check for an earlier file or notices has passed. A file that an earlier
   command staged is first compared with its run.
-- Notices appear only after the file was released, or found gone with its receipt there, unless the
-  run pays nobody. The ledger takes in a run only after that, once its notices have appeared, and
-  only if the intent is what that run leaves.
+- Notices appear only after the file was released, or found gone with a receipt that has its digest or
+  is blank, unless the run pays nobody. The ledger takes in a run only after that, once its notices
+  have appeared, and only if the intent is what that run leaves.
 - A file is released by one rename and nothing else. It's found gone by looking for its staged name,
   once the outbox has been synced.
-- Staged files are cleared only with no intent, and an intent is withdrawn only if its file was
-  found still staged.
+- Staged files are cleared only with no intent, and the payment file only once its receipt was found
+  missing. An intent is withdrawn only if its file was found still staged.
+- A file is staged, cleared away or found gone only after the outbox was locked, unless its marker was
+  missing. That the lock is kept for long enough is only tested.
 - Apart from `init` and a run, the ledger is saved only with no intent, and with the same runs as
   were read, no used credit given back, and no settled invoice altered except to mark it as cleared.
 - The code that opens the books prints no results. It hands them back to be printed afterwards.
@@ -206,6 +225,9 @@ These rules share three gaps:
   notices, and so that no invoice is in two released files across crashes. A simulation tries kills,
   power cuts and disk errors, with a collector, and commands at the same time. test/kill.py kills the
   real program at its renames and syncs.
+- That no run counts as released without its file, whatever other books do in the outbox. They look,
+  start again, cancel, stage and pay at each file operation of a run or a `cancel`, and after a kill at
+  each of a run's. That's on one simulated machine, and not over a share.
 - Whole histories. src/drawn.tests draws 80 steps at a time, with several runs, corrections, clears
   and crashes, and checks rules 1 to 6 in NOTES.md over the notices and all that the collector took.
 - Size. test/large.py pays and clears 100,000 invoices. With a million, `add` took 7 s and 800 MB, `pay`

@@ -10,6 +10,8 @@ import ./refusal { Refusal }
 // Open books, which no other command can use until they're dropped.
 pub type Books {
   folder: io.Folder,
+  // This comes first so that it's dropped first, and the next command on these books can take it.
+  outbox_lock: io.File? = none,
   _lock: io.Lock,
   pub readonly ledger: Ledger,  // It has just the runs that have been released.
   pub readonly waiting: Date? = none,  // The date of a run that's staged, but wasn't released.
@@ -35,6 +37,11 @@ pub fn open(path: Path) -> Books {
   ledger = read_ledger(folder)
   number = ledger.next_run()
   if not handoff.has_intent(folder) {
+    if folder.exists(handoff.staged_file(number)) {
+      _outbox_lock = handoff.lock_outbox(folder, number)
+      handoff.clear_staged_file(folder, number)
+    }
+
     handoff.clear_staged(folder, number)
     return Books { folder, _lock: lock, ledger }
   }
@@ -45,19 +52,21 @@ pub fn open(path: Path) -> Books {
   }
 
   date = intent.runs[number - 1].date
+  var next = copy ledger
+  run = next.make_run(date)
+  outbox_lock = handoff.lock_outbox(folder, number)
   if handoff.is_staged(folder, number) {
-    return Books { folder, _lock: lock, ledger, waiting: date }
+    if next == intent { handoff.check_staged_owner(folder, run) }
+    return Books { folder, outbox_lock, _lock: lock, ledger, waiting: date }
   }
 
-  var next = ledger
-  run = next.make_run(date)
   if next != intent {
     fail Refusal {
       reason: "{run_name(number)} was released, but {folder.name_of(intent_file)} no longer matches the ledger",
     }
   }
 
-  if run.total > 0 { handoff.check_receipt(folder, number) }
+  if run.total > 0 { handoff.check_receipt(folder, run) }
 
   if not handoff.has_released_notices(folder, number) {
     handoff.mend_notices(folder, run)
@@ -92,13 +101,14 @@ pub fn Books.pay(take self, today: Date) -> Run? {
   run = next.make_run(today)
   if run.settlements.is_empty() { return none }
 
+  if @outbox_lock is none { @outbox_lock = handoff.lock_outbox(@folder, run.number) }
   handoff.check_destinations(@folder, run.number)
   if last_release is some(number) { handoff.check_same_outbox(@folder, number) }
   handoff.stage(@folder, run, next)
   {
     handoff.record_intent(@folder)
     if run.total > 0 {
-      handoff.leave_receipt(@folder, run.number)
+      handoff.leave_receipt(@folder, run)
       handoff.release(@folder, run.number)
     }
 
@@ -125,7 +135,7 @@ pub fn Books.resume(edit self) -> Run? {
 
   handoff.check_destinations(@folder, run.number)
   handoff.mend_notices(@folder, run)
-  handoff.leave_receipt(@folder, run.number)
+  handoff.leave_receipt(@folder, run)
   {
     handoff.release(@folder, run.number)
     handoff.release_notices(@folder, run.number)
@@ -147,6 +157,7 @@ pub fn Books.cancel(take self) -> Int {
 
   number = @ledger.next_run()
   handoff.withdraw_intent(@folder, number)
+  handoff.clear_staged_file(@folder, number)
   handoff.clear_staged(@folder, number)
   number
 }

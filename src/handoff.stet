@@ -2,7 +2,7 @@
 //
 // 1. `stage` writes the payment file, the notices and the next ledger under hidden names.
 // 2. `record_intent` renames that ledger to intent.json.
-// 3. `leave_receipt` puts an empty, hidden file beside the staged one, which stays there for good.
+// 3. `leave_receipt` puts the file's digest in a hidden file beside it, which stays there for good.
 // 4. `release` renames the payment file to the name that's collected. The run has now happened.
 // 5. `release_notices` renames the notices into place.
 // 6. `finish` renames intent.json to ledger.json.
@@ -11,10 +11,16 @@
 // it hasn't been released, whatever the collector has done since. The receipt shows that we're
 // looking for it in the right folder, and later that the next run is going there too.
 //
+// Other books may have the same outbox, and the same run numbers. So a staged file is touched only
+// under the outbox's lock, it's cleared away only if it has no receipt, and a receipt answers only
+// for the file whose digest it has.
+//
 // Everything is staged in the folder that it's for. On some disks, a power cut during a move
 // between two folders leaves both names, and a file that's been collected would still look staged.
+import codec
 import io
 import json
+import sha256
 import ./documents
 import ./ledger { Ledger, Run, run_name }
 import ./refusal { Refusal }
@@ -40,7 +46,27 @@ fn released_notices(run: Int) -> Text { "notices/{run_name(run)}" }
 
 pub fn make_folders(folder: io.Folder) {
   for name in ["outbox", "notices"] { folder.make_folders(name) }
+  if folder.exists(marker) { return }  // Other books may have it locked.
   folder.save(marker, "Leave this file here. It shows payrun that hidden files aren't collected.\n")
+}
+
+// Keeps other books out until the result is dropped. It locks the marker, since a lock on a shared
+// folder may hold only on one machine. With no marker, nobody can start or release a run.
+pub fn lock_outbox(folder: io.Folder, run: Int) -> io.File? {
+  claim never uses files except [io.Folder.open_to_write, io.File.lock]
+  claim if succeeds and result is not none { io.File.lock returned _ }
+
+  file = folder.open_to_write(marker, create: false) catch io.Error { reason: :missing, .. } {
+    return none
+  }
+
+  file.lock(wait: 0s) catch io.Error { reason: :busy, .. } {
+    fail Refusal {
+      reason: "other books are using the outbox, and may have staged {folder.name_of(staged_file(run))}",
+    }
+  }
+
+  file
 }
 
 fn check_marker(folder: io.Folder) {
@@ -168,15 +194,46 @@ pub fn is_staged(folder: io.Folder, run: Int) -> Bool {
   false
 }
 
-// The folder under a mount, or an older copy of the outbox, has no staged file either, and it may
-// well have a marker.
-pub fn check_receipt(folder: io.Folder, run: Int) {
-  claim if succeeds { io.Folder.exists(_, receipt(run)) returned true }
+fn digest(file: [u8]) -> Text { "{codec.hex(sha256.sha256(file))}\n" }
 
-  if not folder.exists(receipt(run)) {
-    fail Refusal {
-      reason: "{folder.name_of(staged_file(run))} has gone with no receipt, as if the outbox isn't mounted",
+fn receipt_text(run: Run) -> Text? { documents.payment_file(run).map(file => digest(file)) }
+
+// The folder under a mount, or an older copy of the outbox, has no staged file either, and it may
+// well have a marker. A blank receipt is from an earlier build, or was made by hand.
+pub fn check_receipt(folder: io.Folder, run: Run) {
+  claim if succeeds { io.Folder.exists(_, receipt(run.number)) returned true }
+  claim if succeeds {
+    any io.Folder.read_text(_, path, _) returned text {
+      path == receipt(run.number) and (text.is_blank() or receipt_text(run) == text)
     }
+  }
+
+  path = receipt(run.number)
+  gone = "{folder.name_of(staged_file(run.number))} has gone"
+  if not folder.exists(path) {
+    fail Refusal {
+      reason: "{gone} with no receipt, as if the outbox isn't mounted or other books have used it",
+    }
+  }
+
+  text = folder.read_text(path)
+  if not text.is_blank() and receipt_text(run) != text {
+    fail Refusal { reason: "{gone}, but {folder.name_of(path)} is for other books' file" }
+  }
+}
+
+// Refuses a staged file that has its own receipt, and isn't this run's.
+pub fn check_staged_owner(folder: io.Folder, run: Run) {
+  if not folder.exists(receipt(run.number)) { return }
+  staged = digest(folder.read(staged_file(run.number)))
+  if folder.read(receipt(run.number)) == staged.bytes and receipt_text(run) != staged {
+    fail staged_by_others(folder, run.number)
+  }
+}
+
+fn staged_by_others(folder: io.Folder, run: Int) -> Refusal {
+  Refusal {
+    reason: "these books have no record of {folder.name_of(staged_file(run))}, so pay it or cancel it from the books that staged it",
   }
 }
 
@@ -189,10 +246,16 @@ pub fn check_same_outbox(folder: io.Folder, run: Int) {
   }
 }
 
-pub fn leave_receipt(folder: io.Folder, run: Int) {
+pub fn leave_receipt(folder: io.Folder, run: Run) {
   claim if succeeds { io.Folder.sync(_, "outbox") returned _ }
+  claim if succeeds {
+    receipt_text(run) is some(text) and write_new(_, receipt(run.number), text) returned _
+  }
 
-  if not folder.exists(receipt(run)) { folder.create_new(receipt(run), replacing: none).sync() }
+  path = receipt(run.number)
+  text = receipt_text(run) else panic("only a run with a file has a receipt")
+  if folder.exists(path) { folder.remove(path) }  // A crash may have left it unfinished.
+  write_new(folder, path, text).sync()
   folder.sync("outbox")
 }
 
@@ -222,10 +285,21 @@ pub fn has_released_notices(folder: io.Folder, run: Int) -> Bool {
 
 pub fn finish(folder: io.Folder) { folder.rename(intent_file, ledger_file) }
 
-// Removes what a run left before it recorded its intent. With an intent, this would make an
-// unreleased file look released.
+// Removes a file that these books have no intent for. If it has a receipt, other books do, and
+// would take it for released.
+pub fn clear_staged_file(folder: io.Folder, run: Int) {
+  claim never uses files except [files.read, io.Folder.sync, io.Folder.remove_tree]
+  claim before io.Folder.remove_tree(_, _) { last io.Folder.exists(_, receipt(run)) returned false }
+
+  folder.sync("outbox")  // A killed `cancel` may have removed the receipt, and not synced that.
+  if not folder.exists(staged_file(run)) { return }
+  if folder.exists(receipt(run)) { fail staged_by_others(folder, run) }
+  folder.remove_tree(staged_file(run))
+}
+
+// Removes the rest of what a run left before it recorded its intent.
 pub fn clear_staged(folder: io.Folder, run: Int) {
-  for path in [staged_file(run), staged_notices(run), Text(staged_ledger)] {
+  for path in [staged_notices(run), Text(staged_ledger)] {
     if folder.exists(path) { folder.remove_tree(path) }
   }
 }

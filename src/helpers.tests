@@ -1,7 +1,9 @@
 // What the tests share. Most of it acts on a simulated machine, whose books are in `books`.
 import io
 import sim
-import server/scenarios { CommandResult, HostProcess, main_host, run_command, start_command }
+import server/scenarios {
+  CommandResult, HostProcess, main_host, read_file, run_command, start_command, write_file,
+}
 
 // Runs a command that has to succeed, and returns what it printed.
 pub fn payrun(arguments: Str) -> Text {
@@ -28,14 +30,11 @@ pub fn by_hand(change: fn() fails io.Error) {
   main_host().run_function(() => change() catch e { panic("{e}") })
 }
 
-// Makes other books in `other`, from the ledger and any intent as they are now.
+// Makes other books in `other`, from the ledger, the notices and any intent as they are now.
 pub fn copy_books() {
-  by_hand(() => {
-    io.make_folders("other/notices")
-    for name in ["ledger.json", "intent.json"] {
-      if io.exists("books/{name}") { io.copy_file("books/{name}", "other/{name}") }
-    }
-  })
+  for path in files_in("notices") + ["books/ledger.json", "books/intent.json"] {
+    if read_file(path) is some(text) { write_file("other/{path.trim_prefix("books/")}", text) }
+  }
 }
 
 // Runs a command on those, with the same outbox. It's moved there and back in place of a mount.

@@ -10,7 +10,7 @@ import ./documents
 import ./handoff
 import ./intake
 import ./joins
-import ./ledger { Ledger, run_name }
+import ./ledger { Ledger, Run, run_name }
 import ./refusal { Refusal }
 import ./reports
 
@@ -158,16 +158,28 @@ claim before handoff.release(_, number) {
     })
 }
 
+spec fn is_latest_run(given: Run) -> Bool {
+  last Ledger.make_run returned made and identical(made, given)
+}
+
 // No file is released without the receipt that recovery will look for, and a receipt is left only
 // for the run that's intended.
-claim before handoff.release(_, number) { handoff.leave_receipt(_, number) returned _ }
-claim before handoff.leave_receipt(_, number) { is_intended(number) }
+claim before handoff.release(_, number) {
+  last handoff.leave_receipt(_, given) returned _ and given.number == number
+}
+
+claim before handoff.leave_receipt(_, given) { is_latest_run(given) and is_intended(given.number) }
+
+// Recovery looks for the receipt of the run that it has worked out from the ledger.
+claim before handoff.check_receipt(_, given) { is_latest_run(given) }
 
 // The run's file was released, or found gone from the folder that has its receipt, or the run pays
 // nobody.
 spec fn has_gone(number: Int) -> Bool {
   handoff.release(_, number) returned _
-    or (handoff.is_staged(_, number) returned false and handoff.check_receipt(_, number) returned _)
+    or (handoff.is_staged(_, number) returned false
+      and last handoff.check_receipt(_, given) returned _
+      and given.number == number)
     or (last Ledger.make_run returned made and made.number == number and made.total <= 0)
 }
 
@@ -180,11 +192,19 @@ claim before handoff.finish(_) {
     or (last handoff.has_released_notices(_, number) returned true and has_gone(number))
 }
 
-// A staged file is never cleared away while there's an intent, since it would look released.
-claim before handoff.clear_staged(_, _) {
+spec fn has_no_intent() -> Bool {
   handoff.record_intent never called
     and (last handoff.has_intent returned false or handoff.withdraw_intent returned _)
 }
+
+// Nothing that's staged is cleared away while there's an intent, since it would look released.
+claim before handoff.clear_staged_file(_, _) { has_no_intent() }
+claim before handoff.clear_staged(_, _) { has_no_intent() }
+
+// No command stages a file, looks for it or clears it away before it has locked the outbox.
+claim before handoff.stage(_, _, _) { handoff.lock_outbox returned _ }
+claim before handoff.is_staged(_, _) { handoff.lock_outbox returned _ }
+claim before handoff.clear_staged_file(_, _) { handoff.lock_outbox returned _ }
 
 // The intent of a released run is never withdrawn, since its invoices would be paid again.
 claim before handoff.withdraw_intent(_, number) {
@@ -222,6 +242,7 @@ claim never uses files except [
   io.Folder.sync,
   books.create,
   books.save_ledger,
+  handoff.lock_outbox,
   handoff.stage,
   handoff.mend_notices,
   handoff.record_intent,
@@ -230,6 +251,7 @@ claim never uses files except [
   handoff.release_notices,
   handoff.finish,
   handoff.withdraw_intent,
+  handoff.clear_staged_file,
   handoff.clear_staged,
 ]
 

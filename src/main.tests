@@ -235,6 +235,9 @@ const january_file = """
 
   """
 
+// This is the file's SHA-256, as sha256sum gives it.
+const january_receipt = "0cd64e920a9d1931859e7cba72eb43f34b5128ddde745951619c14ca565ee95a\n"
+
 const january_notices: List<Text> = [
   """
     Payment notice 000001-0001
@@ -817,7 +820,7 @@ test "clear finishes a released run first, and leaves its file and notices alone
     release_without_finish()
     expect run_command("books clear 2027-01-08")
       == CommandResult { stdout: "cleared 3 invoices and 1 credit\n", stderr: recovered }
-    expect files_in("outbox").filter_map(read_file) == ["", january_file]
+    expect files_in("outbox").filter_map(read_file) == [january_receipt, january_file]
     expect files_in("notices").filter_map(read_file) == january_notices
   })
 }
@@ -988,7 +991,16 @@ test "a staged run is given its receipt if it was interrupted before that" with 
     stage_without_release()
     remove_file("books/outbox/.run-000001.receipt")
     check_release_under_faults()
-    expect read_file("books/outbox/.run-000001.receipt") == ""
+    expect read_file("books/outbox/.run-000001.receipt") == january_receipt
+  })
+}
+
+test "a receipt that a crash left unfinished is written again" with scenarios {
+  with_books(() => {
+    stage_without_release()
+    write_file("books/outbox/.run-000001.receipt", each("", "0cd6", "\u{0}".repeat(65)))
+    _ = payrun(pay_january)
+    expect files_in("outbox").filter_map(read_file) == [january_receipt, january_file]
   })
 }
 
@@ -1149,6 +1161,14 @@ test "a run that the build before joins left unfinished is finished" with scenar
     collected = collect()
     expect collected.size == 1
     check_agreement(collected)
+  })
+}
+
+test "a blank receipt, from an earlier build or made by hand, shows a release" with scenarios {
+  with_books(() => {
+    release_without_finish()
+    write_file("books/outbox/.run-000001.receipt", each("", "\n"))
+    check_agreement(collect())
   })
 }
 
@@ -1494,6 +1514,33 @@ test "a copy's status at any step of a run doesn't stop its file" with scenarios
 
     expect collect() == [january_file]
     check_agreement([january_file])
+  })
+}
+
+test "other books' file doesn't pass for ours, and there's a way out" with scenarios {
+  with_books(() => {
+    copy_books()
+    stage_without_release()
+    remove_file("books/outbox/.run-000001.receipt")  // The crash came just before it.
+    overlap.meddle(:stage_less)
+    staged = files_in("outbox")
+    for command in ["status", "cancel", pay_january] {
+      expect refusal(command).contains("no record of books/outbox/.run-000001.staged")
+    }
+
+    expect files_in("outbox") == staged
+    if each(true, false) {
+      expect on_other_books(pay_january).stdout.starts_with("released run-000001: 70.05 ")
+      expect refusal("status").ends_with(".run-000001.receipt is for other books' file")
+      remove_file("books/intent.json")
+      expect refusal(pay_january).ends_with("may be an old copy")
+    } else {
+      expect on_other_books("cancel").stdout == "canceled run-000001\n"
+      expect refusal("status").contains("has gone with no receipt")
+      remove_file("books/intent.json")
+      _ = payrun(pay_january)
+      expect collect() == [january_file]
+    }
   })
 }
 
