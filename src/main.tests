@@ -94,6 +94,37 @@ test "a row with no header above it isn't dropped" with scenarios {
   })
 }
 
+test "a number that a spreadsheet has been at is held, or refused for a credit" with scenarios {
+  with_empty_books(() => {
+    write_file("first.csv", "{header}invoice,Acme,001-0042,2026-12-01,2026-12-05,1200.00\n")
+    _ = payrun("add first.csv")
+    write_file(
+      "in.csv",
+      """
+        {header}invoice,Acme,10042,2026-12-02,2026-12-05,1200.00
+        invoice,Acme,1042,2026-12-03,2026-12-05,1200.00
+        invoice,Acme,INV1005,2026-12-04,2026-12-09,70.00
+        invoice,Acme,INV-01-005,2026-12-05,2026-12-09,84.00
+        invoice,Acme,1/42,2026-12-06,2026-12-09,15.00
+        """,
+    )
+    expect payrun("add in.csv") == """
+      added 5 invoices and 0 credits, and skipped 0 already known
+      held 10042 from Acme, which looks like 001-0042 from Acme
+      held INV-01-005 from Acme, which looks like INV1005 from Acme
+      held 1/42 from Acme, which looks like 001-0042 from Acme
+
+      """
+
+    write_file(
+      "credits.csv",
+      "{header}credit,Acme,002-0077,2026-12-01,,500.00\ncredit,Acme,20077,2026-12-02,,500.00\n",
+    )
+    expect refusal("add credits.csv")
+      == "line 3: this credit looks like a copy of 002-0077 from Acme"
+  })
+}
+
 test "punctuation doesn't make a second supplier, who'd be paid again" with scenarios {
   with_empty_books(() => {
     write_file(
