@@ -81,3 +81,62 @@ test "every script's digits count by their value, and every visible letter or nu
     expect are_alike("N-5{c}", "N-5") == unicode.is_default_ignorable(c)
   }
 }
+
+// These are the ways to read a number that has just the characters below.
+data Readings { whole: Text, zeros_first: Text, punctuation_first: Text }
+
+fn drop_zeros(number: Str) -> Text {
+  var rest = "-{number}"
+  for _ in 0..number.size { rest = rest.replace("-0", "-").replace("n0", "n") }
+  rest.replace("-", "")
+}
+
+fn readings(number: Str, letter: Str) -> Readings {
+  whole = number.replace("-", "")
+  Readings {
+    whole: whole.replace("n", letter),
+    zeros_first: drop_zeros(number).replace("n", letter),
+    punctuation_first: drop_zeros(whole).replace("n", letter),
+  }
+}
+
+// Gives the readings in which they match.
+fn shared_readings(one: Readings, other: Readings) -> List<Text> {
+  var shared = [one.whole, one.zeros_first].filter(
+    reading => reading == other.whole or reading == other.zeros_first
+  )
+  if one.punctuation_first == other.punctuation_first { shared.push(one.punctuation_first) }
+  shared
+}
+
+fn short_numbers() -> List<Text> {
+  var all: List<Text> = [""]
+  for size in 0..4 {
+    all += all
+      .filter(start => start.size == size)
+      .flat_map(start => "01n-".char_list().map(last => "{start}{last}"))
+  }
+
+  all.filter(number => number != "")
+}
+
+test "every pair of short numbers is alike just if a reading of them matches, in each comparison" {
+  set_time_limit(120s)
+  numbers = short_numbers()
+  first = each(numbers)
+  var index = Index()
+  _ = index.add_credit(document("Acme", first.upper_ascii(), 1, 100))
+  _ = index.add_invoice(document("Acme", first.upper_ascii(), 1, 100))
+  for second in numbers {
+    is_alike = not shared_readings(readings(first, "n"), readings(second, "n")).is_empty()
+    shares_digits = shared_readings(readings(first, ""), readings(second, "")).any(d => d != "")
+    found = [
+      index.find_credit(document("Acme", second, 2, 100)),
+      index.find_invoice(document("Acme", second, 2, 55)),
+      index.find_invoice(document("Bolt", second, 1, 100)),
+      index.find_invoice(document("Acme", second, 2, 100)),
+    ]
+    expect (second, found.map(like => like is not none))
+      == (second, [is_alike, is_alike, is_alike, is_alike or shares_digits])
+  }
+}
