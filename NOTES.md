@@ -22,6 +22,7 @@
 12. Clearing never takes out an invoice that isn't settled, or a credit that has anything left.
 13. Clearing never lifts a stop.
 14. A run counts as released only if its file was, whatever is run on other books.
+15. Numbers that match without their case, punctuation and then leading zeros are alike.
 
 ## Other rules
 - The payment file is a CSV of our own. It has one currency, and names each supplier without bank
@@ -64,7 +65,9 @@
   rounded. Other columns are ignored.
 - Names and numbers may be any length, but can't be blank or have control characters.
 - An invoice is held if an earlier one, even a settled or rejected one, has any of these. Numbers are
-  compared without their case, punctuation and leading zeros, and with any script's digits as 0 to 9.
+  compared without their case and punctuation, and with any script's digits as 0 to 9. Leading zeros
+  may be kept or dropped before the punctuation goes, or dropped from both numbers after it. So
+  001-0042 is like 0010042, 1/42 and 10042, but 01-05 isn't like 10-05.
   - The same supplier and number.
   - The same supplier and amount, with the same date or the same digits in its number.
   - The same number, date and amount, from any supplier.

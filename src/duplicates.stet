@@ -8,7 +8,11 @@ import ./ledger
 // the `account` with that name, and shown as from `supplier`, which may be another of their names.
 pub data Document { account: Text, supplier: Text, number: Text, date: Date, amount: Money }
 
-// Two documents look alike if they share a mark.
+// A `squeezed` form of a number lost its punctuation and then its leading zeros. It matches only
+// another such, or 01-05 would pass for 10-05.
+type Reading = plain | squeezed
+
+// Two documents look alike if they share a mark, in the same reading.
 type Mark =
   | number(supplier: Text, number: Text)
   | digits(supplier: Text, digits: Text, amount: Money)
@@ -17,7 +21,11 @@ type Mark =
   | credit(supplier: Text, number: Text, amount: Money)
 
 pub type Index {
-  first: Map<Mark, Text> = Map(),  // For each mark, the first document's supplier and number.
+  documents: List<Document> = [],
+
+  // For each mark, the place of the first document with it in each reading. The readings share an
+  // entry because most marks are the same in both, and there may be millions.
+  first: Map<Mark, [Size?; 2]> = Map(),
   pub readonly suppliers: Map<Text, Text> = Map(),  // For each bare name, its first spelling.
 
   // For each bare name, the keys of the stopped suppliers who go by it, and how each spells it.
@@ -33,14 +41,16 @@ pub fn Index.add_invoice(edit self, invoice: Document) -> Text? {
 
 pub fn Index.find_invoice(self, invoice: Document) -> Text? { @find(invoice_marks(invoice)) }
 
-fn invoice_marks(invoice: Document) -> List<Mark> {
+fn invoice_marks(invoice: Document) -> List<(Reading, Mark)> {
   supplier = ledger.supplier_key(invoice.account)
-  var marks: List<Mark> = [:day(supplier, invoice.date, invoice.amount)]
-  for number in loose_forms(invoice.number) {
-    marks.push(:number(supplier, number))
-    marks.push(:any_supplier(number, invoice.date, invoice.amount))
+  var marks: List<(Reading, Mark)> = [(:plain, :day(supplier, invoice.date, invoice.amount))]
+  for (reading, number) in loose_forms(invoice.number) {
+    marks.push((reading, :number(supplier, number)))
+    marks.push((reading, :any_supplier(number, invoice.date, invoice.amount)))
     digits = keep_chars(number, c => c.is_digit())
-    if not digits.is_empty() { marks.push(:digits(supplier, digits, invoice.amount)) }
+    if not digits.is_empty() {
+      marks.push((reading, :digits(supplier, digits, invoice.amount)))
+    }
   }
 
   marks
@@ -52,9 +62,10 @@ pub fn Index.add_credit(edit self, credit: Document) -> Text? { @add(credit, cre
 pub fn Index.find_credit(self, credit: Document) -> Text? { @find(credit_marks(credit)) }
 
 // It takes a closer match than for an invoice, since such a credit is refused and not held.
-fn credit_marks(credit: Document) -> List<Mark> {
+fn credit_marks(credit: Document) -> List<(Reading, Mark)> {
   supplier = ledger.supplier_key(credit.account)
-  loose_forms(credit.number).map(number => Mark.credit(supplier, number, credit.amount))
+  loose_forms(credit.number)
+    .map(((reading, number)) => (reading, Mark.credit(supplier, number, credit.amount)))
 }
 
 // Remembers one supplier's names, and gives an earlier supplier's that only punctuation or spaces
@@ -114,28 +125,36 @@ pub fn bare_name(name: Str) -> Text {
   )
 }
 
-fn Index.find(self, marks: [Mark]) -> Text? {
-  for mark in marks {
-    if @first.get(mark) is some(earlier) { return copy earlier }
+fn Index.find(self, marks: [(Reading, Mark)]) -> Text? {
+  for (reading, mark) in marks {
+    if @first.get(mark) is some(places) and places[Int(reading)] is some(at) {
+      return "{@documents[at].number} from {@documents[at].supplier}"
+    }
   }
 
   none
 }
 
-fn Index.add(edit self, document: Document, marks: [Mark]) -> Text? {
+fn Index.add(edit self, document: Document, marks: [(Reading, Mark)]) -> Text? {
   earlier = @find(marks)
-  for mark in marks {
-    _ = @first.get_or_insert_by(mark, () => "{document.number} from {document.supplier}")
+  for (reading, mark) in marks {
+    edit place = @first.get_or_insert(mark, [none, none])[Int(reading)]
+    if place is none { place = @documents.size }
   }
 
+  @documents.push(document)
   earlier
 }
 
-// A number without its case and punctuation, both with its leading zeros and without. So
-// INV-2027-001 shares one form with inv2027001, and the other with INV 2027/1.
-fn loose_forms(number: Str) -> List<Text> {
+// A number without its case and punctuation: with its leading zeros, and with those dropped before
+// the punctuation or after it. So INV-01-005 shares a form with inv01005, INV 1/5 and INV1005.
+fn loose_forms(number: Str) -> List<(Reading, Text)> {
   lower = with_ascii_digits(unicode.name_key(number))
-  [keep_chars(lower, is_significant), keep_chars(without_leading_zeros(lower), is_significant)]
+  whole = keep_chars(lower, is_significant)
+  var forms: List<(Reading, Text)> = [(:plain, whole)]
+  forms.push_unique((:plain, keep_chars(without_leading_zeros(lower), is_significant)))
+  forms.push((:squeezed, without_leading_zeros(whole)))
+  forms
 }
 
 fn is_significant(c: Char) -> Bool {

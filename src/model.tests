@@ -16,7 +16,8 @@ table Number | text: Str | form: Int | digits: Int {
   retyped    | "n01"     | 1         | 1
   lettered   | "X-1"     | 2         | 1
   second     | "N-2"     | 3         | 2
-  third      | "N-3"     | 4         | 3
+  third      | "N-03-01" | 4         | 301
+  squeezed   | "N301"    | 4         | 301
 }
 
 type State = open | held | rejected | settled
