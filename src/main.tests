@@ -141,6 +141,29 @@ test "punctuation doesn't make a second supplier, who'd be paid again" with scen
   })
 }
 
+test "a Turkish name in capitals doesn't miss its supplier's credits or stop" with scenarios {
+  with_empty_books(() => {
+    write_file(
+      "in.csv",
+      """
+        {header}invoice,Yılmaz Ltd,A1,2026-12-01,2026-12-05,1200.00
+        invoice,Çelik,B1,2026-12-01,2026-12-05,80.00
+        """,
+    )
+    for command in ["add in.csv", "remove Çelik B1", "stop Çelik"] { _ = payrun(command) }
+
+    write_file("credit.csv", "{header}credit,YILMAZ LTD,C1,2026-12-01,,5000.00\n")
+    write_file("stopped.csv", "{header}invoice,ÇELİK,B2,2026-12-01,2026-12-05,80.00\n")
+    apart = "only punctuation, spaces or the dot on an i set it apart from"
+    expect refusal("add credit.csv") == "line 2: this supplier is new, but {apart} Yılmaz Ltd"
+    expect refusal("add stopped.csv") == "line 2: this supplier is new, but {apart} Çelik"
+    expect refusal("join ÇELİK 'Yılmaz Ltd'") == "ÇELİK is new, but {apart} Çelik"
+
+    for command in ["join 'YILMAZ LTD' 'Yılmaz Ltd'", "add credit.csv"] { _ = payrun(command) }
+    expect payrun(pay_january) == "settled run-000001 by credits alone: no file, 1 notice\n"
+  })
+}
+
 test "a new supplier is compared with the saved ones, however those were spelled" with scenarios {
   with_empty_books(() => {
     (saved, typed) = each(("Smith-Jones", "smith jones"), ("Acme\u{a0}Ltd", "Acme Ltd"))
