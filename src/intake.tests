@@ -175,6 +175,35 @@ test "no punctuation or symbol splits a supplier, but letters, accents and digit
   }
 }
 
+// Whether rows from these would open two accounts.
+fn are_split(first: Str, second: Str) -> Bool {
+  ledger.supplier_key(first) != ledger.supplier_key(second) and can_both_be_added(first, second)
+}
+
+// In Turkish and Azerbaijani, the capital of i is İ, and the small letter of I is ı.
+test "no change of case splits a supplier, by the usual rules or the Turkish ones" {
+  for c in chars_where(c => unicode.is_upper(c) or unicode.is_lower(c)) {
+    for name in ["A{c}z", unicode.nfd("A{c}z")] {
+      for retyped in [
+        unicode.upper(name),
+        unicode.lower(name),
+        unicode.upper(name.replace("i", "İ")),
+        unicode.lower(name.replace("İ", "i").replace("I", "ı")),
+      ] {
+        expect (name, retyped, are_split(name, retyped)) == (name, retyped, false)
+      }
+    }
+  }
+}
+
+test "the four letters i are one, and any other accent on them still counts" {
+  letters: List<Text> = ["i", "ı", "I", "İ", "I\u{307}"]
+  (one, other) = (each(letters), each(letters))
+  expect not are_split("K{one}l{other}ç", "K{other}l{one}ç")
+  for accented in ["í", "Î", "ï", "į", "ị"] { expect are_split("K{one}l", "K{accented}l") }
+  expect are_split("{one}zak", "{other}żak") and are_split("Çel{one}k", "Cel{other}k")
+}
+
 test "another name counts when a near spelling is refused" {
   var ledger = ledger_with_rows()
   ledger.join("Zed Ltd", "Acme")
@@ -231,8 +260,8 @@ test "of two emptied suppliers with near names, one takes rows unless the other 
   }
 }
 
-// Spellings of one `firm` differ just in case, punctuation and spaces. Those with one `account`
-// are the same supplier.
+// Spellings of one `firm` differ just in case, punctuation, spaces and the dot on an i. Those with
+// one `account` are the same supplier.
 table Spelling | text: Str      | firm: Int | account: Int {
   plain        | "Acme Ltd"     | 1         | 1
   upper        | "ACME  LTD"    | 1         | 1
@@ -240,6 +269,8 @@ table Spelling | text: Str      | firm: Int | account: Int {
   hyphen       | "acme-ltd"     | 1         | 3
   joined       | "AcmeLtd"      | 1         | 4
   limited      | "Acme Limited" | 2         | 5
+  dotless      | "Acme Lımıted" | 2         | 8
+  dotted       | "ACME LİMİTED" | 2         | 9
   initials     | "A. Limited"   | 3         | 6
   initial      | "A Limited"    | 3         | 7
 }
