@@ -14,7 +14,7 @@
 6. After any crash, an invoice is listed as paid (until it's cleared), and its supplier has a notice,
    exactly if its file was released, even if the collector has taken the file away.
 7. No new run starts in an outbox that lacks the receipt of the last file that we released.
-8. Adding a file never splits a supplier in two over punctuation or spaces.
+8. Adding a file never splits a supplier in two over punctuation, spaces or the dot on an i.
 9. No new run is dated more than 31 days ahead.
 10. A join loses and doubles nothing. What's settled stays settled, used credit stays used, and no
     entry in the books can be added again under any of its supplier's names.
@@ -39,6 +39,8 @@
 - Suppliers' names match whatever their case, the spaces between their words, and any characters that
   can't be seen. The first spelling is the one shown. An account that was saved under a key with a
   no-break space or the like stays apart, and is found by the spelling that opened it.
+- Wherever a near spelling is refused, i, ı, I and İ are one letter. That doesn't find an account, so
+  YILMAZ is refused after Yılmaz, and is the same supplier as Yilmaz. Other accents set names apart.
 - Symbols count as punctuation in a name, so "A+ Cars" is refused after "A Cars".
 - The first row that names a supplier opens their account, and `add` says so. It doesn't for an
   account that was only emptied.

@@ -119,12 +119,15 @@ mount that goes while `pay` is running.
 
 **A supplier who's spelled two ways.** A file is refused if a row's supplier has no invoices or
 credits, and another who is stopped or has some, even from earlier in the file, has the same name apart
-from case, punctuation, symbols and spaces. Any of a joined supplier's names counts. The message gives
-the line and the other spelling. Use that spelling or `join` the new one to it, or if they really are
-two, add a word to the new name. Entries that were cleared still count, and removed ones don't.
+from case, punctuation, symbols, spaces and the dot on an i, so that i, ı, I and İ are one letter. Any
+of a joined supplier's names counts. The message gives the line and the other spelling. Use that
+spelling or `join` the new one to it, or if they really are two, add a word to the new name. Entries
+that were cleared still count, and removed ones don't.
 
-This can't tell that "Acme Limited" or "Acne Ltd" is "Acme Ltd", or that "and" is "&". Suppliers who
-both have entries already stay apart until they're joined, and take rows as before.
+This can't tell that "Acme Limited" or "Acne Ltd" is "Acme Ltd", or that "and" is "&". Accents set
+names apart, even where capitals drop them, so "SOCIETE MOREL" misses the credits and the stop of
+"Société Morel". Suppliers who both have entries already stay apart until they're joined, and take
+rows as before.
 
 **A date that's too far ahead.** `--date` may be at most 31 days after today, or any day in the past.
 A later one is refused before anything is released, even a staged run. A dry run may have any date,
@@ -163,8 +166,8 @@ An entry is an invoice or a credit. These hold of the ledger in memory, for a co
   the used-up credits from before it. It changes nothing else, so it lifts no stop and forgets no entry.
   Its counts, and that the lists leave out just what's marked, are only tested.
 - No file gives a supplier their first entry if their name is a near spelling of another's who has
-  entries or is stopped. What counts as near (the same but for case, punctuation, symbols and spaces)
-  is only tested.
+  entries or is stopped. What counts as near (the same but for case, punctuation, symbols, spaces
+  and the dot on an i) is only tested.
 
 Of the steps that each command takes:
 - Only `pay` stages or releases a file, and never in a dry run. A new run has the `--date` that was

@@ -68,8 +68,7 @@ fn credit_marks(credit: Document) -> List<(Reading, Mark)> {
     .map(((reading, number)) => (reading, Mark.credit(supplier, number, credit.amount)))
 }
 
-// Remembers one supplier's names, and gives an earlier supplier's that only punctuation or spaces
-// set apart from any of them.
+// Remembers one supplier's names, and gives an earlier supplier's that's a near spelling of any.
 pub fn Index.add_supplier(edit self, names: [Text]) -> Text? {
   claim (result is none) == every name in names { not (old @suppliers).has(bare_name(name)) }
   claim every name in names { @suppliers.has(bare_name(name)) }
@@ -98,8 +97,8 @@ pub fn Index.add_stopped(edit self, key: Text, names: [Text]) {
   }
 }
 
-// Gives a stopped supplier's name that only punctuation or spaces set apart from any of `names`,
-// which belong to the supplier with this key.
+// Gives a stopped supplier's name that's a near spelling of any of `names`, which belong to the
+// supplier with this key.
 pub fn Index.find_stopped(self, key: Text, names: [Text]) -> Text? {
   claim (result is none) == every name in names {
     every other: Text {
@@ -117,12 +116,41 @@ pub fn Index.find_stopped(self, key: Text, names: [Text]) -> Text? {
   none
 }
 
+// Two names are near spellings if they have the same bare name.
+pub fn bare_name(name: Str) -> Text { with_one_i(without_punctuation(name)) }
+
+// All that sets two near spellings apart.
+pub table Difference | words: Str {
+  punctuation        | "punctuation or spaces"
+  dots               | "punctuation, spaces or the dot on an i"
+}
+
+// `other` is a near spelling of one of `names`.
+pub fn difference(names: [Text], other: Str) -> Difference {
+  letters = without_punctuation(other)
+  if names.any(name => without_punctuation(name) == letters) { :punctuation } else { :dots }
+}
+
 // Symbols go too, since ` and ´ get typed for an apostrophe, and + for &. Accents and vowel signs
 // stay, which `is_significant` would drop.
-pub fn bare_name(name: Str) -> Text {
+fn without_punctuation(name: Str) -> Text {
   ledger.supplier_key(
     keep_chars(name, c => not (c.is_space() or unicode.is_punctuation_or_symbol(c)))
   )
+}
+
+// Nobody can tell whether I was i or the Turkish ı. In lower case, İ is i with a combining dot,
+// which may follow another accent.
+fn with_one_i(lower: Str) -> Text {
+  var kept = "", is_on_i = false
+  for c in unicode.nfd(lower).chars {
+    if unicode.is_letter(c) { is_on_i = c is 'i' | 'ı' }
+    if not (is_on_i and c == '\u{307}') {
+      kept.push_char(if c == 'ı' { 'i' } else { c })
+    }
+  }
+
+  kept
 }
 
 fn Index.find(self, marks: [(Reading, Mark)]) -> Text? {

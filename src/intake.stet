@@ -4,7 +4,7 @@ import system
 import time { Date }
 import unicode
 import ./account { Account, Amount, Credit, Id, Invoice, Money }
-import ./duplicates { Document, Index, bare_name }
+import ./duplicates { Difference, Document, Index, bare_name }
 import ./ledger { Ledger, only_adds }
 
 type Kind = invoice | credit
@@ -31,7 +31,7 @@ pub type Problem =
   | no_due_date
   | conflict
   | like_credit(Text)
-  | like_supplier(Text)
+  | like_supplier(Text, Difference)
 
 pub data BadRow { line: Int, problem: Problem }
 
@@ -46,8 +46,8 @@ pub BadRow is Shown {
       :no_due_date => "an invoice needs a due date"
       :conflict => "this supplier already has that number, with another date or amount"
       :like_credit(earlier) => "this credit looks like a copy of {earlier}"
-      :like_supplier(other) =>
-        "this supplier is new, but only punctuation or spaces set it apart from {other}"
+      :like_supplier(other, difference) =>
+        "this supplier is new, but only {difference.words} set it apart from {other}"
     }
 
     "line {@line}: {system.unquoted_line(reason)}"
@@ -62,8 +62,7 @@ spec fn goes_by(supplier: Account, bare: Text) -> Bool {
   bare_name(supplier.name) == bare or any name in supplier.other_names { bare_name(name) == bare }
 }
 
-// If two suppliers with entries have names that differ only in punctuation or spaces, both had
-// entries before.
+// If two suppliers with entries have names that are near spellings, both had entries before.
 spec fn splits_nobody(was: Ledger, now: Ledger) -> Bool {
   every key, one in now.accounts {
     every other_key, other in now.accounts {
@@ -295,7 +294,7 @@ fn check_supplier(key: Text, supplier: Account, edit index: Index) {
 
   names = supplier.names()
   if (index.add_supplier(names) else index.find_stopped(key, names)) is some(other) {
-    fail Problem.like_supplier(other)
+    fail Problem.like_supplier(other, duplicates.difference(names, other))
   }
 }
 

@@ -209,7 +209,7 @@ test "another name counts when a near spelling is refused" {
   ledger.join("Zed Ltd", "Acme")
   expect add_rows(edit ledger, header + rows.replace("Acme", "Zed Ltd.")) fails BadRow {
     line: 2,
-    problem: :like_supplier("Zed Ltd"),
+    problem: :like_supplier("Zed Ltd", :punctuation),
   }
 }
 
@@ -225,7 +225,7 @@ test "an emptied supplier's names are checked against others', and not against e
 
   expect add_rows(edit ledger, header + rows.replace("Acme", "Zed") + rows) fails BadRow {
     line: 4,
-    problem: :like_supplier("Zed"),
+    problem: :like_supplier("Zed", :punctuation),
   }
 }
 
@@ -238,7 +238,7 @@ test "each of a stopped supplier's names keeps a near spelling out, but not thei
 
   (near, name): (Text, Text) = each(("Ac-me", "Acme"), ("zed.", "Zed"))
   expect add_rows(edit ledger, header + rows.replace("Acme", near)) fails BadRow(bad)
-    and bad == BadRow { line: 2, problem: :like_supplier(name) }
+    and bad == BadRow { line: 2, problem: :like_supplier(name, :punctuation) }
   expect add_rows(edit ledger, header + rows.replace("Acme", each("ACME", "Acme.", "Zed")))
     == Summary { invoices: 1, credits: 1 }
 }
@@ -254,7 +254,8 @@ test "of two emptied suppliers with near names, one takes rows unless the other 
   (name, other): (Text, Text) = each(("Acme", "Acme."), ("Acme.", "Acme"))
   text = header + rows.replace("Acme", name)
   if ledger.account(other)?.is_stopped == true {
-    expect add_rows(edit ledger, text) fails BadRow(bad) and bad.problem == :like_supplier(other)
+    expect add_rows(edit ledger, text) fails BadRow(bad)
+      and bad.problem == :like_supplier(other, :punctuation)
   } else {
     expect add_rows(edit ledger, text) == Summary { invoices: 1, credits: 1 }
   }

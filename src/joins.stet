@@ -47,9 +47,8 @@ fn check_new_name(ledger: Ledger, name: Str, supplier_key: Text) {
   for key, third in ledger.accounts {
     if key == supplier_key or not (third.has_entries() or third.is_stopped) { continue }
     if third.names().first_where(known => bare_name(known) == bare) is some(near) {
-      fail Refusal {
-        reason: "{name} is new, but only punctuation or spaces set it apart from {near}",
-      }
+      difference = duplicates.difference([name], near)
+      fail Refusal { reason: "{name} is new, but only {difference.words} set it apart from {near}" }
     }
   }
 }
