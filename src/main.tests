@@ -476,6 +476,27 @@ test "a stopped supplier is left out of runs, with their credit, until they're a
   })
 }
 
+test "a stop doesn't land on an emptied misspelling" with scenarios {
+  with_empty_books(() => {
+    (wrong, right, difference): (Text, Text, Text) = each(
+      ("Bolt Ltd.", "Bolt Ltd", "punctuation or spaces"),
+      ("Bolt-Smith", "BoltSmith", "punctuation or spaces"),
+      ("YILMAZ", "Yılmaz", "punctuation, spaces or the dot on an i"),
+    )
+    write_file("wrong.csv", "{header}invoice,{wrong},B1,2026-12-01,2026-12-05,100.00\n")
+    write_file("right.csv", "{header}invoice,{right},B1,2026-12-01,2026-12-05,100.00\n")
+    for command in ["add wrong.csv", "remove '{wrong}' B1", "add right.csv"] { _ = payrun(command) }
+
+    before = read_ledger()
+    expect refusal("stop '{wrong}'")
+      == "that supplier has no entries, and only {difference} set them apart from {right}, who has some"
+    expect read_ledger() == before
+
+    for command in ["allow '{wrong}'", "stop '{right}'"] { expect payrun(command) == "" }
+    expect payrun(pay_january) == "left out 100.00 due to {right}, who is stopped\n"
+  })
+}
+
 test "what's left out is what's open and due, and replaces nothing is due" with scenarios {
   with_books(() => {
     write_file("more.csv", "{header}invoice,Acme,A-4,2027-01-05,2027-01-06,0.02\n")
