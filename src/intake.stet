@@ -54,11 +54,11 @@ pub BadRow is Shown {
   }
 }
 
-spec fn has_entries(ledger: Ledger, key: Text) -> Bool {
+pub spec fn has_entries(ledger: Ledger, key: Text) -> Bool {
   ledger.accounts.get(key) is some(found) and found.invoices.size + found.credits.size > 0
 }
 
-spec fn goes_by(supplier: Account, bare: Text) -> Bool {
+pub spec fn goes_by(supplier: Account, bare: Text) -> Bool {
   bare_name(supplier.name) == bare or any name in supplier.other_names { bare_name(name) == bare }
 }
 

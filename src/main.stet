@@ -13,6 +13,7 @@ import ./joins
 import ./ledger { Ledger, Run, run_name }
 import ./refusal { Refusal }
 import ./reports
+import ./stops
 
 const max_days_ahead = 31
 
@@ -232,6 +233,11 @@ claim before books.save_ledger(_, now) {
   } else {
     last books.read_ledger returned was and edits_clears_or_joins(was, now)
   }
+}
+
+// No stop lands on an empty account while a near spelling has the entries.
+claim before Ledger.set_stopped(was, supplier, is_stopped) {
+  if is_stopped { not stops.is_misspelling(was, was.key_of(supplier)) }
 }
 
 // Apart from making the books, only these steps change any file.
