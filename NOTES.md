@@ -23,6 +23,7 @@
 13. Clearing never lifts a stop.
 14. A run counts as released only if its file was, whatever is run on other books.
 15. Numbers that match without their case, punctuation and then leading zeros are alike.
+16. `stop` never succeeds on an empty account whose near spelling has entries.
 
 ## Other rules
 - The payment file is a CSV of our own. It has one currency, and names each supplier without bank
@@ -48,6 +49,7 @@
   If they have no entries, their first is refused if any of their names is near another supplier's.
 - While a supplier is stopped, their names keep a near spelling out even if they have no entries, in
   a file and as a new name in `join`. Their own rows are checked only against other suppliers' names.
+- Rule 16 goes by all the names of both suppliers, and applies even if the empty one is stopped already.
 - A join checks OTHER's spelling only if it has no account, even an empty one.
 - A join holds an open invoice of OTHER's that looks like any of SUPPLIER's, and one of SUPPLIER's
   that looks like a settled one of OTHER's, even if it was approved. Of several that it looks like,

@@ -57,7 +57,8 @@ neither can be removed, and the join has to wait until they're used up.
 
 **`stop SUPPLIER`** keeps them out of runs, and `pay` says how much it left out. A joined supplier is
 stopped if either side was. A stop is on the account, so it doesn't catch an invoice under a name that
-hasn't been joined to it.
+hasn't been joined to it. It's refused if the supplier has no entries, and any of their names is a near
+spelling (see below) of another's who has some. The message gives that spelling, so stop that one.
 
 Don't go back to a build from before `join` and `stop`. It opens the books, but would pay a stopped
 supplier, and forget the stops and the other names.
@@ -175,6 +176,8 @@ Of the steps that each command takes:
 - Only `join` joins suppliers. That it joins the two that were typed, the right way round, is only
   tested.
 - Apart from a join, only `stop` and `allow` stop or allow a supplier, for the name that was typed.
+- No stop is put on a supplier who has no entries, if one of their names is a near spelling of another's
+  who has some. That check refuses nobody else.
 - Only `clear` starts a clear, by the date that was typed.
 - A dry run of `join` or `clear` saves no change of its own. Like any command, it may first finish an
   interrupted run that had been released.

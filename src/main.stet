@@ -374,7 +374,10 @@ fn correct(take opened: Books, supplier: Str, number: Str, correction: Correctio
 }
 
 fn set_stopped(take opened: Books, supplier: Str, is_stopped: Bool) {
-  opened.change((edit ledger) => ledger.set_stopped(supplier, is_stopped))
+  opened.change((edit ledger) => {
+    if is_stopped { stops.check(ledger, supplier) }
+    ledger.set_stopped(supplier, is_stopped)
+  })
 }
 
 fn pay(take opened: Books, date: Date, edit output: Output) {

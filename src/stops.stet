@@ -1,6 +1,8 @@
 // Keeps a stop from landing on a misspelling, while the supplier who was meant is still paid.
+import ./duplicates { bare_name }
 import ./intake { goes_by, has_entries }
 import ./ledger { Ledger }
+import ./refusal { Refusal }
 
 // This account has no entries, and one of its names is a near spelling of another's that has some.
 pub spec fn is_misspelling(ledger: Ledger, key: Text) -> Bool {
@@ -10,4 +12,23 @@ pub spec fn is_misspelling(ledger: Ledger, key: Text) -> Bool {
       has_entries(ledger, other_key)
         and any bare: Text { goes_by(one, bare) and goes_by(other, bare) }
     }
+}
+
+pub fn check(ledger: Ledger, name: Str) {
+  claim fails == is_misspelling(ledger, ledger.key_of(name))
+
+  supplier = ledger.account(name) else return
+  if supplier.has_entries() { return }
+
+  names = supplier.names()
+  bare_names = Set.of(names.map(own => bare_name(own)))
+  for _, other in ledger.accounts {
+    if not other.has_entries() { continue }
+    if other.names().first_where(known => bare_names.has(bare_name(known))) is some(near) {
+      difference = duplicates.difference(names, near)
+      fail Refusal {
+        reason: "that supplier has no entries, and only {difference.words} set them apart from {near}, who has some",
+      }
+    }
+  }
 }
