@@ -699,6 +699,67 @@ test "a join is refused until a number that's on both sides has been removed" wi
   })
 }
 
+const ledger_with_like_numbers = `{"accounts":{"acme":{"name":"Acme","invoices":{`
+  + `"A-7":{"date":"2026-11-01","due":"2026-11-05","amount":100.00,"status":"rejected"},`
+  + `"a-7":{"date":"2026-11-02","due":"2026-11-05","amount":100.00,"status":{"settled":1}},`
+  + `"C-3":{"date":"2026-11-15","due":"2026-12-15","amount":100.00,"status":"open"},`
+  + `"B-1":{"date":"2026-12-01","due":"2026-12-31","amount":100.00,"status":"open"}},`
+  + `"credits":{}}},"runs":[{"date":"2026-11-06","total":100.00}]}`
+
+test "a hold names an invoice with a like number, and a settled one first" with scenarios {
+  with_saved_books(ledger_with_like_numbers, () => {
+    if each(false, true) { _ = payrun("clear 2027-01-01") }
+    write_file(
+      "in.csv",
+      """
+        {header}invoice,Acme,A7,2026-12-01,2026-12-31,100.00
+        invoice,Acme,c3,2026-12-01,2026-12-31,100.00
+        invoice,Acme,D-9,2026-12-01,2026-12-31,100.00
+        """,
+    )
+    expect payrun("add in.csv") == """
+      added 3 invoices and 0 credits, and skipped 0 already known
+      held A7 from Acme, which looks like a-7 from Acme
+      held c3 from Acme, which looks like C-3 from Acme
+      held D-9 from Acme, which looks like B-1 from Acme
+
+      """
+  })
+}
+
+const ledger_with_holds = `{"accounts":{"cog ltd":{"name":"Cog Ltd","invoices":{`
+  + `"H-2":{"date":"2026-11-02","due":"2026-11-05","amount":60.00,"status":{"settled":1}},`
+  + `"G-1":{"date":"2026-12-01","due":"2026-12-31","amount":100.00,"status":"open"},`
+  + `"G-7":{"date":"2026-12-01","due":"2026-12-31","amount":100.00,`
+  + `"status":{"held":"G-1 from Cog Ltd"}},`
+  + `"G-8":{"date":"2026-12-01","due":"2026-12-31","amount":100.00,`
+  + `"status":{"held":"G-1 from Cog Ltd"}}},"credits":{}},`
+  + `"cog limited":{"name":"Cog Limited","invoices":{`
+  + `"g7":{"date":"2026-11-03","due":"2026-11-05","amount":100.00,"status":{"settled":1}},`
+  + `"K-5":{"date":"2026-12-02","due":"2026-12-31","amount":60.00,"status":"open"},`
+  + `"h2":{"date":"2026-12-02","due":"2026-12-31","amount":60.00,`
+  + `"status":{"held":"K-5 from Cog Limited"}}},"credits":{}}},`
+  + `"runs":[{"date":"2026-11-06","total":160.00}]}`
+
+test "a join says that a held invoice has a settled one's number, on either side" with scenarios {
+  with_saved_books(ledger_with_holds, () => {
+    join = "join 'Cog Limited' 'Cog Ltd'"
+    joined = """
+      joined Cog Limited to Cog Ltd
+      held G-7 from Cog Ltd, which looks like g7 from Cog Limited
+      held h2 from Cog Limited, which looks like H-2 from Cog Ltd
+
+      """
+    expect payrun("{join} --dry-run") == joined and read_ledger() == ledger_with_holds
+    expect payrun(join) == joined
+    expect payrun("invoices").lines().filter(line => line.contains(",held,")) == [
+      "Cog Ltd,G-7,2026-12-01,2026-12-31,100.00,held,looks like g7 from Cog Limited",
+      "Cog Ltd,G-8,2026-12-01,2026-12-31,100.00,held,looks like G-1 from Cog Ltd",
+      "Cog Ltd,h2,2026-12-02,2026-12-31,60.00,held,looks like H-2 from Cog Ltd",
+    ]
+  })
+}
+
 test "names follow their supplier through joins, and so does a stop" with scenarios {
   with_books(() => {
     for command in ["join Ace Acme", "join 'Bolt, Inc' Bolt", "join Nut 'bolt, inc'"] {
