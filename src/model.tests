@@ -48,8 +48,49 @@ fn are_alike(one: Bill, other: Bill) -> Bool {
       and (one.day == other.day or one.number.digits == other.number.digits))
 }
 
+fn is_same_bill(one: Bill, other: Bill) -> Bool {
+  (one.number.form, one.day, one.amount) == (other.number.form, other.day, other.amount)
+}
+
 fn are_copies(one: Note, other: Note) -> Bool {
   one.number.form == other.number.form and one.amount == other.amount
+}
+
+// Of the bills that it looks like, these are the ones that a hold may name.
+fn closest(bill: Bill, alike: [Bill]) -> List<Bill> {
+  numbered = alike.filter(one => one.number.form == bill.number.form)
+  settled = numbered.filter(one => one.state is :settled)
+  best = if not settled.is_empty() {
+    settled
+  } else if not numbered.is_empty() {
+    numbered
+  } else {
+    copy alike
+  }
+
+  // The first with its date and amount is named unless there's a better one.
+  same_day = alike.first_where(one => (one.day, one.amount) == (bill.day, bill.amount))
+  if same_day is some(first) and best.has(first) { [first] } else { best }
+}
+
+fn Supplier.label(self, bill: Bill) -> Text { "{bill.number.text} from {@names[0]}" }
+
+// What a new hold on this supplier's bill may name.
+fn Model.may_name(self, name: Text, bill: Bill) -> List<Text> {
+  var own = List<Text>(), others = List<Text>()
+  for supplier in @suppliers {
+    if supplier.names.has(name) {
+      alike = supplier.bills.filter(one => are_alike(one, bill))
+      own = closest(bill, alike).map(one => supplier.label(one))
+      if alike.any(one => one.number.form == bill.number.form or one.day == bill.day) { return own }
+    } else {
+      others += supplier.bills
+        .filter(one => is_same_bill(one, bill))
+        .map(one => supplier.label(one))
+    }
+  }
+
+  own + others
 }
 
 fn Model.find(self, name: Text) -> Int? { @suppliers.find_where(one => one.names.has(name)) }
@@ -69,11 +110,7 @@ fn Model.add_bill(edit self, name: Text, bill: Bill) -> Bool {
   }
 
   is_held = @suppliers[at].bills.any(one => are_alike(one, bill))
-    or @suppliers.any(
-      other => other.bills.any(
-        one => (one.number.form, one.day, one.amount) == (bill.number.form, bill.day, bill.amount)
-      )
-    )
+    or @suppliers.any(other => other.bills.any(one => is_same_bill(one, bill)))
   @suppliers[at].bills.push(Bill { ..bill, state: if is_held { :held } else { :open } })
   true
 }
@@ -110,8 +147,10 @@ fn Model.correct(edit self, name: Text, number: Number, correction: Correction) 
   true
 }
 
-// Gives the supplier and the number of each invoice that's reported, and whether it's settled.
-fn Model.join(edit self, other_name: Text, name: Text) -> List<(Text, Text, Bool)>? {
+// An invoice that a join reports, and those that it may name.
+data Report { supplier: Text, number: Text, is_settled: Bool, may_name: List<Text> }
+
+fn Model.join(edit self, other_name: Text, name: Text) -> List<Report>? {
   into = try @find(name)
   if @find(other_name) == into { return none }
   from = @open(other_name)
@@ -132,20 +171,30 @@ fn Model.join(edit self, other_name: Text, name: Text) -> List<(Text, Text, Bool
     }
   }
 
-  var reported = List<(Text, Text, Bool)>(), bills = ours.bills + theirs.bills
+  var reported = List<Report>(), bills = ours.bills + theirs.bills
   for at, edit bill in bills {
     is_ours = at < ours.bills.size
-    alike = (if is_ours { theirs } else { ours }).bills.filter(other => are_alike(bill, other))
-    is_reported = match (is_ours, bill.state) {
-      (false, :open) => not alike.is_empty()
-      (true, :open) | (false, :settled) => alike.any(other => other.state is :settled)
-      else => false
-    }
-
-    if not is_reported { continue }
-    reported.push(
-      ((if is_ours { ours } else { theirs }).names[0], bill.number.text, bill.state is :settled)
+    (side, other_side) = if is_ours { (ours, theirs) } else { (theirs, ours) }
+    alike = other_side.bills.filter(
+      other => are_alike(bill, other) and match (is_ours, bill.state) {
+        (false, :open) => true
+        (true, :open) | (false, :settled) => other.state is :settled
+        (_, :held) => other.state is :settled and other.number.form == bill.number.form
+        else => false
+      }
     )
+
+    if alike.is_empty() { continue }
+    is_settled = bill.state is :settled
+    reported.push(Report {
+      supplier: side.names[0],
+      number: bill.number.text,
+      is_settled,
+      may_name: (if is_settled { alike } else { closest(bill, alike) }).map(
+        one => other_side.label(one)
+      ),
+    })
+
     if bill.state is :open { bill.state = :held }
   }
 
@@ -254,6 +303,13 @@ fn add_row(edit saved: Text, row: Str) -> Bool {
   ) is not none
 }
 
+// What the hold on this invoice names, if it's held.
+fn named_by(saved: Str, name: Str, number: Str) -> Text? {
+  ledger = read_back(saved)
+  :held(like) = (try (try ledger.account(name)).invoices.get(Id { number })).status else return none
+  like
+}
+
 const corrections: List<Correction> = [:approve, :approve, :reject, :remove_invoice, :remove_credit]
 
 fn take_step(edit rng: random.Rng, edit saved: Text, edit model: Model) {
@@ -264,10 +320,18 @@ fn take_step(edit rng: random.Rng, edit saved: Text, edit model: Model) {
   // Every invoice is due by this date. The runs' dates come in any order.
   date = Date.of(2027, 1, rng.between(7, 9)) else panic("that's a day in January")
   match rng.below(17) {
-    0..=5 => expect add_row(
-      edit saved,
-      "invoice,{name},{number.text},2027-01-0{day},2027-01-07,0.0{amount}",
-    ) == model.add_bill(name, Bill { number, day, amount })
+    0..=5 => {
+      bill = Bill { number, day, amount }
+      may_name = model.may_name(name, bill)
+      was_named = named_by(saved, name, number.text)
+      expect add_row(
+        edit saved,
+        "invoice,{name},{number.text},2027-01-0{day},2027-01-07,0.0{amount}",
+      ) == model.add_bill(name, bill)
+      if named_by(saved, name, number.text) is some(like) {
+        expect was_named == like or may_name.has(like)
+      }
+    }
     6..=7 => expect add_row(edit saved, "credit,{name},{number.text},{date},,0.0{amount}")
       == model.add_note(name, Note { number, day: date.day, amount })
     8..=10 => {
@@ -288,12 +352,16 @@ fn take_step(edit rng: random.Rng, edit saved: Text, edit model: Model) {
       })
     }
     12 => {
-      reported = attempt(
-        edit saved,
-        (edit ledger) => joins.join(edit ledger, other, name).suspects
-          .map(one => (one.supplier, one.number, one.is_settled)),
-      )
-      expect reported == model.join(other, name)
+      suspects = attempt(edit saved, (edit ledger) => joins.join(edit ledger, other, name).suspects)
+      reports = model.join(other, name)
+      expect suspects?.map(one => (one.supplier, one.number, one.is_settled))
+        == reports?.map(one => (one.supplier, one.number, one.is_settled))
+      if (suspects, reports) is (some(found), some(expected)) {
+        for at, one in found {
+          expect expected[at].may_name.has(one.like)
+          expect one.is_settled or named_by(saved, name, one.number) == one.like
+        }
+      }
     }
     13 => {
       count = attempt(edit saved, (edit ledger) => ledger.clear(date))
