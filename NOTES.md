@@ -53,7 +53,9 @@
 - A join checks OTHER's spelling only if it has no account, even an empty one.
 - A join holds an open invoice of OTHER's that looks like any of SUPPLIER's, and one of SUPPLIER's
   that looks like a settled one of OTHER's, even if it was approved. Of several that it looks like,
-  it names the one that `add` would.
+  it names the one that `add` would, among those on the other side that it's held for.
+- A join also reports an invoice on either side that's held already, if its number is like that of a
+  settled one on the other side, and its hold then names that one. The same digits aren't enough.
 - A join is refused if both sides have an invoice's exact number, unless both are settled, or a
   credit's number or its copy, unless both are used up. If both credits are partly used, neither can
   be removed, so the join has to wait.
@@ -75,6 +77,8 @@
   - The same supplier and number.
   - The same supplier and amount, with the same date or the same digits in its number.
   - The same number, date and amount, from any supplier.
+- Of several invoices, a new hold names one of that supplier's with a like number, and a settled one
+  first. Among equals, it names the first with its date and amount, if that's one of them.
 - A credit with an earlier one's supplier and amount, and a number like its own, is refused.
 - An invoice is due on its due date. Today is by the machine's time zone. If that zone is unknown,
   `pay` is refused even with `--date`, unless that's for a dry run.

@@ -48,8 +48,9 @@ works, but then ask it whether it has the file before you `cancel` a run.
 **`join OTHER SUPPLIER`** makes them one, with SUPPLIER's name and place. Any of their names then
 finds them, and all their credits serve all their invoices. OTHER may be a name that you haven't had
 yet. An open invoice of OTHER's is held if it looks like any of SUPPLIER's, and one of SUPPLIER's if
-it looks like a settled one of OTHER's, even if it was approved. A line that begins `both settled:`
-is an invoice that you may have paid twice.
+it looks like a settled one of OTHER's, even if it was approved. One that's held already gets a `held`
+line too if its number is like that of a settled one on the other side, and then names that one. A line
+that begins `both settled:` is an invoice that you may have paid twice.
 
 A join is refused if both sides have an invoice's number, unless both are settled, or a credit's
 number or its copy, unless both are used up. `remove` one first. If both credits are partly used,
@@ -159,8 +160,8 @@ An entry is an invoice or a credit. These hold of the ledger in memory, for a co
 - Adding a file changes no entry that's already there. A correction (`approve`, `reject` or `remove`)
   does what it says, and changes none of that supplier's other entries.
 - A join keeps each invoice and credit of both sides just once, and changes none, except that it may
-  hold an open invoice. It changes no other supplier, and is stopped exactly if either side was.
-  Which invoices it holds is only tested.
+  hold an open invoice, or change what a hold names. It changes no other supplier, and is stopped
+  exactly if either side was. Which invoices it holds, and what they name, is only tested.
 - Straight after two accounts are joined, any name that found either finds the joined one. That it
   still does after later commands, and that a new name given to `join` does, are only tested.
 - A clear marks as cleared exactly the invoices that were settled by a run dated before its date, and
@@ -220,7 +221,7 @@ These rules share three gaps:
 - That a command which should succeed does and saves its change, and that the ledger is read back as
   it was.
 - Reading CSV, refusing amounts such as 1.500, adding its rows, finding a supplier's account by name,
-  spotting duplicates and working out today's date.
+  spotting duplicates, choosing the one that a hold names, and working out today's date.
 - Which joins are refused, what they hold and print, the order in which entries are listed and credits
   used, and that a row is known under any of its supplier's names, even once it's cleared.
   src/model.tests compares histories of additions, corrections, joins, stops, runs and clears with a

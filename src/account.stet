@@ -144,10 +144,10 @@ pub spec fn Account.joined_credit(self, id: Id) -> Id {
   joined_id(id, @credits.has(id), @other_names.size + 1)
 }
 
-// All that a join may do to an invoice is to hold it, if it's open.
+// All that a join may do to an invoice is to hold it if it's open, or change what its hold names.
 pub spec fn is_kept(was: Invoice, now: Invoice?) -> Bool {
   now is some(kept)
-    and (kept.status == was.status or (was.status is :open and kept.status is :held(_)))
+    and (kept.status == was.status or (was.status is :open | :held(_) and kept.status is :held(_)))
     and kept == Invoice { ..was, status: kept.status }
 }
 
@@ -362,7 +362,7 @@ pub fn Account.clear(edit self, runs: Set<Int>, date: Date, edit count: Cleared)
 }
 
 // Takes in another supplier's names, invoices and credits, after its own. `holds` has the numbers
-// of the open invoices to hold, and what each looks like.
+// of the open or held invoices to hold, and what each looks like.
 pub fn Account.join(edit self, other: Account, holds: Map<Text, Text>) {
   claim if succeeds { is_joined(old self, other, self) }
 
@@ -438,7 +438,7 @@ fn hold(edit invoices: Map<Id, Invoice>, holds: Map<Text, Text>) {
     invariant every id, was in old invoices { is_kept(was, invoices.get(id)) }
 
     edit invoice = invoices[Id { number }]
-    if invoice.status is not :open { panic("only an open invoice is held") }
+    if invoice.status is not :open | :held(_) { panic("only an open or held invoice is held") }
     invoice.status = :held(like)
   }
 }

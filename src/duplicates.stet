@@ -6,7 +6,16 @@ import ./ledger
 
 // The parts of an invoice or a credit that a copy would be likely to share. It's compared as one of
 // the `account` with that name, and shown as from `supplier`, which may be another of their names.
-pub data Document { account: Text, supplier: Text, number: Text, date: Date, amount: Money }
+pub data Document {
+  account: Text,
+  supplier: Text,
+  number: Text,
+  date: Date,
+  amount: Money,
+  is_settled: Bool = false,
+}
+
+fn Document.label(self) -> Text { "{@number} from {@supplier}" }
 
 // A `squeezed` form of a number lost its punctuation and then its leading zeros. It matches only
 // another such, or 01-05 would pass for 10-05.
@@ -23,8 +32,9 @@ type Mark =
 pub type Index {
   documents: List<Document> = [],
 
-  // For each mark, the place of the first document with it in each reading. The readings share an
-  // entry because most marks are the same in both, and there may be millions.
+  // For each mark, the place of the first document with it in each reading, or for a number, of the
+  // first that's settled if any is. The readings share an entry because most marks are the same in
+  // both, and there may be millions.
   first: Map<Mark, [Size?; 2]> = Map(),
   pub readonly suppliers: Map<Text, Text> = Map(),  // For each bare name, its first spelling.
 
@@ -34,12 +44,47 @@ pub type Index {
 
 pub fn Index.new() -> Index { Index {} }
 
-// Remembers the invoice, and names an earlier one that it looks like.
+// Remembers the invoice, and names the earlier one that it should be held for.
 pub fn Index.add_invoice(edit self, invoice: Document) -> Text? {
-  @add(invoice, invoice_marks(invoice))
+  marks = invoice_marks(invoice)
+  earlier = @closest(marks)?.label()
+  @remember(invoice, marks)
+  earlier
 }
 
-pub fn Index.find_invoice(self, invoice: Document) -> Text? { @find(invoice_marks(invoice)) }
+pub fn Index.remember_invoice(edit self, invoice: Document) {
+  @remember(invoice, invoice_marks(invoice))
+}
+
+// Names the invoice that this one should be held for.
+pub fn Index.find_invoice(self, invoice: Document) -> Text? {
+  @closest(invoice_marks(invoice))?.label()
+}
+
+// The same, but only if that one has a like number.
+pub fn Index.find_number(self, invoice: Document) -> Text? {
+  marks = invoice_marks(invoice)
+  earlier = try @closest(marks)
+  if has_number(earlier, marks) { earlier.label() } else { none }
+}
+
+// Names the first invoice that this one looks like, whatever its number.
+pub fn Index.find_first(self, invoice: Document) -> Text? { @find(invoice_marks(invoice)) }
+
+// Someone will approve a hold that names an invoice which plainly isn't the same. So a like number
+// from the same supplier comes first, and above all one that's been paid.
+fn Index.closest(self, marks: [(Reading, Mark)]) -> read Document? {
+  at = try @places(marks).min_by(place => {
+    earlier = @documents[place]
+    if not has_number(earlier, marks) { 2 } else if not earlier.is_settled { 1 } else { 0 }
+  })
+
+  @documents[at]
+}
+
+fn has_number(invoice: Document, marks: [(Reading, Mark)]) -> Bool {
+  invoice_marks(invoice).any(own => own.1 is :number(_, _) and marks.has(own))
+}
 
 fn invoice_marks(invoice: Document) -> List<(Reading, Mark)> {
   supplier = ledger.supplier_key(invoice.account)
@@ -57,7 +102,12 @@ fn invoice_marks(invoice: Document) -> List<(Reading, Mark)> {
 }
 
 // Remembers the credit, and names an earlier one that it looks like.
-pub fn Index.add_credit(edit self, credit: Document) -> Text? { @add(credit, credit_marks(credit)) }
+pub fn Index.add_credit(edit self, credit: Document) -> Text? {
+  marks = credit_marks(credit)
+  earlier = @find(marks)
+  @remember(credit, marks)
+  earlier
+}
 
 pub fn Index.find_credit(self, credit: Document) -> Text? { @find(credit_marks(credit)) }
 
@@ -153,25 +203,30 @@ fn with_one_i(lower: Str) -> Text {
   kept
 }
 
-fn Index.find(self, marks: [(Reading, Mark)]) -> Text? {
+// The places of the documents that these marks lead to, in the order of the marks.
+fn Index.places(self, marks: [(Reading, Mark)]) -> List<Size> {
+  var found = List<Size>()
   for (reading, mark) in marks {
     if @first.get(mark) is some(places) and places[Int(reading)] is some(at) {
-      return "{@documents[at].number} from {@documents[at].supplier}"
+      found.push_unique(at)
     }
   }
 
-  none
+  found
 }
 
-fn Index.add(edit self, document: Document, marks: [(Reading, Mark)]) -> Text? {
-  earlier = @find(marks)
+fn Index.find(self, marks: [(Reading, Mark)]) -> Text? {
+  @documents[try @places(marks).first()].label()
+}
+
+fn Index.remember(edit self, document: Document, marks: [(Reading, Mark)]) {
+  @documents.push(document)
   for (reading, mark) in marks {
     edit place = @first.get_or_insert(mark, [none, none])[Int(reading)]
-    if place is none { place = @documents.size }
+    is_kept = place is some(at)
+      and (mark is not :number(_, _) or @documents[at].is_settled or not document.is_settled)
+    if not is_kept { place = @documents.size - 1 }
   }
-
-  @documents.push(document)
-  earlier
 }
 
 // A number without its case and punctuation: with its leading zeros, and with those dropped before

@@ -181,12 +181,13 @@ fn index_of(ledger: Ledger) -> Index {
     if supplier.is_stopped { index.add_stopped(its_key, supplier.names()) }
 
     for id, invoice in supplier.invoices {
-      _ = index.add_invoice(Document {
+      index.remember_invoice(Document {
         account: supplier.name,
         supplier: supplier.name,
         number: id.number,
         date: invoice.date,
         amount: invoice.amount,
+        is_settled: invoice.is_settled(),
       })
     }
 

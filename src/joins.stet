@@ -83,17 +83,23 @@ fn suspects(supplier: Account, other: Account) -> List<Suspect> {
   theirs_settled = index_of(other, invoice => invoice.is_settled())
   ours_settled = index_of(supplier, invoice => invoice.is_settled())
   ours = index_of(supplier, _ => true)
-  suspects_in(supplier, open_like: theirs_settled, settled_like: nothing)
-    + suspects_in(other, open_like: ours, settled_like: ours_settled)
+  suspects_in(supplier, open_like: theirs_settled, held_like: theirs_settled, settled_like: nothing)
+    + suspects_in(other, open_like: ours, held_like: ours_settled, settled_like: ours_settled)
 }
 
-// Looks for one side's open invoices in one index, and for its settled ones in another.
-fn suspects_in(side: Account, open_like: Index, settled_like: Index) -> List<Suspect> {
+// Looks for each of one side's invoices in the index for its status.
+fn suspects_in(
+  side: Account,
+  open_like: Index,
+  held_like: Index,
+  settled_like: Index,
+) -> List<Suspect> {
   side.invoices.filter_map((id, invoice) => {
     like = try match invoice.status {
       :open => open_like.find_invoice(invoice_document(side, id.number, invoice))
-      :settled(_) => settled_like.find_invoice(invoice_document(side, id.number, invoice))
-      :held(_) | :rejected => none
+      :held(_) => held_like.find_number(invoice_document(side, id.number, invoice))
+      :settled(_) => settled_like.find_first(invoice_document(side, id.number, invoice))
+      :rejected => none
     }
 
     Suspect { supplier: side.name, number: id.number, like, is_settled: invoice.is_settled() }
@@ -104,7 +110,7 @@ fn index_of(side: Account, includes: fn(Invoice) -> Bool) -> Index {
   var index = Index()
   for id, invoice in side.invoices {
     if includes(invoice) {
-      _ = index.add_invoice(invoice_document(side, id.number, invoice))
+      index.remember_invoice(invoice_document(side, id.number, invoice))
     }
   }
 
@@ -121,6 +127,7 @@ fn invoice_document(side: Account, number: Str, invoice: Invoice) -> Document {
     number,
     date: invoice.date,
     amount: invoice.amount,
+    is_settled: invoice.is_settled(),
   }
 }
 

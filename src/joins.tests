@@ -30,6 +30,22 @@ test "a pair of like invoices is held or reported by their statuses" {
   }
 }
 
+test "a held invoice is reported just if its number is like a settled one's on the other side" {
+  (status, is_ours) = (each(statuses), each(true, false))
+  (number, is_like): (Text, Bool) = each(("inv1001", true), ("INV-01-001", true), ("1001", false))
+  var ledger = Ledger()
+  ledger.bill("Acme", "B-1", status)
+  ledger.bill("Acme", "INV-1001", status)
+  ledger.bill("Bolt", number, :held("X from Y"))
+  (other, supplier) = if is_ours { ("Acme", "Bolt") } else { ("Bolt", "Acme") }
+  found = join(edit ledger, other, supplier).suspects.filter(one => one.supplier == "Bolt")
+
+  is_reported = is_like and status is :settled(_)
+  like: Text = if is_reported { "INV-1001 from Acme" } else { "X from Y" }
+  expect found.map(one => one.like) == if is_reported { [like] } else { [] }
+  expect ledger.account("Bolt")?.any_invoice(number, had => had.status == :held(like)) == true
+}
+
 test "an invoice's number can be on both sides only if both are settled" {
   (ours, theirs) = (each(statuses), each(statuses))
   var ledger = Ledger()
