@@ -1,9 +1,9 @@
 # Notes
 
 ## Open questions
-- **Should the books forget what `clear` takes out?** We take it that they mustn't, or a file that's
-  sent again would be paid again, and its credits used again (rules 1, 2, 5 and 10). So a cleared entry
-  leaves the lists, but stays in ledger.json, which gets no smaller, and its number stays taken.
+- **Should a join's hold ever name an invoice that it isn't held for?** We take it that it shouldn't. So
+  it doesn't name one with a like number from the invoice's own side, or an unsettled one of OTHER's
+  when it's held for a settled one. The second gets its own `held` line, if it's open.
 
 ## Rules that must always hold
 1. No invoice appears in two released files.
@@ -24,6 +24,7 @@
 14. A run counts as released only if its file was, whatever is run on other books.
 15. Numbers that match without their case, punctuation and then leading zeros are alike.
 16. `stop` never succeeds on an empty account whose near spelling has entries.
+17. The books never forget what `clear` takes out.
 
 ## Other rules
 - The payment file is a CSV of our own. It has one currency, and names each supplier without bank

@@ -144,6 +144,27 @@ exactly three digits after the point, and the message gives its line. 1.5, 1.50 
 This can't catch a 1.500 that a spreadsheet has already shortened to 1.5, or mend one that was added
 before. If that invoice isn't settled yet, `remove` it and add it again.
 
+## Limits that can cost money
+Besides those above, nothing refuses or reports these:
+- **Names.** Weiß and Weiss are one supplier, and get one payment. Letters that only look alike, such
+  as full-width ones or the ʼ in OʼBrien, set names and numbers apart. Read the `new supplier` lines.
+- **Copies of a credit** are both used if their amounts differ, or just their digits match, as with
+  CN-1001 and 1001. So is a partly used credit that's on both sides while a join waits.
+- **Entries that are in the books already** aren't compared again, except by a join. So look for open
+  pairs such as 001-0042 and 10042, and for holds that name the wrong invoice, from an earlier build.
+- **A join** leaves an invoice of SUPPLIER's open though its copy of OTHER's was rejected. Joining an
+  emptied near spelling of a stopped supplier to someone else lets its rows past the stop.
+- **`remove` is forgotten,** so the entry comes back if its file is added again. `reject` is remembered.
+- **A file that's still valid CSV is believed.** That includes one cut short in its last amount, an
+  unquoted 1,200.00 that spills into a spare column, and a lone `"` that swallows a row. A currency
+  column is ignored.
+- **Past dates aren't checked,** so an invoice whose due date has the wrong year may be paid at once.
+  `pay` doesn't mention held invoices, however overdue.
+- **Changes by hand.** A staged file that's deleted after its receipt counts as paid. Restoring the
+  whole folder from a backup, or editing a status, pays again.
+- **Starting over after a lost ledger** (see NOTES.md) uses runs' names again. A collector that refuses
+  those leaves their invoices settled but unpaid, and adding an old file brings back its used credits.
+
 ## What's proved
 An entry is an invoice or a credit. These hold of the ledger in memory, for a command that isn't refused:
 - A run settles exactly the invoices that are open and due by its date, of suppliers who aren't
