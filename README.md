@@ -198,8 +198,8 @@ Of the steps that each command takes:
 - Only `join` joins suppliers. That it joins the two that were typed, the right way round, is only
   tested.
 - Apart from a join, only `stop` and `allow` stop or allow a supplier, for the name that was typed.
-- No stop is put on a supplier who has no entries, if one of their names is a near spelling of another's
-  who has some. That check refuses nobody else.
+- `stop` never stops a supplier who has no entries, if one of their names is a near spelling of
+  another's who has some. That check refuses nobody else. Again, what counts as near is only tested.
 - Only `clear` starts a clear, by the date that was typed.
 - A dry run of `join` or `clear` saves no change of its own. Like any command, it may first finish an
   interrupted run that had been released.
@@ -258,9 +258,9 @@ These rules share three gaps:
   each of a run's. That's on one simulated machine, and not over a share.
 - Whole histories. src/drawn.tests draws 80 steps at a time, with several runs, corrections, clears
   and crashes, and checks rules 1 to 6 in NOTES.md over the notices and all that the collector took.
-- Size. test/large.py pays and clears 100,000 invoices. With a million, `add` took 7 s and 800 MB, `pay`
-  4 s and `clear` 1 s. test/large_join.py joins two suppliers with 100,000 between them. With a
-  million, that took 6 s.
+- Size. test/large.py pays and clears 100,000 invoices. With a million, `add` took up to 7 s and 1.3 GB,
+  `pay` up to 4 s and `clear` 1 s. test/large_join.py joins two suppliers with 100,000 between them.
+  With a million, that took 6 s.
 - That an unmounted outbox isn't taken for a release, wherever a run was killed, and that a list
   that's left unread holds up no other command.
 

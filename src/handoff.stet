@@ -54,7 +54,14 @@ pub fn make_folders(folder: io.Folder) {
 // folder may hold only on one machine. With no marker, nobody can start or release a run.
 pub fn lock_outbox(folder: io.Folder, run: Int) -> io.File? {
   claim never uses files except [io.Folder.open_to_write, io.File.lock]
-  claim if succeeds and result is not none { io.File.lock returned _ }
+  claim before io.Folder.open_to_write(_, path, _, _, _) { path == marker }
+  claim if succeeds {
+    if result is none {
+      io.Folder.open_to_write failed io.Error { reason: :missing, .. }
+    } else {
+      io.File.lock returned _
+    }
+  }
 
   file = folder.open_to_write(marker, create: false) catch io.Error { reason: :missing, .. } {
     return none
@@ -299,6 +306,11 @@ pub fn clear_staged_file(folder: io.Folder, run: Int) {
 
 // Removes the rest of what a run left before it recorded its intent.
 pub fn clear_staged(folder: io.Folder, run: Int) {
+  claim never uses files except [files.read, io.Folder.remove_tree]
+  claim before io.Folder.remove_tree(_, removed) {
+    removed == staged_notices(run) or removed == staged_ledger
+  }
+
   for path in [staged_notices(run), Text(staged_ledger)] {
     if folder.exists(path) { folder.remove_tree(path) }
   }
