@@ -156,7 +156,13 @@ pub fn Index.find_stopped(self, key: Text, names: [Text]) -> Text? {
     }
   }
 
-  for name in names {
+  for at, name in names {
+    invariant every done in names[..at] {
+      every other: Text {
+        if @has_stopped(bare_name(done), other) { other == key }
+      }
+    }
+
     spellings = @stopped.get(bare_name(name)) else continue
     for other, spelling in spellings {
       if other != key { return spelling }
