@@ -727,6 +727,29 @@ test "a hold names an invoice with a like number, and a settled one first" with 
   })
 }
 
+test "a hold names the settled invoice, though a rejected one has its date and amount too"
+    with scenarios {
+  with_empty_books(() => {
+    write_file("paid.csv", "{header}invoice,Acme,a-7,2026-11-02,2026-11-05,100.00\n")
+    write_file("rejected.csv", "{header}invoice,Acme,A-7,2026-12-01,2026-12-31,100.00\n")
+    for command in [
+      "add paid.csv",
+      "pay --date 2026-11-06",
+      "add rejected.csv",
+      "reject Acme A-7",
+    ] {
+      _ = payrun(command)
+    }
+
+    write_file("in.csv", "{header}invoice,Acme,A7,2026-12-01,2026-12-31,100.00\n")
+    expect payrun("add in.csv") == """
+      added 1 invoice and 0 credits, and skipped 0 already known
+      held A7 from Acme, which looks like a-7 from Acme
+
+      """
+  })
+}
+
 const ledger_with_holds = `{"accounts":{"cog ltd":{"name":"Cog Ltd","invoices":{`
   + `"H-2":{"date":"2026-11-02","due":"2026-11-05","amount":60.00,"status":{"settled":1}},`
   + `"G-1":{"date":"2026-12-01","due":"2026-12-31","amount":100.00,"status":"open"},`
