@@ -5,7 +5,7 @@ import server/scenarios {
   power_loss, read_file, remove_file, run_command, set_disk_fault, write_file,
 }
 import ./audit { Id, Kind, Money }
-import ./helpers { collect, files_in, interrupt, payrun }
+import ./helpers { collect, files_in, header, interrupt, payrun }
 
 // There are few of these, so they're often added again, copied and corrected. A copy is the same
 // invoice with its number typed another way.
@@ -127,10 +127,7 @@ fn Command.arguments(self) -> Text {
 // didn't.
 fn Command.run(self, fault: Fault?) -> Bool {
   if self is :add(entries) {
-    write_file(
-      "rows.csv",
-      "kind,supplier,number,date,due,amount\n" + entries.map(entry => entry.row()).join(""),
-    )
+    write_file("rows.csv", header + entries.map(entry => entry.row()).join(""))
   }
 
   match fault {

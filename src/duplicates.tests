@@ -1,13 +1,7 @@
 import ./helpers { chars_where }
 
 fn document(supplier: Str, number: Str, day: time.Day, amount: Money) -> Document {
-  Document {
-    account: supplier,
-    supplier,
-    number,
-    date: Date.of(2027, 1, day) else panic("no such day"),
-    amount,
-  }
+  Document { account: supplier, supplier, number, date: helpers.day(day), amount }
 }
 
 // Whether an invoice looks like Acme's INV-2027-010, of January 1, for 100.00.

@@ -1,8 +1,16 @@
 // What the tests share. Most of it acts on a simulated machine, whose books are in `books`.
 import io
 import sim
+import time { Date }
 import server/scenarios {
   CommandResult, HostProcess, main_host, read_file, run_command, start_command, write_file,
+}
+
+pub const header = "kind,supplier,number,date,due,amount\n"
+
+// A day in January 2027.
+pub fn day(number: Int) -> Date {
+  Date.of(2027, 1, number) else panic("that's a day in January")
 }
 
 // Runs a command that has to succeed, and returns what it printed.

@@ -1,7 +1,6 @@
 import ./account { Status }
-import ./helpers { chars_where }
+import ./helpers { chars_where, day, header }
 
-const header = "kind,supplier,number,date,due,amount\n"
 const rows = "invoice,Acme,A-1,2027-01-01,2027-01-05,100.00\ncredit,Acme,C-1,2027-01-02,,30\n"
 
 fn Ledger.invoice(self, supplier: Str, number: Str) -> read Invoice? {
@@ -21,7 +20,7 @@ fn ledger_with_rows() -> Ledger {
 
 test "rows that the ledger has are skipped, even once they're settled" {
   var ledger = ledger_with_rows()
-  _ = ledger.make_run(Date { year: 2027, month: 1, day: 5 })
+  _ = ledger.make_run(day(5))
   before = copy ledger
   expect add_rows(edit ledger, header + rows.replace("Acme", "ACME")) == Summary { known: 2 }
   expect ledger == before
@@ -41,7 +40,7 @@ test "a supplier is new once, by their first spelling, and not after being empti
 
 test "a copy of an invoice is held, even once the first is settled" {
   var ledger = ledger_with_rows()
-  _ = ledger.make_run(Date { year: 2027, month: 1, day: 5 })
+  _ = ledger.make_run(day(5))
   summary = add_rows(edit ledger, header + "invoice,Acme,a 001,2027-01-03,2027-01-05,90\n")
   expect summary.held == [Held { supplier: "Acme", number: "a 001", like: "A-1 from Acme" }]
   expect ledger.invoice("Acme", "a 001")?.status == :held("A-1 from Acme")
@@ -93,8 +92,8 @@ table Copy       | row: Str {
 test "each kind of copy is held, whatever has become of the first" {
   var ledger = Ledger()
   ledger.add_invoice("Acme", "A-1", Invoice {
-    date: Date { year: 2027, month: 1, day: 1 },
-    due: Date { year: 2027, month: 1, day: 5 },
+    date: day(1),
+    due: day(5),
     amount: 100,
     status: each(Status.open, Status.held("A-0"), Status.rejected, Status.settled(1)),
   })
@@ -120,7 +119,7 @@ test "a no-break space or an invisible character doesn't make another supplier" 
     credit,{pasted},C,2027-01-01,,500
     """)
   expect summary.held.size == 1
-  expect ledger.make_run(Date { year: 2027, month: 1, day: 5 }).total == 0
+  expect ledger.make_run(day(5)).total == 0
 }
 
 // Whether the row's name is refused, or else is known to be Acme's A-1.
@@ -246,7 +245,7 @@ test "each of a stopped supplier's names keeps a near spelling out, but not thei
 test "of two emptied suppliers with near names, one takes rows unless the other is stopped" {
   var ledger = Ledger()
   for name in ["Acme", "Acme."] {
-    ledger.add_credit(name, "C", Credit { date: Date { year: 2027, month: 1, day: 1 }, amount: 1 })
+    ledger.add_credit(name, "C", Credit { date: day(1), amount: 1 })
     ledger.correct(name, "C", :remove_credit)
     ledger.set_stopped(name, each(false, true))
   }
@@ -320,8 +319,7 @@ test "a file is refused exactly if it would split a supplier, after any history"
         }
       }
       :inherit(spelling) => {
-        date = Date { year: 2027, month: 1, day: 1 }
-        ledger.add_credit(spelling.text, "old {at}", Credit { date, amount: 1 })
+        ledger.add_credit(spelling.text, "old {at}", Credit { date: day(1), amount: 1 })
         entries.push((spelling, :credit, "old {at}"))
       }
       :remove_all(spelling) => {
@@ -398,7 +396,7 @@ test "a bad row is refused by its line" {
 
 test "a copy of a credit is refused, even once the first is used up" {
   var ledger = ledger_with_rows()
-  if each(false, true) { _ = ledger.make_run(Date { year: 2027, month: 1, day: 5 }) }
+  if each(false, true) { _ = ledger.make_run(day(5)) }
   expect add_rows(edit ledger, header + "credit,Acme,c01,2027-01-03,,30") fails BadRow {
     line: 2,
     problem: :like_credit("C-1 from Acme"),

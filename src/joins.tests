@@ -1,9 +1,5 @@
-import time { Date }
 import ./account { Money, SameNumber, Status }
-
-fn day(number: Int) -> Date {
-  Date.of(2027, 1, number) else panic("that's a day in January")
-}
+import ./helpers { day }
 
 fn Ledger.bill(edit self, supplier: Str, number: Str, status: Status = :open) {
   @add_invoice(supplier, number, Invoice { date: day(1), due: day(5), amount: 100, status })

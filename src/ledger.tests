@@ -1,6 +1,4 @@
-fn day(number: Int) -> Date {
-  Date.of(2027, 1, number) else panic("that's a day in January")
-}
+import ./helpers { day }
 
 fn invoice_due(number: Int, amount: account.Amount) -> Invoice {
   Invoice { date: day(1), due: day(number), amount }

@@ -6,15 +6,12 @@ import server/scenarios {
 }
 import ./drawn
 import ./helpers {
-  by_hand, collect, copy_books, files_in, interrupt, on_other_books, payrun, refusal,
+  by_hand, collect, copy_books, files_in, header, interrupt, on_other_books, payrun, refusal,
 }
 import ./overlap { Meddling }
 
-const header = "kind,supplier,number,date,due,amount\n"
-
 const january = """
-  kind,supplier,number,date,due,amount
-  invoice,Acme,A-1,2027-01-01,2027-01-05,100.10
+  {header}invoice,Acme,A-1,2027-01-01,2027-01-05,100.10
   invoice,Acme,A-2,2027-01-02,2027-01-07,50
   invoice,Acme,a1,2027-01-03,2027-01-05,100.10
   invoice,Acme,A-3,2027-01-04,2027-02-04,7
@@ -618,8 +615,7 @@ test "joined suppliers are one, in files, lists and runs" with scenarios {
     write_file(
       "in.csv",
       """
-        kind,supplier,number,date,due,amount
-        invoice,Acme Limited,INV-1001,2026-11-03,2026-12-01,1200.00
+        {header}invoice,Acme Limited,INV-1001,2026-11-03,2026-12-01,1200.00
         invoice,Acme Ltd,INV-1001,2026-11-02,2026-12-01,1200.00
         credit,Acme Limited,CN-7,2026-11-25,,100.00
         invoice,ACME LIMITED,1005,2026-12-21,2027-01-04,60.00

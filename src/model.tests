@@ -2,8 +2,8 @@
 // clears. The model uses none of the program's code.
 import json
 import random
-import time { Date }
 import ./account { Correction, Id }
+import ./helpers { header }
 import ./intake
 import ./joins
 import ./ledger { Ledger }
@@ -297,10 +297,7 @@ fn read_back(saved: Str) -> Ledger {
 }
 
 fn add_row(edit saved: Text, row: Str) -> Bool {
-  attempt(
-    edit saved,
-    (edit ledger) => intake.add_rows(edit ledger, "kind,supplier,number,date,due,amount\n{row}"),
-  ) is not none
+  attempt(edit saved, (edit ledger) => intake.add_rows(edit ledger, header + row)) is not none
 }
 
 // What the hold on this invoice names, if it's held.
@@ -318,7 +315,7 @@ fn take_step(edit rng: random.Rng, edit saved: Text, edit model: Model) {
   (day, amount) = (rng.between(1, 3), rng.between(1, 3))
 
   // Every invoice is due by this date. The runs' dates come in any order.
-  date = Date.of(2027, 1, rng.between(7, 9)) else panic("that's a day in January")
+  date = helpers.day(rng.between(7, 9))
   match rng.below(17) {
     0..=5 => {
       bill = Bill { number, day, amount }

@@ -1,11 +1,11 @@
-import time { Date }
 import ./account { Credit, Invoice }
+import ./helpers { day }
 
 // What an account has.
 type Contents = nothing | invoice | credit | cleared_invoice
 
 fn Ledger.open(edit self, names: [Text], contents: Contents) {
-  date = Date { year: 2027, month: 1, day: 1 }
+  date = day(1)
   if contents is :credit {
     @add_credit(names[0], "1", Credit { date, amount: 5 })
   } else {
