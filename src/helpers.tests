@@ -8,6 +8,12 @@ import server/scenarios {
 
 pub const header = "kind,supplier,number,date,due,amount\n"
 
+// The commands that show what's in the books.
+pub const lists: List<Text> = ["books invoices", "books credits"]
+
+// No command takes as many file operations as this, which a test of crashes checks.
+pub const most_operations = 150
+
 // A day in January 2027.
 pub fn day(number: Int) -> Date {
   Date.of(2027, 1, number) else panic("that's a day in January")
@@ -27,6 +33,10 @@ pub fn refusal(arguments: Str) -> Text {
   ran.stderr.trim_prefix("payrun: ").trim()
 }
 
+pub fn read_ledger() -> Text {
+  read_file("books/ledger.json") else panic("there's a ledger")
+}
+
 // The files below a folder of the books, staged or not, without the outbox's marker.
 pub fn files_in(folder: Str) -> List<Text> {
   all = main_host().edit_disk((edit disk) => disk.files.keys())
@@ -36,6 +46,17 @@ pub fn files_in(folder: Str) -> List<Text> {
 // Changes the machine's files, as a person at its shell would.
 pub fn by_hand(change: fn() fails io.Error) {
   main_host().run_function(() => change() catch e { panic("{e}") })
+}
+
+// Takes the books in `folder` back from a run that they've just made, to where a crash just before
+// its release would have left them. `ledger_before` is what their ledger.json held until then.
+pub fn undo_release(folder: Str, run: Str, ledger_before: Str) {
+  by_hand(() => {
+    io.rename("./{folder}/ledger.json", "./{folder}/intent.json")
+    io.save("./{folder}/ledger.json", ledger_before)
+    io.rename("books/outbox/{run}.csv", "books/outbox/.{run}.staged")
+    io.rename("./{folder}/notices/{run}", "./{folder}/notices/.{run}.staged")
+  })
 }
 
 // Makes other books in `other`, from the ledger, the notices and any intent as they are now.

@@ -1,41 +1,24 @@
 // These tests run the real main on a simulated machine.
+import io
 import tasks
 import server/scenarios {
-  CommandResult, move_clock, power_loss, check_all_or_nothing, check_concurrent, remove_file,
-  read_file, run_command, write_file,
+  CommandResult, check_all_or_nothing, check_concurrent, move_clock, power_loss, read_file,
+  remove_file, run_command, write_file,
+}
+import ./helpers {
+  by_hand, collect, copy_books, files_in, header, interrupt, lists, most_operations, on_other_books,
+  payrun, read_ledger, refusal,
+}
+import ./scenes/january {
+  check_agreement, january, january_file, january_notices, january_receipt, pay_january, recovered,
+  release_without_finish, stage_without_release, with_books,
 }
 import ./drawn
-import ./helpers {
-  by_hand, collect, copy_books, files_in, header, interrupt, on_other_books, payrun, refusal,
-}
 import ./overlap { Meddling }
 
-const january = """
-  {header}invoice,Acme,A-1,2027-01-01,2027-01-05,100.10
-  invoice,Acme,A-2,2027-01-02,2027-01-07,50
-  invoice,Acme,a1,2027-01-03,2027-01-05,100.10
-  invoice,Acme,A-3,2027-01-04,2027-02-04,7
-  credit,Acme,C-1,2027-01-02,,30.05
-  invoice,Bolt,B-1,2027-01-01,2027-01-05,40
-  credit,Bolt,C-1,2027-01-02,,65
-  """
-
-const lists: List<Text> = ["books invoices", "books credits"]
-
-fn read_ledger() -> Text {
-  read_file("books/ledger.json") else panic("there's a ledger")
-}
-
-fn with_empty_books(scene: fn()) {
+pub fn with_empty_books(scene: fn()) {
   scenarios.run(main, autostart: false, files: [("january.csv", january)], () => {
     _ = payrun("init")
-    scene()
-  })
-}
-
-fn with_books(scene: fn()) {
-  with_empty_books(() => {
-    _ = payrun("add january.csv")
     scene()
   })
 }
@@ -273,47 +256,6 @@ test "a saved ledger is read, and each account is found by its own spelling" wit
 test "whatever fails, a file is added whole or not at all" with scenarios {
   with_empty_books(() => check_all_or_nothing("books add january.csv", reads: lists))
 }
-
-const pay_january = "pay --date 2027-01-07"
-
-const january_file = """
-  record,reference,date,supplier,number,amount
-  payment,000001-0001,2027-01-07,Acme,,120.05
-  invoice,000001-0001,,Acme,A-1,100.10
-  invoice,000001-0001,,Acme,A-2,50.00
-  credit,000001-0001,,Acme,C-1,-30.05
-  total,run-000001,2027-01-07,,,120.05
-
-  """
-
-// This is the file's SHA-256, as sha256sum gives it.
-const january_receipt = "0cd64e920a9d1931859e7cba72eb43f34b5128ddde745951619c14ca565ee95a\n"
-
-const january_notices: List<Text> = [
-  """
-    Payment notice 000001-0001
-    To: Acme
-    Date: 2027-01-07
-
-    Invoice A-1  100.10
-    Invoice A-2   50.00
-    Credit C-1   -30.05
-    Amount paid  120.05
-
-    """,
-  """
-    Payment notice 000001-0002
-    To: Bolt
-    Date: 2027-01-07
-
-    Invoice B-1   40.00
-    Credit C-1   -40.00
-    Amount paid    0.00
-
-    Your credits cover these invoices, so no payment was made.
-
-    """,
-]
 
 test "a run pays what's due, once" with scenarios {
   with_books(() => {
@@ -1081,19 +1023,6 @@ test "whatever fails, a run is made whole or not at all" with scenarios {
   with_books(() => check_all_or_nothing("books {pay_january}", reads: lists))
 }
 
-// Checks that the books say that January's run happened exactly if the collector has its file.
-fn check_agreement(collected: [Text]) {
-  expect collected.size <= 1 and collected.all(file => file == january_file)
-  listed = run_command("books invoices")
-  expect listed.exit_code == 0
-  expect listed.stdout.count(",settled,") == 3 * collected.size
-  expect payrun("credits").contains("30.05,30.05,0.00") == (collected.size == 1)
-
-  notices = files_in("notices").filter(path => not path.contains("/."))
-  expect notices.size == 2 * collected.size
-  if not notices.is_empty() { expect notices.filter_map(read_file) == january_notices }
-}
-
 fn check_release_under_faults() {
   simulate(() => _ = run_command("books {pay_january}"))
 
@@ -1112,8 +1041,6 @@ test "whatever fails, the books agree with the collector, which gets the file on
   with_books(check_release_under_faults)
 }
 
-const most_operations = 150
-
 test "a run is killed at each step, and the power fails after the recovery" with scenarios {
   with_books(() => {
     operation = each(1..=most_operations)
@@ -1126,18 +1053,6 @@ test "a run is killed at each step, and the power fails after the recovery" with
     collected = collect()
     expect was_released == (collected.size == 1)
     check_agreement(collected)
-  })
-}
-
-// Leaves a run as a crash just before its release would.
-fn stage_without_release(command: Str = pay_january, run: Str = "run-000001") {
-  before = read_ledger()
-  _ = payrun(command)
-  by_hand(() => {
-    io.rename("books/ledger.json", "books/intent.json")
-    io.save("books/ledger.json", before)
-    io.rename("books/outbox/{run}.csv", "books/outbox/.{run}.staged")
-    io.rename("books/notices/{run}", "books/notices/.{run}.staged")
   })
 }
 
@@ -1292,14 +1207,6 @@ test "whatever fails, a run whose notices were deleted is released with them" wi
     check_agreement(collected)
   })
 }
-
-// Leaves January's run as a crash just after its release would.
-fn release_without_finish() {
-  stage_without_release()
-  by_hand(() => io.rename("books/outbox/.run-000001.staged", "books/outbox/run-000001.csv"))
-}
-
-const recovered = "payrun: run-000001 was interrupted, and is now finished\n"
 
 test "a run that the build before joins left unfinished is finished" with scenarios {
   with_books(() => {

@@ -1,9 +1,10 @@
 // What other books may do in the same outbox, and the rule that has to hold whatever they do.
 import io
 import server/scenarios { read_file, run_command }
-import ./helpers { by_hand, collect, on_other_books }
+import ./helpers { by_hand, collect, on_other_books, undo_release }
+import ./scenes/january { pay_january, reject_one }
 
-// Without A-2, their run has the same number and another file.
+// They're a copy of January's. With less in it, their run has the same number and another file.
 pub type Meddling = look | start_again | pay_the_same | pay_less | stage_the_same | stage_less
 
 // Any of these commands may be refused.
@@ -17,19 +18,13 @@ pub fn meddle(meddling: Meddling) {
   _ = on_other_books("status")
   if meddling is :look | :start_again { return }
   if meddling is :pay_less | :stage_less {
-    for command in ["cancel", "reject Acme A-2"] { _ = on_other_books(command) }
+    for command in ["cancel", reject_one] { _ = on_other_books(command) }
   }
 
   before = read_file("other/ledger.json") else panic("there's a ledger")
-  paid = on_other_books("pay --date 2027-01-07")
+  paid = on_other_books(pay_january)
   if meddling is :stage_the_same | :stage_less and paid.stdout.starts_with("released") {
-    // Leave it as a crash just before its release would.
-    by_hand(() => {
-      io.rename("other/ledger.json", "other/intent.json")
-      io.save("other/ledger.json", before)
-      io.rename("books/outbox/run-000001.csv", "books/outbox/.run-000001.staged")
-      io.rename("other/notices/run-000001", "other/notices/.run-000001.staged")
-    })
+    undo_release("other", "run-000001", before)
   }
 }
 
@@ -37,7 +32,7 @@ pub fn meddle(meddling: Meddling) {
 // has that run's file. That has to hold after both have tried to pay again, too.
 pub fn check_both() {
   var files = List<Text>()
-  for command in ["status", "pay --date 2027-01-07"] {
+  for command in ["status", pay_january] {
     _ = run_command("books {command}")
     _ = on_other_books(command)
     files += collect()
