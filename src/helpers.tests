@@ -33,6 +33,12 @@ pub fn refusal(arguments: Str) -> Text {
   ran.stderr.trim_prefix("payrun: ").trim()
 }
 
+// Adds a file with these rows below its header, and returns what was printed.
+pub fn add(rows: Str) -> Text {
+  write_file("rows.csv", header + rows)
+  payrun("add rows.csv")
+}
+
 pub fn read_ledger() -> Text {
   read_file("books/ledger.json") else panic("there's a ledger")
 }

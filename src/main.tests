@@ -6,8 +6,11 @@ import server/scenarios {
   remove_file, run_command, write_file,
 }
 import ./helpers {
-  by_hand, collect, copy_books, files_in, header, interrupt, lists, most_operations, on_other_books,
-  payrun, read_ledger, refusal,
+  add, by_hand, collect, copy_books, files_in, header, interrupt, lists, most_operations,
+  on_other_books, payrun, read_ledger, refusal,
+}
+import ./scenes/earlier_builds {
+  join_acme, ledger_to_clear, ledger_to_join, with_books_to_clear, with_saved_books,
 }
 import ./scenes/january {
   check_agreement, january, january_file, january_notices, january_receipt, pay_january, recovered,
@@ -144,71 +147,17 @@ test "a Turkish name in capitals doesn't miss its supplier's credits or stop" wi
   })
 }
 
-test "a new supplier is compared with the saved ones, however those were spelled" with scenarios {
-  with_empty_books(() => {
-    (saved, typed) = each(("Smith-Jones", "smith jones"), ("Acme\u{a0}Ltd", "Acme Ltd"))
-    before = `{"accounts":{"KEY":{"name":"NAME","credits":{},"invoices":{`
-        .replace("KEY", saved.lower_ascii())
-        .replace("NAME", saved)
-      + `"S-1":{"date":"2026-12-01","due":"2027-01-04","amount":250.00,"status":"open"}}}},"runs":[]}`
-    write_file("books/ledger.json", before)
-    write_file("in.csv", "{header}credit,{typed},C1,2026-12-02,,50\n")
-    expect refusal("add in.csv").ends_with("set it apart from {saved}")
-    expect read_ledger() == before
-
-    write_file("in.csv", "{header}credit,{saved},C1,2026-12-02,,50\n")
-    _ = payrun("add in.csv")
-    expect payrun(pay_january).starts_with("released run-000001: 200.00 ")
-  })
-}
-
-const split_ledger = `{"accounts":{"acme ltd":{"name":"Acme Ltd","invoices":{`
-  + `"A-2":{"date":"2026-12-01","due":"2027-01-04","amount":250.00,"status":"open"}},"credits":{}},`
-  + `"acme ltd.":{"name":"Acme Ltd.","invoices":{`
-  + `"B-1":{"date":"2026-12-03","due":"2027-01-04","amount":70.00,"status":"open"}},"credits":{}},`
-  + `"bolt.":{"name":"Bolt.","invoices":{},"credits":{}}},"runs":[]}`
-
-test "suppliers who are apart already take rows, and an emptied one is in nobody's way"
-    with scenarios {
-  with_empty_books(() => {
-    write_file("books/ledger.json", split_ledger)
-    write_file(
-      "in.csv",
-      """
-        {header}invoice,Acme Ltd,A-3,2026-12-10,2027-01-10,1.5000
-        invoice,ACME LTD.,B-4,2026-12-11,2027-01-10,1500
-        invoice,Bolt,X-5,2026-12-12,2027-01-10,1.5
-        credit,Acme Limited,C-6,2026-12-13,,1.50
-        """,
-    )
-    expect payrun("add in.csv") == """
-      added 3 invoices and 1 credit, and skipped 0 already known
-      new supplier Bolt
-      new supplier Acme Limited
-
-      """
-    expect payrun("pay --dry-run") == """
-      supplier   invoices  credits  payment
-      Acme Ltd     251.50     0.00   251.50
-      Acme Ltd.   1570.00     0.00  1570.00
-      Bolt           1.50     0.00     1.50
-      total                         1823.00
-
-      """
-  })
-}
-
-const stopped_ledger = `{"accounts":{"bolt ltd":{"name":"Bolt Ltd","invoices":{},"credits":{},`
-  + `"is_stopped":true,"other_names":[]}},"runs":[],"joined":{}}`
-
 test "a stopped supplier with no entries keeps a near spelling out, until they're allowed"
     with scenarios {
   with_empty_books(() => {
-    write_file("books/ledger.json", stopped_ledger)
+    _ = add("invoice,Bolt Ltd,B-1,2026-11-01,2026-11-30,5.00")
+    for command in ["remove 'Bolt Ltd' B-1", "stop 'Bolt Ltd'"] { _ = payrun(command) }
+    before = read_ledger()
+
     write_file("in.csv", "{header}invoice,Bolt Ltd.,B-9,2026-12-01,2026-12-31,80.00\n")
     expect refusal("add in.csv")
       == "line 2: this supplier is new, but only punctuation or spaces set it apart from Bolt Ltd"
-    expect read_ledger() == stopped_ledger
+    expect read_ledger() == before
 
     _ = payrun("allow 'Bolt Ltd'")
     expect payrun("add in.csv").ends_with("new supplier Bolt Ltd.\n")
@@ -220,36 +169,6 @@ test "books are never started over, or read as empty" with scenarios {
     expect refusal("init").contains("already exists")
     write_file("books/ledger.json", each("", `{}`, "junk"))
     expect refusal("invoices").contains("is damaged")
-  })
-}
-
-// An earlier build saved this, with each ~ a no-break space. It took these for two suppliers.
-const saved_ledger = `{"accounts":{"acme~ltd":{"name":"Acme~Ltd","invoices":{`
-  + `"A-1":{"date":"2027-01-01","due":"2027-01-02","amount":100.00,"status":{"settled":1}},`
-  + `"a1":{"date":"2027-01-01","due":"2027-01-02","amount":100.00,`
-  + `"status":{"held":"A-1 from Acme~Ltd"}}},`
-  + `"credits":{"C-1":{"date":"2027-01-01","amount":130.50,"used":100.00}}},`
-  + `"acme ltd":{"name":"Acme Ltd","invoices":{`
-  + `"B":{"date":"2027-01-01","due":"2027-02-02","amount":7.00,"status":"rejected"}},`
-  + `"credits":{}}},"runs":[{"date":"2027-01-07","total":0.00}]}`
-
-test "a saved ledger is read, and each account is found by its own spelling" with scenarios {
-  with_empty_books(() => {
-    write_file("books/ledger.json", saved_ledger.replace("~", "\u{a0}"))
-    write_file(
-      "more.csv",
-      """
-        {header}invoice,Acme\u{a0}Ltd,A-1,2027-01-01,2027-01-02,100
-        invoice,ACME\u{a0}LTD,A-2,2027-01-03,2027-01-04,50
-        invoice,Acme Ltd,A-2,2027-01-04,2027-01-04,50
-        """,
-    )
-    expect payrun("add more.csv").replace("\u{a0}", "~") == """
-      added 2 invoices and 0 credits, and skipped 1 already known
-      held A-2 from Acme Ltd, which looks like A-2 from ACME~LTD
-
-      """
-    expect payrun(pay_january) == "released run-000002: 19.50 in 1 payment, 1 notice\n"
   })
 }
 
@@ -514,34 +433,6 @@ test "every supplier is listed with their sums, even one with no entries" with s
   })
 }
 
-// The build before joins saved this.
-const ledger_to_join = `{"accounts":{"acme limited":{"name":"Acme Limited","invoices":{`
-  + `"INV-1001":{"date":"2026-11-03","due":"2026-12-01","amount":1200.00,"status":{"settled":1}},`
-  + `"1002":{"date":"2026-11-20","due":"2026-12-01","amount":300.00,"status":{"settled":1}},`
-  + `"1003":{"date":"2026-12-11","due":"2027-01-04","amount":450.00,"status":"open"},`
-  + `"1004":{"date":"2026-12-15","due":"2027-01-04","amount":200.00,"status":"open"}},`
-  + `"credits":{"CN-7":{"date":"2026-11-25","amount":100.00,"used":100.00},`
-  + `"CN-8":{"date":"2026-12-20","amount":150.00,"used":0.00}}},`
-  + `"bolt":{"name":"Bolt","invoices":{`
-  + `"B-1":{"date":"2026-12-05","due":"2027-01-04","amount":80.00,"status":"open"}},`
-  + `"credits":{"BC-1":{"date":"2026-12-06","amount":30.00,"used":0.00}}},`
-  + `"acme ltd":{"name":"Acme Ltd","invoices":{`
-  + `"INV-1001":{"date":"2026-11-02","due":"2026-12-01","amount":1200.00,"status":{"settled":1}},`
-  + `"INV-1002":{"date":"2026-12-01","due":"2027-01-04","amount":300.00,"status":"open"},`
-  + `"INV-1003":{"date":"2026-12-10","due":"2027-01-04","amount":450.00,"status":"open"}},`
-  + `"credits":{}}},`
-  + `"runs":[{"date":"2026-12-01","total":2600.00}]}`
-
-fn with_saved_books(ledger: Str, scene: fn()) {
-  with_empty_books(() => {
-    write_file("books/ledger.json", ledger)
-    write_file("books/outbox/.run-000001.receipt", "")
-    scene()
-  })
-}
-
-const join_acme = "join 'Acme Limited' 'acme ltd'"
-
 test "joined suppliers are one, in files, lists and runs" with scenarios {
   with_saved_books(ledger_to_join, () => {
     joined = """
@@ -618,34 +509,36 @@ test "joined suppliers are one, in files, lists and runs" with scenarios {
   })
 }
 
-const ledger_with_one_number = `{"accounts":{"dyn ltd":{"name":"Dyn Ltd","invoices":{`
-  + `"D-9":{"date":"2026-11-02","due":"2026-12-01","amount":70.00,"status":{"settled":1}}},`
-  + `"credits":{}},`
-  + `"dyn limited":{"name":"Dyn Limited","invoices":{`
-  + `"D-9":{"date":"2026-12-03","due":"2027-01-04","amount":70.00,"status":"open"}},`
-  + `"credits":{}}},`
-  + `"runs":[{"date":"2026-12-01","total":70.00}]}`
-
 test "a join is refused until a number that's on both sides has been removed" with scenarios {
-  with_saved_books(ledger_with_one_number, () => {
+  with_empty_books(() => {
+    _ = add("""
+      invoice,Dyn Ltd,D-9,2026-11-02,2026-12-01,70.00
+      invoice,Dyn Limited,D-9,2026-12-03,2027-01-04,70.00
+      """)
+    _ = payrun("pay --date 2026-12-01")
+    before = read_ledger()
+
     join = "join 'Dyn Limited' 'Dyn Ltd'" + each("", " --dry-run")
     expect refusal(join) == "both have invoice D-9, so first remove one that isn't settled"
-    expect read_ledger() == ledger_with_one_number
+    expect read_ledger() == before
 
     _ = payrun("remove 'Dyn Limited' D-9")
     expect payrun(join) == "joined Dyn Limited to Dyn Ltd\n"
   })
 }
 
-const ledger_with_like_numbers = `{"accounts":{"acme":{"name":"Acme","invoices":{`
-  + `"A-7":{"date":"2026-11-01","due":"2026-11-05","amount":100.00,"status":"rejected"},`
-  + `"a-7":{"date":"2026-11-02","due":"2026-11-05","amount":100.00,"status":{"settled":1}},`
-  + `"C-3":{"date":"2026-11-15","due":"2026-12-15","amount":100.00,"status":"open"},`
-  + `"B-1":{"date":"2026-12-01","due":"2026-12-31","amount":100.00,"status":"open"}},`
-  + `"credits":{}}},"runs":[{"date":"2026-11-06","total":100.00}]}`
-
 test "a hold names an invoice with a like number, and a settled one first" with scenarios {
-  with_saved_books(ledger_with_like_numbers, () => {
+  with_empty_books(() => {
+    _ = add("""
+      invoice,Acme,A-7,2026-11-01,2026-11-05,100.00
+      invoice,Acme,a-7,2026-11-02,2026-11-05,100.00
+      invoice,Acme,C-3,2026-11-15,2026-12-15,100.00
+      invoice,Acme,B-1,2026-12-01,2026-12-31,100.00
+      """)
+    for command in ["reject Acme A-7", "approve Acme a-7", "pay --date 2026-11-06"] {
+      _ = payrun(command)
+    }
+
     if each(false, true) { _ = payrun("clear 2027-01-01") }
     write_file(
       "in.csv",
@@ -668,19 +561,11 @@ test "a hold names an invoice with a like number, and a settled one first" with 
 test "a hold names the settled invoice, though a rejected one has its date and amount too"
     with scenarios {
   with_empty_books(() => {
-    write_file("paid.csv", "{header}invoice,Acme,a-7,2026-11-02,2026-11-05,100.00\n")
-    write_file("rejected.csv", "{header}invoice,Acme,A-7,2026-12-01,2026-12-31,100.00\n")
-    for command in [
-      "add paid.csv",
-      "pay --date 2026-11-06",
-      "add rejected.csv",
-      "reject Acme A-7",
-    ] {
-      _ = payrun(command)
-    }
-
-    write_file("in.csv", "{header}invoice,Acme,A7,2026-12-01,2026-12-31,100.00\n")
-    expect payrun("add in.csv") == """
+    _ = add("invoice,Acme,a-7,2026-11-02,2026-11-05,100.00")
+    _ = payrun("pay --date 2026-11-06")
+    _ = add("invoice,Acme,A-7,2026-12-01,2026-12-31,100.00")
+    _ = payrun("reject Acme A-7")
+    expect add("invoice,Acme,A7,2026-12-01,2026-12-31,100.00") == """
       added 1 invoice and 0 credits, and skipped 0 already known
       held A7 from Acme, which looks like a-7 from Acme
 
@@ -688,22 +573,21 @@ test "a hold names the settled invoice, though a rejected one has its date and a
   })
 }
 
-const ledger_with_holds = `{"accounts":{"cog ltd":{"name":"Cog Ltd","invoices":{`
-  + `"H-2":{"date":"2026-11-02","due":"2026-11-05","amount":60.00,"status":{"settled":1}},`
-  + `"G-1":{"date":"2026-12-01","due":"2026-12-31","amount":100.00,"status":"open"},`
-  + `"G-7":{"date":"2026-12-01","due":"2026-12-31","amount":100.00,`
-  + `"status":{"held":"G-1 from Cog Ltd"}},`
-  + `"G-8":{"date":"2026-12-01","due":"2026-12-31","amount":100.00,`
-  + `"status":{"held":"G-1 from Cog Ltd"}}},"credits":{}},`
-  + `"cog limited":{"name":"Cog Limited","invoices":{`
-  + `"g7":{"date":"2026-11-03","due":"2026-11-05","amount":100.00,"status":{"settled":1}},`
-  + `"K-5":{"date":"2026-12-02","due":"2026-12-31","amount":60.00,"status":"open"},`
-  + `"h2":{"date":"2026-12-02","due":"2026-12-31","amount":60.00,`
-  + `"status":{"held":"K-5 from Cog Limited"}}},"credits":{}}},`
-  + `"runs":[{"date":"2026-11-06","total":160.00}]}`
-
 test "a join says that a held invoice has a settled one's number, on either side" with scenarios {
-  with_saved_books(ledger_with_holds, () => {
+  with_empty_books(() => {
+    // G-7 and G-8 are held for G-1, and h2 for K-5. The run settles H-2 and g7.
+    _ = add("""
+      invoice,Cog Ltd,H-2,2026-11-02,2026-11-05,60.00
+      invoice,Cog Ltd,G-1,2026-12-01,2026-12-31,100.00
+      invoice,Cog Ltd,G-7,2026-12-01,2026-12-31,100.00
+      invoice,Cog Ltd,G-8,2026-12-01,2026-12-31,100.00
+      invoice,Cog Limited,g7,2026-11-03,2026-11-05,100.00
+      invoice,Cog Limited,K-5,2026-12-02,2026-12-31,60.00
+      invoice,Cog Limited,h2,2026-12-02,2026-12-31,60.00
+      """)
+    _ = payrun("pay --date 2026-11-06")
+    before = read_ledger()
+
     join = "join 'Cog Limited' 'Cog Ltd'"
     joined = """
       joined Cog Limited to Cog Ltd
@@ -711,7 +595,7 @@ test "a join says that a held invoice has a settled one's number, on either side
       held h2 from Cog Limited, which looks like H-2 from Cog Ltd
 
       """
-    expect payrun("{join} --dry-run") == joined and read_ledger() == ledger_with_holds
+    expect payrun("{join} --dry-run") == joined and read_ledger() == before
     expect payrun(join) == joined
     expect payrun("invoices").lines().filter(line => line.contains(",held,")) == [
       "Cog Ltd,G-7,2026-12-01,2026-12-31,100.00,held,looks like g7 from Cog Limited",
@@ -755,48 +639,11 @@ test "a list of names is quoted only as need be, and is never a formula" with sc
   })
 }
 
-test "an account that was saved under a no-break space is still found once it's joined"
-    with scenarios {
-  with_saved_books(saved_ledger.replace("~", "\u{a0}"), () => {
-    _ = payrun(each("join Acme\u{a0}Ltd 'Acme Ltd'", "join 'Acme Ltd' Acme\u{a0}Ltd"))
-    name = each("Acme\u{a0}Ltd", "Acme Ltd")
-    write_file("in.csv", "{header}invoice,{name},A-1,2027-01-01,2027-01-02,100\n")
-    expect payrun("add in.csv") == "added 0 invoices and 0 credits, and skipped 1 already known\n"
-  })
-}
-
 test "whatever fails, suppliers are joined wholly or not at all" with scenarios {
   with_saved_books(
     ledger_to_join,
     () => check_all_or_nothing("books {join_acme}", reads: lists + ["books suppliers"]),
   )
-}
-
-// The build before `clear` saved this.
-const ledger_to_clear = `{"accounts":{"acme":{"name":"Acme","invoices":{`
-  + `"A-1":{"date":"2026-09-01","due":"2026-10-01","amount":100.00,"status":{"settled":1}},`
-  + `"A-2":{"date":"2026-09-02","due":"2026-10-02","amount":200.00,"status":{"settled":2}},`
-  + `"a2":{"date":"2026-09-02","due":"2026-10-02","amount":200.00,"status":{"held":"A-2 from Acme"}},`
-  + `"A-3":{"date":"2026-09-05","due":"2026-11-30","amount":300.00,"status":{"settled":3}},`
-  + `"A-4":{"date":"2026-09-06","due":"2026-10-06","amount":45.00,"status":"rejected"},`
-  + `"A-5":{"date":"2026-11-20","due":"2026-12-20","amount":150.00,"status":"open"}},`
-  + `"credits":{"C-1":{"date":"2026-09-10","amount":30.00,"used":30.00},`
-  + `"C-2":{"date":"2026-12-01","amount":20.00,"used":20.00}},"is_stopped":false,"other_names":[]},`
-  + `"bolt":{"name":"Bolt","invoices":{`
-  + `"B-1":{"date":"2026-09-03","due":"2026-10-01","amount":50.00,"status":{"settled":1}}},`
-  + `"credits":{"K-1":{"date":"2026-09-01","amount":80.00,"used":50.00}},`
-  + `"is_stopped":false,"other_names":[]},`
-  + `"cog ltd":{"name":"Cog Ltd","invoices":{`
-  + `"G-7":{"date":"2026-10-01","due":"2026-11-01","amount":40.00,"status":{"settled":2}}},`
-  + `"credits":{},"is_stopped":true,"other_names":["Cog Limited"]}},`
-  + `"runs":[{"date":"2026-10-01","total":70.00},{"date":"2026-11-02","total":240.00},`
-  + `{"date":"2026-12-01","total":280.00}],"joined":{"cog limited":"cog ltd"}}`
-
-fn with_books_to_clear(scene: fn()) {
-  with_saved_books(ledger_to_clear, () => {
-    for run in 2..=3 { write_file("books/outbox/.run-00000{run}.receipt", "") }
-    scene()
-  })
 }
 
 test "what was finished before the date is cleared, and all else stays" with scenarios {
@@ -1205,32 +1052,6 @@ test "whatever fails, a run whose notices were deleted is released with them" wi
     collected = collect()
     expect collected.size == 1
     check_agreement(collected)
-  })
-}
-
-test "a run that the build before joins left unfinished is finished" with scenarios {
-  with_books(() => {
-    if each(false, true) { release_without_finish() } else { stage_without_release() }
-    for path in ["books/ledger.json", "books/intent.json"] {
-      saved = read_file(path) else panic("a run has both")
-      earlier =
-        saved.replace(`,"is_stopped":false,"other_names":[]`, "").replace(`,"joined":{}`, "")
-      expect ["is_stopped", "other_names", "joined"].all(field => not earlier.contains(field))
-      write_file(path, earlier)
-    }
-
-    expect run_command("books {pay_january}").exit_code == 0
-    collected = collect()
-    expect collected.size == 1
-    check_agreement(collected)
-  })
-}
-
-test "a blank receipt, from an earlier build or made by hand, shows a release" with scenarios {
-  with_books(() => {
-    release_without_finish()
-    write_file("books/outbox/.run-000001.receipt", each("", "\n"))
-    check_agreement(collect())
   })
 }
 
