@@ -2,7 +2,7 @@
 // and the program's own lists. It uses none of the program's code.
 import csv
 import server/scenarios { read_file, run_command }
-import ./helpers { files_in }
+import /src/helpers { files_in }
 
 pub type Money = Decimal(2)
 pub type Kind = invoice | credit

@@ -1,11 +1,13 @@
 // Draws a long history of commands, crashes and collections, and audits all that comes of it.
 
+import io
 import random
 import server/scenarios {
   power_loss, read_file, remove_file, run_command, set_disk_fault, write_file,
 }
 import ./audit { Id, Kind, Money }
-import ./helpers { collect, files_in, header, interrupt, payrun }
+import /src/helpers { by_hand, collect, files_in, header, interrupt, payrun }
+import /src/main { with_empty_books }
 
 // There are few of these, so they're often added again, copied and corrected. A copy is the same
 // invoice with its number typed another way.
@@ -262,10 +264,10 @@ const steps_per_history = 80
 
 // How far a history got: its files, the entries that it cleared, and the steps that it took with a
 // run staged or half finished.
-pub data Reach { files: Int = 0, cleared: Int = 0, staged: Int = 0, unfinished: Int = 0 }
+data Reach { files: Int = 0, cleared: Int = 0, staged: Int = 0, unfinished: Int = 0 }
 
 // Takes empty books through the history that `seed` stands for, and then pays all that's left.
-pub fn check_history(seed: Int) -> Reach {
+fn check_history(seed: Int) -> Reach {
   var rng = random.new(seed), drawn = List<Entry>(), witness = Witness {}, reach = Reach {}
   for _ in 0..steps_per_history {
     witness.take_step(draw_step(edit rng, edit drawn))
@@ -289,4 +291,25 @@ pub fn check_history(seed: Int) -> Reach {
 
   expect not invoices.contains(",open,")
   Reach { ..reach, files: witness.files.size, cleared: witness.cleared.size }
+}
+
+test "the rules hold through a whole history of commands and crashes" (seed: Int) with scenarios {
+  set_time_limit(120s)
+  with_empty_books(() => _ = check_history(seed))
+}
+
+// If a change moves a run's steps away from where the faults are aimed, this notices.
+test "the drawn histories have many runs, and crashes in the middle of them" with scenarios {
+  set_time_limit(120s)
+  with_empty_books(() => {
+    var all = List<Reach>()
+    for seed in 0..8 {
+      all.push(check_history(seed))
+      by_hand(() => io.remove_tree("books"))
+      _ = payrun("init")
+    }
+
+    expect all.sum(reach => reach.files) >= 24 and all.sum(reach => reach.cleared) >= 24
+    expect all.sum(reach => reach.staged) >= 16 and all.sum(reach => reach.unfinished) >= 8
+  })
 }
