@@ -394,6 +394,14 @@ test "a bad row is refused by its line" {
     and row.problem == bad.problem
 }
 
+test "a row's supplier is checked after its amount, and before its due date" {
+  var ledger = ledger_with_rows()
+  (amount, problem): (Text, Problem) =
+    each(("0", Problem.not_positive), ("5", Problem.like_supplier("Acme", :punctuation)))
+  expect add_rows(edit ledger, "{header}invoice,Acme.,A-1,2027-01-01,,{amount}") fails BadRow(bad)
+    and bad.problem == problem
+}
+
 test "a copy of a credit is refused, even once the first is used up" {
   var ledger = ledger_with_rows()
   if each(false, true) { _ = ledger.make_run(day(5)) }

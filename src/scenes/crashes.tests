@@ -4,8 +4,9 @@ import server/scenarios {
   write_file,
 }
 import /src/helpers {
-  collect, files_in, header, interrupt, lists, most_operations, payrun, read_ledger, refusal,
+  add, collect, files_in, header, interrupt, lists, most_operations, payrun, read_ledger, refusal,
 }
+import /src/main { with_empty_books }
 import ./january {
   check_agreement, january_file, january_receipt, pay_january, release_without_finish,
   stage_without_release, with_books,
@@ -93,6 +94,22 @@ test "only pay releases a staged run, with its own date, and then goes on" with 
     expect payrun("pay --date 2027-02-04").lines().size == 2
     [first, second] = collect() else panic("there are two files")
     expect first == january_file and second.ends_with("total,run-000002,2027-02-04,,,7.00\n")
+  })
+}
+
+test "the run that follows a staged one may be covered by credits" with scenarios {
+  with_empty_books(() => {
+    _ = add("""
+      invoice,Acme,A-1,2026-12-01,2026-12-05,100.00
+      invoice,Bolt,B-1,2026-12-02,2026-12-20,40.00
+      credit,Bolt,K-1,2026-12-03,,65.00
+      """)
+    stage_without_release("pay --date 2026-12-10")
+    expect payrun("pay --date 2026-12-20") == """
+      released run-000001: 100.00 in 1 payment, 1 notice
+      settled run-000002 by credits alone: no file, 1 notice
+
+      """
   })
 }
 

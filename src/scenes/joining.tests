@@ -131,6 +131,50 @@ test "a join says that a held invoice has a settled one's number, on either side
   })
 }
 
+test "a join's hold names only an invoice that it's held for" with scenarios {
+  with_empty_books(() => {
+    _ = add("""
+      invoice,Cog Ltd,G-1,2026-12-01,2026-12-31,100.00
+      invoice,Cog Limited,K-5,2026-12-01,2026-12-05,100.00
+      invoice,Cog Limited,g1,2026-12-03,2026-12-31,70.00
+      """)
+    _ = payrun("pay --date 2026-12-06")
+
+    // g1 has a number like G-1's, but isn't settled.
+    expect payrun("join 'Cog Limited' 'Cog Ltd' --dry-run") == """
+      joined Cog Limited to Cog Ltd
+      held G-1 from Cog Ltd, which looks like K-5 from Cog Limited
+      held g1 from Cog Limited, which looks like G-1 from Cog Ltd
+
+      """
+  })
+}
+
+test "a refused join names the credit or the spelling that's in its way" with scenarios {
+  with_empty_books(() => {
+    _ = add("""
+      invoice,Acme,A-1,2026-11-02,2026-11-05,100.00
+      credit,Acme,C-1,2026-11-03,,30.00
+      invoice,Bolt,B-1,2026-12-01,2026-12-31,40.00
+      credit,Bolt,c01,2026-12-02,,30.00
+      credit,"Yılmaz, Ltd",Y-1,2026-12-02,,5.00
+      """)
+    for command in [
+      "pay --date 2026-11-06",
+      "remove 'Yılmaz, Ltd' Y-1 --credit",
+      "stop 'Yılmaz, Ltd'",
+    ] {
+      _ = payrun(command)
+    }
+
+    expect refusal("join Bolt Acme")
+      == "credit c01 from Bolt looks like a copy of C-1 from Acme, so first remove one that hasn't been used"
+    expect refusal("join 'YILMAZ LTD' Acme")
+      == "YILMAZ LTD is new, but only punctuation, spaces or the dot on an i set it apart from Yılmaz, Ltd"
+    expect payrun("suppliers").lines().last() == `"Yılmaz, Ltd",stopped,0.00,0.00,0.00,`
+  })
+}
+
 test "names follow their supplier through joins, and so does a stop" with scenarios {
   with_books(() => {
     for command in ["join Ace Acme", "join 'Bolt, Inc' Bolt", "join Nut 'bolt, inc'"] {
