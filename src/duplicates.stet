@@ -2,7 +2,7 @@
 import time { Date }
 import unicode
 import ./account { Money }
-import ./ledger
+import ./names { bare_name, keep_chars, supplier_key }
 
 // The parts of an invoice or a credit that a copy would be likely to share. It's compared as one of
 // the `account` with that name, and shown as from `supplier`, which may be another of their names.
@@ -87,7 +87,7 @@ fn has_number(invoice: Document, marks: [(Reading, Mark)]) -> Bool {
 }
 
 fn invoice_marks(invoice: Document) -> List<(Reading, Mark)> {
-  supplier = ledger.supplier_key(invoice.account)
+  supplier = supplier_key(invoice.account)
   var marks: List<(Reading, Mark)> = [(:plain, :day(supplier, invoice.date, invoice.amount))]
   for (reading, number) in loose_forms(invoice.number) {
     marks.push((reading, :number(supplier, number)))
@@ -113,7 +113,7 @@ pub fn Index.find_credit(self, credit: Document) -> Text? { @find(credit_marks(c
 
 // It takes a closer match than for an invoice, since such a credit is refused and not held.
 fn credit_marks(credit: Document) -> List<(Reading, Mark)> {
-  supplier = ledger.supplier_key(credit.account)
+  supplier = supplier_key(credit.account)
   loose_forms(credit.number)
     .map(((reading, number)) => (reading, Mark.credit(supplier, number, credit.amount)))
 }
@@ -172,43 +172,6 @@ pub fn Index.find_stopped(self, key: Text, names: [Text]) -> Text? {
   none
 }
 
-// Two names are near spellings if they have the same bare name.
-pub fn bare_name(name: Str) -> Text { with_one_i(without_punctuation(name)) }
-
-// All that sets two near spellings apart.
-pub table Difference | words: Str {
-  punctuation        | "punctuation or spaces"
-  dots               | "punctuation, spaces or the dot on an i"
-}
-
-// `other` is a near spelling of one of `names`.
-pub fn difference(names: [Text], other: Str) -> Difference {
-  letters = without_punctuation(other)
-  if names.any(name => without_punctuation(name) == letters) { :punctuation } else { :dots }
-}
-
-// Symbols go too, since ` and ´ get typed for an apostrophe, and + for &. Accents and vowel signs
-// stay, which `is_significant` would drop.
-fn without_punctuation(name: Str) -> Text {
-  ledger.supplier_key(
-    keep_chars(name, c => not (c.is_space() or unicode.is_punctuation_or_symbol(c)))
-  )
-}
-
-// Nobody can tell whether I was i or the Turkish ı. In lower case, İ is i with a combining dot,
-// which may follow another accent.
-fn with_one_i(lower: Str) -> Text {
-  var kept = "", is_on_i = false
-  for c in unicode.nfd(lower).chars {
-    if unicode.is_letter(c) { is_on_i = c is 'i' | 'ı' }
-    if not (is_on_i and c == '\u{307}') {
-      kept.push_char(if c == 'ı' { 'i' } else { c })
-    }
-  }
-
-  kept
-}
-
 // The places of the documents that these marks lead to, in the order of the marks.
 fn Index.places(self, marks: [(Reading, Mark)]) -> List<Size> {
   var found = List<Size>()
@@ -258,15 +221,6 @@ fn with_ascii_digits(text: Str) -> Text {
   }
 
   plain
-}
-
-fn keep_chars(text: Str, keeps: fn(Char) -> Bool) -> Text {
-  var kept = ""
-  for c in text.chars {
-    if keeps(c) { kept.push_char(c) }
-  }
-
-  kept
 }
 
 fn without_leading_zeros(text: Str) -> Text {

@@ -4,8 +4,9 @@ import system
 import time { Date }
 import unicode
 import ./account { Account, Amount, Credit, Id, Invoice, Money }
-import ./duplicates { Difference, Document, Index, bare_name }
+import ./duplicates { Document, Index }
 import ./ledger { Ledger, only_adds }
+import ./names { Difference, Flaw, bare_name, difference, flaw_in }
 
 type Kind = invoice | credit
 
@@ -24,8 +25,7 @@ pub data Held { supplier: Text, number: Text, like: Text }
 
 pub type Problem =
   | no_column(Text)
-  | blank
-  | unprintable
+  | flawed(Flaw)
   | not_positive
   | three_places
   | no_due_date
@@ -39,15 +39,14 @@ pub BadRow is Shown {
   fn text(self) -> LogLine {
     reason: Text = match @problem {
       :no_column(name) => "the header needs a column named {name}"
-      :blank => "the supplier and the number can't be blank"
-      :unprintable => "the supplier and the number can't have control characters"
+      :flawed(flaw) => "the supplier and the number {flaw.words}"
       :not_positive => "the amount has to be above zero, even for a credit"
       :three_places => "the amount has three digits after the point, which may mean thousands"
       :no_due_date => "an invoice needs a due date"
       :conflict => "this supplier already has that number, with another date or amount"
       :like_credit(earlier) => "this credit looks like a copy of {earlier}"
-      :like_supplier(other, difference) =>
-        "this supplier is new, but only {difference.words} set it apart from {other}"
+      :like_supplier(other, apart) =>
+        "this supplier is new, but only {apart.words} set it apart from {other}"
     }
 
     "line {@line}: {system.unquoted_line(reason)}"
@@ -228,8 +227,8 @@ fn add_row(edit ledger: Ledger, edit index: Index, edit summary: Summary, row: R
       and after.other_names == before.other_names
   }
 
-  supplier = checked_name(row.supplier)
-  number = checked_name(row.number)
+  supplier = checked_text(row.supplier)
+  number = checked_text(row.number)
   amount = Amount.of(row.amount) else fail Problem.not_positive
   unopened = Account(supplier)
   its_key = ledger.key_of(supplier)
@@ -295,15 +294,12 @@ fn check_supplier(key: Text, supplier: Account, edit index: Index) {
 
   names = supplier.names()
   if (index.add_supplier(names) else index.find_stopped(key, names)) is some(other) {
-    fail Problem.like_supplier(other, duplicates.difference(names, other))
+    fail Problem.like_supplier(other, difference(names, other))
   }
 }
 
-// A line break in a name could forge a line of a notice.
-pub fn checked_name(cell: Str) -> Text {
-  name = unicode.trim(cell)
-  chars = name.char_list()
-  if chars.all(c => c.is_space() or unicode.is_default_ignorable(c)) { fail Problem.blank }
-  if chars.any(c => c < ' ' or c.is_unsafe_to_print()) { fail Problem.unprintable }
-  name
+fn checked_text(cell: Str) -> Text {
+  text = unicode.trim(cell)
+  if flaw_in(text) is some(flaw) { fail Problem.flawed(flaw) }
+  text
 }

@@ -1,5 +1,6 @@
 import ./account { Status }
 import ./helpers { chars_where, day, header }
+import ./names { supplier_key }
 
 const rows = "invoice,Acme,A-1,2027-01-01,2027-01-05,100.00\ncredit,Acme,C-1,2027-01-02,,30\n"
 
@@ -129,7 +130,7 @@ fn is_nothing_new(supplier: Str, number: Str) -> Bool {
   summary = add_rows(
     edit ledger,
     "{header}invoice,\"{supplier}\",\"{number}\",2027-01-01,2027-01-05,1",
-  ) catch BadRow { problem: :blank | :unprintable, .. } {
+  ) catch BadRow { problem: :flawed(_), .. } {
     return true
   }
 
@@ -176,7 +177,7 @@ test "no punctuation or symbol splits a supplier, but letters, accents and digit
 
 // Whether rows from these would open two accounts.
 fn are_split(first: Str, second: Str) -> Bool {
-  ledger.supplier_key(first) != ledger.supplier_key(second) and can_both_be_added(first, second)
+  supplier_key(first) != supplier_key(second) and can_both_be_added(first, second)
 }
 
 // In Turkish and Azerbaijani, the capital of i is İ, and the small letter of I is ı.
@@ -373,9 +374,9 @@ test "a file is accepted exactly if its header has the columns, however many row
 }
 
 table Bad      | row: Str                                         | problem: Problem {
-  blank        | "invoice, ,1,2027-01-01,2027-01-05,1"            | :blank
-  line_break   | "invoice,Acme,\"1\n2\",2027-01-01,2027-01-05,1"  | :unprintable
-  reversed     | "invoice,Acme\u{202e},1,2027-01-01,2027-01-05,1" | :unprintable
+  blank        | "invoice, ,1,2027-01-01,2027-01-05,1"            | :flawed(:blank)
+  line_break   | "invoice,Acme,\"1\n2\",2027-01-01,2027-01-05,1"  | :flawed(:unprintable)
+  reversed     | "invoice,Acme\u{202e},1,2027-01-01,2027-01-05,1" | :flawed(:unprintable)
   zero         | "invoice,Acme,1,2027-01-01,2027-01-05,0"         | :not_positive
   negative     | "credit,Acme,1,2027-01-01,,-5"                   | :not_positive
   undated      | "invoice,Acme,1,2027-01-01,,1"                   | :no_due_date

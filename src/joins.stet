@@ -1,9 +1,9 @@
 // Checks that two suppliers can be joined, and finds the invoices that they may both have sent.
 import unicode
 import ./account { Account, CantCorrect, Credit, Invoice }
-import ./duplicates { Document, Index, bare_name }
-import ./intake
+import ./duplicates { Document, Index }
 import ./ledger { Ledger }
+import ./names { bare_name }
 import ./refusal { Refusal }
 
 // It has the names as they were listed before the join.
@@ -39,7 +39,7 @@ pub fn join(edit ledger: Ledger, typed_other: Str, supplier_name: Str) -> Summar
 
 // As in a file, except that it may be near a name of the supplier whom it joins.
 fn check_new_name(ledger: Ledger, name: Str, supplier_key: Text) {
-  _ = intake.checked_name(name) catch _ {
+  if names.flaw_in(name) is not none {
     fail Refusal { reason: "a supplier's name can't be blank or have control characters" }
   }
 
@@ -47,7 +47,7 @@ fn check_new_name(ledger: Ledger, name: Str, supplier_key: Text) {
   for key, third in ledger.accounts {
     if key == supplier_key or not (third.has_entries() or third.is_stopped) { continue }
     if third.names().first_where(known => bare_name(known) == bare) is some(near) {
-      difference = duplicates.difference([name], near)
+      difference = names.difference([name], near)
       fail Refusal { reason: "{name} is new, but only {difference.words} set it apart from {near}" }
     }
   }

@@ -3,10 +3,10 @@ part histories
 
 import json { Json }
 import time { Date }
-import unicode
 import ./account {
   Account, CantCorrect, Cleared, Correction, Credit, Id, Invoice, Money, Settlement, TooLarge,
 }
+import ./names { literal_key, supplier_key }
 
 // `settlements` has the suppliers that had invoices due, by their keys.
 pub data Run { number: Int, date: Date, settlements: Map<Text, Settlement>, total: Money }
@@ -153,21 +153,10 @@ spec fn is_handled(
   }
 }
 
-// Two spellings name the same supplier if they differ only in case, in the spaces between their
-// words, or in characters that can't be seen.
-pub fn supplier_key(name: Str) -> Text {
-  var visible = ""
-  for c in name.chars {
-    if not unicode.is_default_ignorable(c) { visible.push_char(c) }
-  }
-
-  unicode.words(unicode.name_key(visible)).join(" ")
-}
-
-// A saved ledger may have an account whose key keeps such characters, or spaces that aren't ASCII.
-// The spelling that opened it still has to find it, or its credits would go unused.
+// An account that was saved under its literal key still has to be found by the spelling that opened
+// it, or its credits would go unused.
 pub fn Ledger.key_of(self, supplier: Str) -> Text {
-  literal = unicode.name_key(supplier).words().list().join(" ")
+  literal = literal_key(supplier)
   key = if @accounts.has(literal) or @joined.has(literal) {
     literal
   } else {

@@ -1,7 +1,7 @@
 // Keeps a stop from landing on a misspelling, while the supplier who was meant is still paid.
-import ./duplicates { bare_name }
 import ./intake { goes_by, has_entries }
 import ./ledger { Ledger }
+import ./names { bare_name, difference }
 import ./refusal { Refusal }
 
 // This account has no entries, and one of its names is a near spelling of another's that has some.
@@ -25,9 +25,9 @@ pub fn check(ledger: Ledger, name: Str) {
   for _, other in ledger.accounts {
     if not other.has_entries() { continue }
     if other.names().first_where(known => bare_names.has(bare_name(known))) is some(near) {
-      difference = duplicates.difference(names, near)
+      apart = difference(names, near)
       fail Refusal {
-        reason: "that supplier has no entries, and only {difference.words} set them apart from {near}, who has some",
+        reason: "that supplier has no entries, and only {apart.words} set them apart from {near}, who has some",
       }
     }
   }
