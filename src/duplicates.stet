@@ -1,8 +1,8 @@
-// Finds the earlier invoice, credit or supplier that a new one may be a copy of.
+// Finds the earlier invoice or credit that a new one may be a copy of.
 import time { Date }
 import unicode
 import ./account { Money }
-import ./names { bare_name, keep_chars, supplier_key }
+import ./names { keep_chars, supplier_key }
 
 // The parts of an invoice or a credit that a copy would be likely to share. It's compared as one of
 // the `account` with that name, and shown as from `supplier`, which may be another of their names.
@@ -36,10 +36,6 @@ pub type Index {
   // first that's settled if any is. The readings share an entry because most marks are the same in
   // both, and there may be millions.
   first: Map<Mark, [Size?; 2]> = Map(),
-  pub readonly suppliers: Map<Text, Text> = Map(),  // For each bare name, its first spelling.
-
-  // For each bare name, the keys of the stopped suppliers who go by it, and how each spells it.
-  pub readonly stopped: Map<Text, Map<Text, Text>> = Map(),
 }
 
 pub fn Index.new() -> Index { Index {} }
@@ -116,60 +112,6 @@ fn credit_marks(credit: Document) -> List<(Reading, Mark)> {
   supplier = supplier_key(credit.account)
   loose_forms(credit.number)
     .map(((reading, number)) => (reading, Mark.credit(supplier, number, credit.amount)))
-}
-
-// Remembers one supplier's names, and gives an earlier supplier's that's a near spelling of any.
-pub fn Index.add_supplier(edit self, names: [Text]) -> Text? {
-  claim (result is none) == every name in names { not (old @suppliers).has(bare_name(name)) }
-  claim every name in names { @suppliers.has(bare_name(name)) }
-  claim every bare, _ in old @suppliers { @suppliers.has(bare) }
-
-  bare_names = names.map(name => bare_name(name))
-  earlier = bare_names.filter_map(bare => copy @suppliers.get(bare))
-  for at, bare in bare_names { _ = @suppliers.get_or_insert(bare, names[at]) }
-  copy earlier.first()
-}
-
-pub spec fn Index.has_stopped(self, bare: Text, key: Text) -> Bool {
-  @stopped.get(bare) is some(spellings) and spellings.has(key)
-}
-
-pub fn Index.add_stopped(edit self, key: Text, names: [Text]) {
-  claim every name in names { @has_stopped(bare_name(name), key) }
-  claim every bare: Text {
-    every other: Text {
-      if (old self).has_stopped(bare, other) { @has_stopped(bare, other) }
-    }
-  }
-
-  for name in names {
-    _ = @stopped.get_or_insert(bare_name(name), Map()).get_or_insert(key, name)
-  }
-}
-
-// Gives a stopped supplier's name that's a near spelling of any of `names`, which belong to the
-// supplier with this key.
-pub fn Index.find_stopped(self, key: Text, names: [Text]) -> Text? {
-  claim (result is none) == every name in names {
-    every other: Text {
-      if @has_stopped(bare_name(name), other) { other == key }
-    }
-  }
-
-  for at, name in names {
-    invariant every done in names[..at] {
-      every other: Text {
-        if @has_stopped(bare_name(done), other) { other == key }
-      }
-    }
-
-    spellings = @stopped.get(bare_name(name)) else continue
-    for other, spelling in spellings {
-      if other != key { return spelling }
-    }
-  }
-
-  none
 }
 
 // The places of the documents that these marks lead to, in the order of the marks.

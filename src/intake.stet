@@ -6,7 +6,8 @@ import unicode
 import ./account { Account, Amount, Credit, Id, Invoice, Money }
 import ./duplicates { Document, Index }
 import ./ledger { Ledger, only_adds }
-import ./names { Difference, Flaw, bare_name, difference, flaw_in }
+import ./names { Flaw, flaw_in }
+import ./spellings { Near, Roster, goes_by }
 
 type Kind = invoice | credit
 
@@ -31,7 +32,7 @@ pub type Problem =
   | no_due_date
   | conflict
   | like_credit(Text)
-  | like_supplier(Text, Difference)
+  | like_supplier(Near)
 
 pub data BadRow { line: Int, problem: Problem }
 
@@ -45,20 +46,11 @@ pub BadRow is Shown {
       :no_due_date => "an invoice needs a due date"
       :conflict => "this supplier already has that number, with another date or amount"
       :like_credit(earlier) => "this credit looks like a copy of {earlier}"
-      :like_supplier(other, apart) =>
-        "this supplier is new, but only {apart.words} set it apart from {other}"
+      :like_supplier(near) => "this supplier is new, but {near.apart("it")}"
     }
 
     "line {@line}: {system.unquoted_line(reason)}"
   }
-}
-
-pub spec fn has_entries(ledger: Ledger, key: Text) -> Bool {
-  ledger.accounts.get(key) is some(found) and found.invoices.size + found.credits.size > 0
-}
-
-pub spec fn goes_by(supplier: Account, bare: Text) -> Bool {
-  bare_name(supplier.name) == bare or any name in supplier.other_names { bare_name(name) == bare }
 }
 
 // If two suppliers with entries have names that are near spellings, both had entries before.
@@ -66,10 +58,10 @@ spec fn splits_nobody(was: Ledger, now: Ledger) -> Bool {
   every key, one in now.accounts {
     every other_key, other in now.accounts {
       if key != other_key
-          and has_entries(now, key)
-          and has_entries(now, other_key)
+          and now.has_entries(key)
+          and now.has_entries(other_key)
           and (any bare: Text { goes_by(one, bare) and goes_by(other, bare) }) {
-        has_entries(was, key)
+        was.has_entries(key)
       }
     }
   }
@@ -80,44 +72,12 @@ spec fn dodges_no_stop(was: Ledger, now: Ledger) -> Bool {
   every key, one in now.accounts {
     every other_key, other in was.accounts {
       if key != other_key
-          and has_entries(now, key)
+          and now.has_entries(key)
           and other.is_stopped
           and (any bare: Text { goes_by(one, bare) and goes_by(other, bare) }) {
-        has_entries(was, key)
+        was.has_entries(key)
       }
     }
-  }
-}
-
-spec fn knows_stop(index: Index, key: Text, supplier: Account) -> Bool {
-  every bare: Text {
-    if goes_by(supplier, bare) { index.has_stopped(bare, key) }
-  }
-}
-
-spec fn knows_stops(index: Index, ledger: Ledger) -> Bool {
-  every key, found in ledger.accounts {
-    if found.is_stopped { knows_stop(index, key, found) }
-  }
-}
-
-spec fn avoids_stops(index: Index, key: Text, supplier: Account) -> Bool {
-  every bare: Text {
-    every other: Text {
-      if goes_by(supplier, bare) and index.has_stopped(bare, other) { other == key }
-    }
-  }
-}
-
-spec fn knows_names(index: Index, supplier: Account) -> Bool {
-  every bare: Text {
-    if goes_by(supplier, bare) { index.suppliers.has(bare) }
-  }
-}
-
-spec fn knows_suppliers(index: Index, ledger: Ledger) -> Bool {
-  every key, found in ledger.accounts {
-    if has_entries(ledger, key) { knows_names(index, found) }
   }
 }
 
@@ -128,7 +88,7 @@ pub fn add_rows(edit ledger: Ledger, text: Str) -> Summary {
   claim if succeeds { dodges_no_stop(old ledger, ledger) }
 
   accounts_before = ledger.accounts.size
-  var index = index_of(ledger), summary = Summary {}
+  var roster = Roster(ledger), index = index_of(ledger), summary = Summary {}
   var reader = csv.named_reader(text, ',')
   reader.rename_columns(name => name.trim().lower_ascii())
   for name in csv.column_names<Row>() {
@@ -137,15 +97,15 @@ pub fn add_rows(edit ledger: Ledger, text: Str) -> Summary {
 
   while reader.next() {
     invariant only_adds(old ledger, ledger)
-    invariant splits_nobody(old ledger, ledger) and knows_suppliers(index, ledger)
-    invariant dodges_no_stop(old ledger, ledger) and knows_stops(index, old ledger)
+    invariant splits_nobody(old ledger, ledger) and dodges_no_stop(old ledger, ledger)
+    invariant roster.knows(ledger)
 
     row = reader.decode<Row>(csv.RecordOptions { trim_cells: true })
     if reader.get("amount") is some(cell) and has_three_places(cell) {
       fail BadRow { line: reader.line, problem: :three_places }
     }
 
-    add_row(edit ledger, edit index, edit summary, row) catch problem {
+    add_row(edit ledger, edit roster, edit index, edit summary, row) catch problem {
       fail BadRow { line: reader.line, problem }
     }
   }
@@ -163,22 +123,8 @@ fn has_three_places(cell: Str) -> Bool {
 }
 
 fn index_of(ledger: Ledger) -> Index {
-  claim knows_suppliers(result, ledger)
-  claim knows_stops(result, ledger)
-
   var index = Index()
-  for its_key, supplier in ledger.accounts {
-    invariant every key, found in ledger.accounts {
-      if not _rest.has(key) and has_entries(ledger, key) { knows_names(index, found) }
-    }
-
-    invariant every key, found in ledger.accounts {
-      if not _rest.has(key) and found.is_stopped { knows_stop(index, key, found) }
-    }
-
-    if supplier.has_entries() { _ = index.add_supplier(supplier.names()) }
-    if supplier.is_stopped { index.add_stopped(its_key, supplier.names()) }
-
+  for _, supplier in ledger.accounts {
     for id, invoice in supplier.invoices {
       index.remember_invoice(Document {
         account: supplier.name,
@@ -204,21 +150,18 @@ fn index_of(ledger: Ledger) -> Index {
   index
 }
 
-fn add_row(edit ledger: Ledger, edit index: Index, edit summary: Summary, row: Row) {
+fn add_row(
+  edit ledger: Ledger,
+  edit roster: Roster,
+  edit index: Index,
+  edit summary: Summary,
+  row: Row,
+) {
   claim only_adds(old ledger, ledger)
-  claim if succeeds and knows_suppliers(old index, old ledger) {
-    splits_nobody(old ledger, ledger) and knows_suppliers(index, ledger)
-  }
-
-  claim identical(index.stopped, (old index).stopped)
-
-  // A supplier's first entry is refused if another who's stopped has one of their bare names.
-  claim if succeeds {
-    every key, one in ledger.accounts {
-      if has_entries(ledger, key) and not has_entries(old ledger, key) {
-        avoids_stops(old index, key, one)
-      }
-    }
+  claim if succeeds and (old roster).knows(old ledger) {
+    splits_nobody(old ledger, ledger)
+      and dodges_no_stop(old ledger, ledger)
+      and roster.knows(ledger)
   }
 
   claim every key, before in (old ledger).accounts {
@@ -234,7 +177,9 @@ fn add_row(edit ledger: Ledger, edit index: Index, edit summary: Summary, row: R
   its_key = ledger.key_of(supplier)
   found = ledger.accounts.get(its_key) else unopened
   document = Document { account: found.name, supplier, number, date: row.date, amount }
-  check_supplier(its_key, found, edit index)
+  if not found.has_entries() and roster.admit(its_key, found) is some(near) {
+    fail Problem.like_supplier(near)
+  }
 
   match row.kind {
     :invoice => {
@@ -274,27 +219,6 @@ fn add_row(edit ledger: Ledger, edit index: Index, edit summary: Summary, row: R
       ledger.add_credit(supplier, number, Credit { date: row.date, amount })
       summary.credits += 1
     }
-  }
-}
-
-// Refuses a supplier's first entry if one of their names is nearly that of another supplier, who
-// has entries or is stopped.
-fn check_supplier(key: Text, supplier: Account, edit index: Index) {
-  claim every bare, _ in (old index).suppliers { index.suppliers.has(bare) }
-  claim if succeeds and not supplier.has_entries() { avoids_stops(old index, key, supplier) }
-  claim if succeeds and not supplier.has_entries() {
-    every bare: Text {
-      if goes_by(supplier, bare) {
-        index.suppliers.has(bare) and not (old index).suppliers.has(bare)
-      }
-    }
-  }
-
-  if supplier.has_entries() { return }
-
-  names = supplier.names()
-  if (index.add_supplier(names) else index.find_stopped(key, names)) is some(other) {
-    fail Problem.like_supplier(other, difference(names, other))
   }
 }
 

@@ -209,7 +209,7 @@ test "another name counts when a near spelling is refused" {
   ledger.join("Zed Ltd", "Acme")
   expect add_rows(edit ledger, header + rows.replace("Acme", "Zed Ltd.")) fails BadRow {
     line: 2,
-    problem: :like_supplier("Zed Ltd", :punctuation),
+    problem: :like_supplier(Near { name: "Zed Ltd", difference: :punctuation }),
   }
 }
 
@@ -225,7 +225,7 @@ test "an emptied supplier's names are checked against others', and not against e
 
   expect add_rows(edit ledger, header + rows.replace("Acme", "Zed") + rows) fails BadRow {
     line: 4,
-    problem: :like_supplier("Zed", :punctuation),
+    problem: :like_supplier(Near { name: "Zed", difference: :punctuation }),
   }
 }
 
@@ -238,7 +238,7 @@ test "each of a stopped supplier's names keeps a near spelling out, but not thei
 
   (near, name): (Text, Text) = each(("Ac-me", "Acme"), ("zed.", "Zed"))
   expect add_rows(edit ledger, header + rows.replace("Acme", near)) fails BadRow(bad)
-    and bad == BadRow { line: 2, problem: :like_supplier(name, :punctuation) }
+    and bad == BadRow { line: 2, problem: :like_supplier(Near { name, difference: :punctuation }) }
   expect add_rows(edit ledger, header + rows.replace("Acme", each("ACME", "Acme.", "Zed")))
     == Summary { invoices: 1, credits: 1 }
 }
@@ -255,7 +255,7 @@ test "of two emptied suppliers with near names, one takes rows unless the other 
   text = header + rows.replace("Acme", name)
   if ledger.account(other)?.is_stopped == true {
     expect add_rows(edit ledger, text) fails BadRow(bad)
-      and bad.problem == :like_supplier(other, :punctuation)
+      and bad.problem == :like_supplier(Near { name: other, difference: :punctuation })
   } else {
     expect add_rows(edit ledger, text) == Summary { invoices: 1, credits: 1 }
   }
@@ -397,8 +397,10 @@ test "a bad row is refused by its line" {
 
 test "a row's supplier is checked after its amount, and before its due date" {
   var ledger = ledger_with_rows()
-  (amount, problem): (Text, Problem) =
-    each(("0", Problem.not_positive), ("5", Problem.like_supplier("Acme", :punctuation)))
+  (amount, problem): (Text, Problem) = each(
+    ("0", Problem.not_positive),
+    ("5", Problem.like_supplier(Near { name: "Acme", difference: :punctuation })),
+  )
   expect add_rows(edit ledger, "{header}invoice,Acme.,A-1,2027-01-01,,{amount}") fails BadRow(bad)
     and bad.problem == problem
 }

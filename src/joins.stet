@@ -3,8 +3,9 @@ import unicode
 import ./account { Account, CantCorrect, Credit, Invoice }
 import ./duplicates { Document, Index }
 import ./ledger { Ledger }
-import ./names { bare_name }
+import ./names
 import ./refusal { Refusal }
+import ./spellings
 
 // It has the names as they were listed before the join.
 pub data Summary { other: Text, supplier: Text, suspects: List<Suspect> }
@@ -43,13 +44,8 @@ fn check_new_name(ledger: Ledger, name: Str, supplier_key: Text) {
     fail Refusal { reason: "a supplier's name can't be blank or have control characters" }
   }
 
-  bare = bare_name(name)
-  for key, third in ledger.accounts {
-    if key == supplier_key or not (third.has_entries() or third.is_stopped) { continue }
-    if third.names().first_where(known => bare_name(known) == bare) is some(near) {
-      difference = names.difference([name], near)
-      fail Refusal { reason: "{name} is new, but only {difference.words} set it apart from {near}" }
-    }
+  if spellings.find(ledger, :new_name, supplier_key, [name]) is some(near) {
+    fail Refusal { reason: "{name} is new, but {near.apart("it")}" }
   }
 }
 

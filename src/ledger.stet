@@ -177,6 +177,10 @@ pub fn Ledger.last_release(self) -> Int? { (try @runs.find_last_where(run => run
 
 pub fn Ledger.account(self, supplier: Str) -> read Account? { @accounts.get(@key_of(supplier)) }
 
+pub spec fn Ledger.has_entries(self, key: Text) -> Bool {
+  @accounts.get(key) is some(found) and found.invoices.size + found.credits.size > 0
+}
+
 pub fn Ledger.add_invoice(edit self, supplier: Str, number: Str, invoice: Invoice) {
   claim adds_to(old self, self, (old self).key_of(supplier), supplier)
 
