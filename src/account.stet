@@ -31,7 +31,8 @@ pub Id is FromText {
   }
 }
 
-// An invoice that's `held` looks like the earlier one whose number it gives.
+// An invoice that's `held` looks like another, which it names by number and supplier, as in "A-1
+// from Acme". That one came earlier, unless a join found it.
 pub type Status = open | held(like: Text) | rejected | settled(run: Int)
 
 // An invoice or a credit that `is_cleared` is no longer listed. It's kept so that it's still known

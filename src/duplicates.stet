@@ -1,21 +1,44 @@
 // Finds the earlier invoice or credit that a new one may be a copy of.
 import time { Date }
 import unicode
-import ./account { Money }
+import ./account { Account, Credit, Invoice, Money }
 import ./names { keep_chars, supplier_key }
 
-// The parts of an invoice or a credit that a copy would be likely to share. It's compared as one of
-// the `account` with that name, and shown as from `supplier`, which may be another of their names.
-pub data Document {
-  account: Text,
-  supplier: Text,
-  number: Text,
-  date: Date,
-  amount: Money,
-  is_settled: Bool = false,
+// Whom a document is from. It's compared with the others that have its `key`, and shown with
+// `name`.
+pub data Sender { key: Text, name: Text }
+
+// A document that came under `name` is compared as one of this account's.
+pub fn Sender.new(account: Account, name: Str) -> Sender {
+  Sender { key: supplier_key(account.name), name }
 }
 
-fn Document.label(self) -> Text { "{@number} from {@supplier}" }
+// The parts of an invoice or a credit that a copy would be likely to share.
+pub type Document { sender: Sender, number: Text, date: Date, amount: Money, is_settled: Bool }
+
+pub fn Sender.invoice(self, number: Str, invoice: Invoice) -> Document {
+  Document {
+    sender: self,
+    number,
+    date: invoice.date,
+    amount: invoice.amount,
+    is_settled: invoice.is_settled(),
+  }
+}
+
+pub fn Sender.credit(self, number: Str, credit: Credit) -> Document {
+  Document { sender: self, number, date: credit.date, amount: credit.amount, is_settled: false }
+}
+
+fn Document.label(self) -> Text { "{@number} from {@sender.name}" }
+
+// An invoice that looks like the one that `like` names. It's held, unless both are settled, as a
+// join may find.
+pub data Suspect { supplier: Text, number: Text, like: Text, is_settled: Bool = false }
+
+pub fn Document.suspect(self, like: Str) -> Suspect {
+  Suspect { supplier: @sender.name, number: @number, like, is_settled: @is_settled }
+}
 
 // A `squeezed` form of a number lost its punctuation and then its leading zeros. It matches only
 // another such, or 01-05 would pass for 10-05.
@@ -83,7 +106,7 @@ fn has_number(invoice: Document, marks: [(Reading, Mark)]) -> Bool {
 }
 
 fn invoice_marks(invoice: Document) -> List<(Reading, Mark)> {
-  supplier = supplier_key(invoice.account)
+  supplier = invoice.sender.key
   var marks: List<(Reading, Mark)> = [(:plain, :day(supplier, invoice.date, invoice.amount))]
   for (reading, number) in loose_forms(invoice.number) {
     marks.push((reading, :number(supplier, number)))
@@ -109,7 +132,7 @@ pub fn Index.find_credit(self, credit: Document) -> Text? { @find(credit_marks(c
 
 // It takes a closer match than for an invoice, since such a credit is refused and not held.
 fn credit_marks(credit: Document) -> List<(Reading, Mark)> {
-  supplier = supplier_key(credit.account)
+  supplier = credit.sender.key
   loose_forms(credit.number)
     .map(((reading, number)) => (reading, Mark.credit(supplier, number, credit.amount)))
 }

@@ -1,7 +1,8 @@
 import ./helpers { chars_where }
 
 fn document(supplier: Str, number: Str, day: time.Day, amount: Money) -> Document {
-  Document { account: supplier, supplier, number, date: helpers.day(day), amount }
+  sender = Sender(Account(supplier), supplier)
+  Document { sender, number, date: helpers.day(day), amount, is_settled: false }
 }
 
 // Whether an invoice looks like Acme's INV-2027-010, of January 1, for 100.00.

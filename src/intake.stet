@@ -4,7 +4,7 @@ import system
 import time { Date }
 import unicode
 import ./account { Account, Amount, Credit, Id, Invoice, Money }
-import ./duplicates { Document, Index }
+import ./duplicates { Index, Sender, Suspect }
 import ./ledger { Ledger, only_adds }
 import ./names { Flaw, flaw_in }
 import ./spellings { Near, Roster, goes_by }
@@ -18,11 +18,9 @@ pub data Summary {
   invoices: Int = 0,
   credits: Int = 0,
   known: Int = 0,  // The rows that the ledger had already.
-  held: List<Held> = [],
+  held: List<Suspect> = [],
   new_suppliers: List<Text> = [],
 }
-
-pub data Held { supplier: Text, number: Text, like: Text }
 
 pub type Problem =
   | no_column(Text)
@@ -125,26 +123,12 @@ fn has_three_places(cell: Str) -> Bool {
 fn index_of(ledger: Ledger) -> Index {
   var index = Index()
   for _, supplier in ledger.accounts {
+    sender = Sender(supplier, supplier.name)
     for id, invoice in supplier.invoices {
-      index.remember_invoice(Document {
-        account: supplier.name,
-        supplier: supplier.name,
-        number: id.number,
-        date: invoice.date,
-        amount: invoice.amount,
-        is_settled: invoice.is_settled(),
-      })
+      index.remember_invoice(sender.invoice(id.number, invoice))
     }
 
-    for id, credit in supplier.credits {
-      _ = index.add_credit(Document {
-        account: supplier.name,
-        supplier: supplier.name,
-        number: id.number,
-        date: credit.date,
-        amount: credit.amount,
-      })
-    }
+    for id, credit in supplier.credits { _ = index.add_credit(sender.credit(id.number, credit)) }
   }
 
   index
@@ -176,7 +160,6 @@ fn add_row(
   unopened = Account(supplier)
   its_key = ledger.key_of(supplier)
   found = ledger.accounts.get(its_key) else unopened
-  document = Document { account: found.name, supplier, number, date: row.date, amount }
   if not found.has_entries() and roster.admit(its_key, found) is some(near) {
     fail Problem.like_supplier(near)
   }
@@ -197,9 +180,10 @@ fn add_row(
       }
 
       var invoice = Invoice { date: row.date, due, amount }
+      document = Sender(found, supplier).invoice(number, invoice)
       if index.add_invoice(document) is some(like) {
         invoice.status = :held(like)
-        summary.held.push(Held { supplier, number, like })
+        summary.held.push(document.suspect(like))
       }
 
       ledger.add_invoice(supplier, number, invoice)
@@ -215,8 +199,10 @@ fn add_row(
         return
       }
 
+      credit = Credit { date: row.date, amount }
+      document = Sender(found, supplier).credit(number, credit)
       if index.add_credit(document) is some(like) { fail Problem.like_credit(like) }
-      ledger.add_credit(supplier, number, Credit { date: row.date, amount })
+      ledger.add_credit(supplier, number, credit)
       summary.credits += 1
     }
   }

@@ -43,7 +43,7 @@ test "a copy of an invoice is held, even once the first is settled" {
   var ledger = ledger_with_rows()
   _ = ledger.make_run(day(5))
   summary = add_rows(edit ledger, header + "invoice,Acme,a 001,2027-01-03,2027-01-05,90\n")
-  expect summary.held == [Held { supplier: "Acme", number: "a 001", like: "A-1 from Acme" }]
+  expect summary.held == [Suspect { supplier: "Acme", number: "a 001", like: "A-1 from Acme" }]
   expect ledger.invoice("Acme", "a 001")?.status == :held("A-1 from Acme")
 }
 
@@ -76,7 +76,7 @@ test "a copy is noticed under another of its supplier's names" {
   var ledger = ledger_with_rows()
   ledger.join("Zed", "Acme")
   summary = add_rows(edit ledger, header + "invoice,ZED,a 001,2027-01-03,2027-01-05,90")
-  expect summary.held == [Held { supplier: "ZED", number: "a 001", like: "A-1 from Acme" }]
+  expect summary.held == [Suspect { supplier: "ZED", number: "a 001", like: "A-1 from Acme" }]
   expect add_rows(edit ledger, header + "credit,Zed,c01,2027-01-03,,30") fails BadRow {
     line: 2,
     problem: :like_credit("C-1 from Acme"),

@@ -1,7 +1,7 @@
 // Checks that two suppliers can be joined, and finds the invoices that they may both have sent.
 import unicode
-import ./account { Account, CantCorrect, Credit, Invoice }
-import ./duplicates { Document, Index }
+import ./account { Account, CantCorrect, Invoice, Status }
+import ./duplicates { Document, Index, Sender, Suspect }
 import ./ledger { Ledger }
 import ./names
 import ./refusal { Refusal }
@@ -9,9 +9,6 @@ import ./spellings
 
 // It has the names as they were listed before the join.
 pub data Summary { other: Text, supplier: Text, suspects: List<Suspect> }
-
-// An invoice that looks like one from the other side. It's held, unless both are settled.
-pub data Suspect { supplier: Text, number: Text, like: Text, is_settled: Bool }
 
 pub fn join(edit ledger: Ledger, typed_other: Str, supplier_name: Str) -> Summary {
   supplier = ledger.account(supplier_name) else fail CantCorrect.no_supplier
@@ -26,12 +23,10 @@ pub fn join(edit ledger: Ledger, typed_other: Str, supplier_name: Str) -> Summar
 
   unopened = Account(other_name)
   other = ledger.account(other_name) else unopened
-  check_credits(supplier, other)
-  summary = Summary {
-    other: other.name,
-    supplier: supplier.name,
-    suspects: suspects(supplier, other),
-  }
+  ours = Side { account: supplier, sender: Sender(supplier, supplier.name) }
+  theirs = Side { account: other, sender: Sender(supplier, other.name) }
+  check_credits(ours, theirs)
+  summary = Summary { other: other.name, supplier: supplier.name, suspects: suspects(ours, theirs) }
 
   to_hold = summary.suspects.filter(suspect => not suspect.is_settled)
   ledger.join(other_name, supplier_name, Map.of(to_hold, held => (held.number, held.like)))
@@ -49,16 +44,19 @@ fn check_new_name(ledger: Ledger, name: Str, supplier_key: Text) {
   }
 }
 
-fn check_credits(supplier: Account, other: Account) {
+// One of the two accounts. Both sides' documents are compared as the joined supplier's.
+type Side { account: read Account, sender: Sender }
+
+fn check_credits(ours: Side, theirs: Side) {
   var all = Index(), with_some_left = Index()
-  for id, credit in supplier.credits {
-    document = credit_document(supplier, id.number, credit)
+  for id, credit in ours.account.credits {
+    document = ours.sender.credit(id.number, credit)
     _ = all.add_credit(document)
     if credit.left() > 0 { _ = with_some_left.add_credit(document) }
   }
 
-  for id, credit in other.credits {
-    document = credit_document(other, id.number, credit)
+  for id, credit in theirs.account.credits {
+    document = theirs.sender.credit(id.number, credit)
     found = if credit.left() > 0 {
       all.find_credit(document)
     } else {
@@ -67,72 +65,47 @@ fn check_credits(supplier: Account, other: Account) {
 
     if found is some(like) {
       fail Refusal {
-        reason: "credit {id.number} from {other.name} looks like a copy of {like}, so first remove one that hasn't been used",
+        reason: "credit {id.number} from {theirs.account.name} looks like a copy of {like}, so first remove one that hasn't been used",
       }
     }
   }
 }
 
-// They're in the order of the joined supplier's invoices.
-fn suspects(supplier: Account, other: Account) -> List<Suspect> {
-  nothing = Index()
-  theirs_settled = index_of(other, invoice => invoice.is_settled())
-  ours_settled = index_of(supplier, invoice => invoice.is_settled())
-  ours = index_of(supplier, _ => true)
-  suspects_in(supplier, open_like: theirs_settled, held_like: theirs_settled, settled_like: nothing)
-    + suspects_in(other, open_like: ours, held_like: ours_settled, settled_like: ours_settled)
-}
+// They're in the order of the joined supplier's invoices. A pair that are both open or both settled
+// is reported just once, by the one that's theirs.
+fn suspects(ours: Side, theirs: Side) -> List<Suspect> {
+  theirs_settled = theirs.index(invoice => invoice.is_settled())
+  ours_settled = ours.index(invoice => invoice.is_settled())
+  all_ours = ours.index(_ => true)
 
-// Looks for each of one side's invoices in the index for its status.
-fn suspects_in(
-  side: Account,
-  open_like: Index,
-  held_like: Index,
-  settled_like: Index,
-) -> List<Suspect> {
-  side.invoices.filter_map((id, invoice) => {
-    like = try match invoice.status {
-      :open => open_like.find_invoice(invoice_document(side, id.number, invoice))
-      :held(_) => held_like.find_number(invoice_document(side, id.number, invoice))
-      :settled(_) => settled_like.find_first(invoice_document(side, id.number, invoice))
-      :rejected => none
-    }
-
-    Suspect { supplier: side.name, number: id.number, like, is_settled: invoice.is_settled() }
+  among_ours = ours.suspects((status, invoice) => match status {
+    :open => theirs_settled.find_invoice(invoice)
+    :held(_) => theirs_settled.find_number(invoice)
+    :settled(_) | :rejected => none
   })
+
+  among_theirs = theirs.suspects((status, invoice) => match status {
+    :open => all_ours.find_invoice(invoice)
+    :held(_) => ours_settled.find_number(invoice)
+    :settled(_) => ours_settled.find_first(invoice)
+    :rejected => none
+  })
+
+  among_ours + among_theirs
 }
 
-fn index_of(side: Account, includes: fn(Invoice) -> Bool) -> Index {
+fn Side.index(self, includes: fn(Invoice) -> Bool) -> Index {
   var index = Index()
-  for id, invoice in side.invoices {
-    if includes(invoice) {
-      index.remember_invoice(invoice_document(side, id.number, invoice))
-    }
+  for id, invoice in @account.invoices {
+    if includes(invoice) { index.remember_invoice(@sender.invoice(id.number, invoice)) }
   }
 
   index
 }
 
-// Both sides' documents have this account, so that they're compared as one supplier's.
-const joined_account = "joined"
-
-fn invoice_document(side: Account, number: Str, invoice: Invoice) -> Document {
-  Document {
-    account: joined_account,
-    supplier: side.name,
-    number,
-    date: invoice.date,
-    amount: invoice.amount,
-    is_settled: invoice.is_settled(),
-  }
-}
-
-fn credit_document(side: Account, number: Str, credit: Credit) -> Document {
-  Document {
-    account: joined_account,
-    supplier: side.name,
-    number,
-    date: credit.date,
-    amount: credit.amount,
-  }
+fn Side.suspects(self, looks_like: fn(Status, Document) -> Text?) -> List<Suspect> {
+  @account.invoices.filter_map((id, invoice) => {
+    document = @sender.invoice(id.number, invoice)
+    document.suspect(try looks_like(invoice.status, document))
+  })
 }

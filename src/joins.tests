@@ -1,4 +1,4 @@
-import ./account { Money, SameNumber, Status }
+import ./account { Credit, Money, SameNumber }
 import ./helpers { day }
 
 fn Ledger.bill(edit self, supplier: Str, number: Str, status: Status = :open) {

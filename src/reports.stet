@@ -4,6 +4,7 @@ import time { Date }
 import unicode
 import ./account { Cleared, Id, Money }
 import ./books { Books }
+import ./duplicates { Suspect }
 import ./intake
 import ./joins
 import ./ledger { Ledger, Run, run_name }
@@ -13,10 +14,7 @@ pub const nothing_due = "nothing is due\n"
 pub fn imported(summary: intake.Summary) -> Text {
   var text = "added {summary.invoices.with_noun("invoice", "invoices")} and "
   text += "{summary.credits.with_noun("credit", "credits")}, and skipped {summary.known} already known\n"
-  for held in summary.held {
-    text += like_line("held", held.number, held.supplier, held.like)
-  }
-
+  for suspect in summary.held { text += suspect_line(suspect) }
   for name in summary.new_suppliers { text += "new supplier {name}\n" }
 
   text
@@ -24,11 +22,7 @@ pub fn imported(summary: intake.Summary) -> Text {
 
 pub fn joined(summary: joins.Summary) -> Text {
   var text = "joined {summary.other} to {summary.supplier}\n"
-  for suspect in summary.suspects {
-    label = if suspect.is_settled { "both settled:" } else { "held" }
-    text += like_line(label, suspect.number, suspect.supplier, suspect.like)
-  }
-
+  for suspect in summary.suspects { text += suspect_line(suspect) }
   text
 }
 
@@ -37,8 +31,9 @@ pub fn cleared(count: Cleared) -> Text {
   "cleared {invoices} and {count.credits.with_noun("credit", "credits")}\n"
 }
 
-fn like_line(label: Str, number: Str, supplier: Str, like: Str) -> Text {
-  "{label} {number} from {supplier}, which looks like {like}\n"
+fn suspect_line(suspect: Suspect) -> Text {
+  label = if suspect.is_settled { "both settled:" } else { "held" }
+  "{label} {suspect.number} from {suspect.supplier}, which looks like {suspect.like}\n"
 }
 
 pub fn released(run: Run) -> Text {
