@@ -52,59 +52,6 @@ type Mark =
   | any_supplier(number: Text, date: Date, amount: Money)  // The supplier's name may be misspelled.
   | credit(supplier: Text, number: Text, amount: Money)
 
-pub type Index {
-  documents: List<Document> = [],
-
-  // For each mark, the place of the first document with it in each reading, or for a number, of the
-  // first that's settled if any is. The readings share an entry because most marks are the same in
-  // both, and there may be millions.
-  first: Map<Mark, [Size?; 2]> = Map(),
-}
-
-pub fn Index.new() -> Index { Index {} }
-
-// Remembers the invoice, and names the earlier one that it should be held for.
-pub fn Index.add_invoice(edit self, invoice: Document) -> Text? {
-  marks = invoice_marks(invoice)
-  earlier = @closest(marks)?.label()
-  @remember(invoice, marks)
-  earlier
-}
-
-pub fn Index.remember_invoice(edit self, invoice: Document) {
-  @remember(invoice, invoice_marks(invoice))
-}
-
-// Names the invoice that this one should be held for.
-pub fn Index.find_invoice(self, invoice: Document) -> Text? {
-  @closest(invoice_marks(invoice))?.label()
-}
-
-// The same, but only if that one has a like number.
-pub fn Index.find_number(self, invoice: Document) -> Text? {
-  marks = invoice_marks(invoice)
-  earlier = try @closest(marks)
-  if has_number(earlier, marks) { earlier.label() } else { none }
-}
-
-// Names the first invoice that this one looks like, whatever its number.
-pub fn Index.find_first(self, invoice: Document) -> Text? { @find(invoice_marks(invoice)) }
-
-// Someone will approve a hold that names an invoice which plainly isn't the same. So a like number
-// from the same supplier comes first, and above all one that's been paid.
-fn Index.closest(self, marks: [(Reading, Mark)]) -> read Document? {
-  at = try @places(marks).min_by(place => {
-    earlier = @documents[place]
-    if not has_number(earlier, marks) { 2 } else if not earlier.is_settled { 1 } else { 0 }
-  })
-
-  @documents[at]
-}
-
-fn has_number(invoice: Document, marks: [(Reading, Mark)]) -> Bool {
-  invoice_marks(invoice).any(own => own.1 is :number(_, _) and marks.has(own))
-}
-
 fn invoice_marks(invoice: Document) -> List<(Reading, Mark)> {
   supplier = invoice.sender.key
   var marks: List<(Reading, Mark)> = [(:plain, :day(supplier, invoice.date, invoice.amount))]
@@ -120,16 +67,6 @@ fn invoice_marks(invoice: Document) -> List<(Reading, Mark)> {
   marks
 }
 
-// Remembers the credit, and names an earlier one that it looks like.
-pub fn Index.add_credit(edit self, credit: Document) -> Text? {
-  marks = credit_marks(credit)
-  earlier = @find(marks)
-  @remember(credit, marks)
-  earlier
-}
-
-pub fn Index.find_credit(self, credit: Document) -> Text? { @find(credit_marks(credit)) }
-
 // It takes a closer match than for an invoice, since such a credit is refused and not held.
 fn credit_marks(credit: Document) -> List<(Reading, Mark)> {
   supplier = credit.sender.key
@@ -137,11 +74,94 @@ fn credit_marks(credit: Document) -> List<(Reading, Mark)> {
     .map(((reading, number)) => (reading, Mark.credit(supplier, number, credit.amount)))
 }
 
+// Whether these marks are from the same supplier as the invoice, and have a number like its own.
+fn has_like_number(invoice: Document, marks: [(Reading, Mark)]) -> Bool {
+  invoice_marks(invoice).any(own => own.1 is :number(_, _) and marks.has(own))
+}
+
+// Someone will approve a hold that names an invoice which plainly isn't the same. So a hold names
+// the closest, and of equals the first. These go from the closest down.
+type Closeness = settled_with_like_number | like_number | otherwise_alike
+
+table closeness(is_like_number: Bool, is_settled: Bool) -> Closeness {
+  true  | true  => :settled_with_like_number
+  true  | false => :like_number
+  false | _     => :otherwise_alike
+}
+
+// Its methods name a document as in "A-1 from Acme".
+pub type Index {
+  documents: List<Document> = [],
+
+  // For each mark, the place of the closest document that has it, in each reading. The readings
+  // share an entry because most marks are the same in both, and there may be millions.
+  best: Map<Mark, [Size?; 2]> = Map(),
+}
+
+pub fn Index.new() -> Index { Index {} }
+
+pub fn Index.remember_invoice(edit self, invoice: Document) {
+  @remember(invoice, invoice_marks(invoice))
+}
+
+pub fn Index.remember_credit(edit self, credit: Document) {
+  @remember(credit, credit_marks(credit))
+}
+
+// Names the invoice that this one should be held for.
+pub fn Index.closest_invoice(self, invoice: Document) -> Text? {
+  @closest_match(invoice_marks(invoice))?.label()
+}
+
+// The same, but only if that one has a like number.
+pub fn Index.closest_with_like_number(self, invoice: Document) -> Text? {
+  marks = invoice_marks(invoice)
+  closest = try @closest_match(marks)
+  if has_like_number(closest, marks) { closest.label() } else { none }
+}
+
+// Names an invoice that this one looks like, whether or not it's the closest.
+pub fn Index.any_like_invoice(self, invoice: Document) -> Text? {
+  @first_match(invoice_marks(invoice))?.label()
+}
+
+pub fn Index.any_like_credit(self, credit: Document) -> Text? {
+  @first_match(credit_marks(credit))?.label()
+}
+
+// This is `closest_invoice` and then `remember_invoice`, with the marks worked out once.
+pub fn Index.add_invoice(edit self, invoice: Document) -> Text? {
+  marks = invoice_marks(invoice)
+  earlier = @closest_match(marks)?.label()
+  @remember(invoice, marks)
+  earlier
+}
+
+// Likewise, this is `any_like_credit` and then `remember_credit`.
+pub fn Index.add_credit(edit self, credit: Document) -> Text? {
+  marks = credit_marks(credit)
+  earlier = @first_match(marks)?.label()
+  @remember(credit, marks)
+  earlier
+}
+
+fn Index.remember(edit self, document: Document, marks: [(Reading, Mark)]) {
+  @documents.push(document)
+  for (reading, mark) in marks {
+    is_number = mark is :number(_, _)
+    edit place = @best.get_or_insert(mark, [none, none])[Int(reading)]
+    is_kept = place is some(at)
+      and Int(closeness(is_number, @documents[at].is_settled))
+        <= Int(closeness(is_number, document.is_settled))
+    if not is_kept { place = @documents.size - 1 }
+  }
+}
+
 // The places of the documents that these marks lead to, in the order of the marks.
-fn Index.places(self, marks: [(Reading, Mark)]) -> List<Size> {
+fn Index.matches(self, marks: [(Reading, Mark)]) -> List<Size> {
   var found = List<Size>()
   for (reading, mark) in marks {
-    if @first.get(mark) is some(places) and places[Int(reading)] is some(at) {
+    if @best.get(mark) is some(places) and places[Int(reading)] is some(at) {
       found.push_unique(at)
     }
   }
@@ -149,18 +169,17 @@ fn Index.places(self, marks: [(Reading, Mark)]) -> List<Size> {
   found
 }
 
-fn Index.find(self, marks: [(Reading, Mark)]) -> Text? {
-  @documents[try @places(marks).first()].label()
+fn Index.first_match(self, marks: [(Reading, Mark)]) -> read Document? {
+  @documents[try @matches(marks).first()]
 }
 
-fn Index.remember(edit self, document: Document, marks: [(Reading, Mark)]) {
-  @documents.push(document)
-  for (reading, mark) in marks {
-    edit place = @first.get_or_insert(mark, [none, none])[Int(reading)]
-    is_kept = place is some(at)
-      and (mark is not :number(_, _) or @documents[at].is_settled or not document.is_settled)
-    if not is_kept { place = @documents.size - 1 }
-  }
+fn Index.closest_match(self, marks: [(Reading, Mark)]) -> read Document? {
+  at = try @matches(marks).min_by(place => {
+    earlier = @documents[place]
+    Int(closeness(has_like_number(earlier, marks), earlier.is_settled))
+  })
+
+  @documents[at]
 }
 
 // A number without its case and punctuation: with its leading zeros, and with those dropped before

@@ -126,10 +126,10 @@ test "every pair of short numbers is alike just if a reading of them matches, in
     is_alike = not shared_readings(readings(first, "n"), readings(second, "n")).is_empty()
     shares_digits = shared_readings(readings(first, ""), readings(second, "")).any(d => d != "")
     found = [
-      index.find_credit(document("Acme", second, 2, 100)),
-      index.find_invoice(document("Acme", second, 2, 55)),
-      index.find_invoice(document("Bolt", second, 1, 100)),
-      index.find_invoice(document("Acme", second, 2, 100)),
+      index.any_like_credit(document("Acme", second, 2, 100)),
+      index.closest_invoice(document("Acme", second, 2, 55)),
+      index.closest_invoice(document("Bolt", second, 1, 100)),
+      index.closest_invoice(document("Acme", second, 2, 100)),
     ]
     expect (second, found.map(like => like is not none))
       == (second, [is_alike, is_alike, is_alike, is_alike or shares_digits])

@@ -128,7 +128,7 @@ fn index_of(ledger: Ledger) -> Index {
       index.remember_invoice(sender.invoice(id.number, invoice))
     }
 
-    for id, credit in supplier.credits { _ = index.add_credit(sender.credit(id.number, credit)) }
+    for id, credit in supplier.credits { index.remember_credit(sender.credit(id.number, credit)) }
   }
 
   index

@@ -51,16 +51,16 @@ fn check_credits(ours: Side, theirs: Side) {
   var all = Index(), with_some_left = Index()
   for id, credit in ours.account.credits {
     document = ours.sender.credit(id.number, credit)
-    _ = all.add_credit(document)
-    if credit.left() > 0 { _ = with_some_left.add_credit(document) }
+    all.remember_credit(document)
+    if credit.left() > 0 { with_some_left.remember_credit(document) }
   }
 
   for id, credit in theirs.account.credits {
     document = theirs.sender.credit(id.number, credit)
     found = if credit.left() > 0 {
-      all.find_credit(document)
+      all.any_like_credit(document)
     } else {
-      with_some_left.find_credit(document)
+      with_some_left.any_like_credit(document)
     }
 
     if found is some(like) {
@@ -79,15 +79,15 @@ fn suspects(ours: Side, theirs: Side) -> List<Suspect> {
   all_ours = ours.index(_ => true)
 
   among_ours = ours.suspects((status, invoice) => match status {
-    :open => theirs_settled.find_invoice(invoice)
-    :held(_) => theirs_settled.find_number(invoice)
+    :open => theirs_settled.closest_invoice(invoice)
+    :held(_) => theirs_settled.closest_with_like_number(invoice)
     :settled(_) | :rejected => none
   })
 
   among_theirs = theirs.suspects((status, invoice) => match status {
-    :open => all_ours.find_invoice(invoice)
-    :held(_) => ours_settled.find_number(invoice)
-    :settled(_) => ours_settled.find_first(invoice)
+    :open => all_ours.closest_invoice(invoice)
+    :held(_) => ours_settled.closest_with_like_number(invoice)
+    :settled(_) => ours_settled.any_like_invoice(invoice)
     :rejected => none
   })
 
