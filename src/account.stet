@@ -255,21 +255,40 @@ pub fn Invoice.is_settled(self) -> Bool { @status is :settled(_) }
 
 pub fn Credit.left(self) -> Money { @amount - @used }
 
-// Whether an invoice with this number matches, be it the first or a twin.
-pub fn Account.any_invoice(self, number: Str, matches: fn(Invoice) -> Bool) -> Bool {
-  any_twin(@invoices, number, @other_names.size, matches)
+// Whether an entry's number is new to its supplier, and if not, whether it's the same entry again.
+pub type Recognition = new | same | different
+
+pub fn Account.recognize_invoice(self, number: Str, sent: Invoice) -> Recognition {
+  recognize(
+    @invoices,
+    number,
+    @other_names.size,
+    had => (had.date, had.due, had.amount) == (sent.date, sent.due, sent.amount),
+  )
 }
 
-pub fn Account.any_credit(self, number: Str, matches: fn(Credit) -> Bool) -> Bool {
-  any_twin(@credits, number, @other_names.size, matches)
+pub fn Account.recognize_credit(self, number: Str, sent: Credit) -> Recognition {
+  recognize(
+    @credits,
+    number,
+    @other_names.size,
+    had => (had.date, had.amount) == (sent.date, sent.amount),
+  )
 }
 
-fn any_twin<T>(entries: Map<Id, T>, number: Str, last: Size, matches: fn(T) -> Bool) -> Bool {
-  for twin in 0..=last {
-    if entries.get(Id { number, twin }) is some(entry) and matches(entry) { return true }
+// It may be the same as the first entry with this number, or as any twin.
+fn recognize<T>(
+  entries: Map<Id, T>,
+  number: Str,
+  last_twin: Size,
+  is_same: fn(T) -> Bool,
+) -> Recognition {
+  if not entries.has(Id { number }) { return :new }
+  for twin in 0..=last_twin {
+    if entries.get(Id { number, twin }) is some(entry) and is_same(entry) { return :same }
   }
 
-  false
+  :different
 }
 
 pub fn Account.add_invoice(edit self, number: Str, invoice: Invoice) {

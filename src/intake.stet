@@ -3,7 +3,7 @@ import csv
 import system
 import time { Date }
 import unicode
-import ./account { Account, Amount, Credit, Id, Invoice, Money }
+import ./account { Account, Amount, Credit, Invoice, Money }
 import ./duplicates { Index, Sender, Suspect }
 import ./ledger { Ledger, only_adds }
 import ./names { Flaw, flaw_in }
@@ -13,6 +13,8 @@ type Kind = invoice | credit
 
 data Row { kind: Kind, supplier: Text, number: Text, date: Date, due: Date?, amount: Money }
 Row is csv.Csv
+
+type Entry = invoice(Invoice) | credit(Credit)
 
 pub data Summary {
   invoices: Int = 0,
@@ -154,62 +156,87 @@ fn add_row(
       and after.other_names == before.other_names
   }
 
-  supplier = checked_text(row.supplier)
-  number = checked_text(row.number)
-  amount = Amount.of(row.amount) else fail Problem.not_positive
-  unopened = Account(supplier)
-  its_key = ledger.key_of(supplier)
-  found = ledger.accounts.get(its_key) else unopened
-  if not found.has_entries() and roster.admit(its_key, found) is some(near) {
-    fail Problem.like_supplier(near)
+  (name, number, amount) = checked_cells(row)
+  its_key = ledger.key_of(name)
+  unopened = Account(name)
+  supplier = ledger.accounts.get(its_key) else unopened
+  check_supplier(edit roster, its_key, supplier)
+
+  entry = entry_of(row, amount)
+  if is_known(supplier, number, entry) {
+    summary.known += 1
+    return
   }
 
-  match row.kind {
-    :invoice => {
-      due = row.due else fail Problem.no_due_date
-      if found.invoices.has(Id { number }) {
-        if not found.any_invoice(
-          number,
-          had => (had.date, had.due, had.amount) == (row.date, due, amount),
-        ) {
-          fail Problem.conflict
-        }
+  sender = Sender(supplier, name)
+  add_entry(edit ledger, edit index, edit summary, sender, number, entry)
+}
 
-        summary.known += 1
-        return
-      }
-
-      var invoice = Invoice { date: row.date, due, amount }
-      document = Sender(found, supplier).invoice(number, invoice)
-      if index.add_invoice(document) is some(like) {
-        invoice.status = :held(like)
-        summary.held.push(document.suspect(like))
-      }
-
-      ledger.add_invoice(supplier, number, invoice)
-      summary.invoices += 1
-    }
-    :credit => {
-      if found.credits.has(Id { number }) {
-        if not found.any_credit(number, had => (had.date, had.amount) == (row.date, amount)) {
-          fail Problem.conflict
-        }
-
-        summary.known += 1
-        return
-      }
-
-      credit = Credit { date: row.date, amount }
-      document = Sender(found, supplier).credit(number, credit)
-      if index.add_credit(document) is some(like) { fail Problem.like_credit(like) }
-      ledger.add_credit(supplier, number, credit)
-      summary.credits += 1
-    }
-  }
+// Gives the supplier's name, the number and the amount.
+fn checked_cells(row: Row) -> (Text, Text, Amount) {
+  (name, number) = (checked_text(row.supplier), checked_text(row.number))
+  (name, number, Amount.of(row.amount) else fail Problem.not_positive)
 }
 
 fn checked_text(cell: Str) -> Text {
   text = unicode.trim(cell)
   if flaw_in(text) is some(flaw) { fail Problem.flawed(flaw) }
   text
+}
+
+// Refuses a supplier's first entry if one of their names is a near spelling of another's.
+fn check_supplier(edit roster: Roster, key: Text, supplier: Account) {
+  if supplier.has_entries() { return }
+  if roster.admit(key, supplier) is some(near) { fail Problem.like_supplier(near) }
+}
+
+fn entry_of(row: Row, amount: Amount) -> Entry {
+  match row.kind {
+    :invoice =>
+      :invoice(Invoice { date: row.date, due: row.due else fail Problem.no_due_date, amount })
+    :credit => :credit(Credit { date: row.date, amount })
+  }
+}
+
+// Whether the supplier has this entry already. It's refused if they have another with its number.
+fn is_known(supplier: Account, number: Str, entry: Entry) -> Bool {
+  recognition = match entry {
+    :invoice(invoice) => supplier.recognize_invoice(number, invoice)
+    :credit(credit) => supplier.recognize_credit(number, credit)
+  }
+
+  if recognition is :different { fail Problem.conflict }
+  recognition is :same
+}
+
+// A copy of an invoice is held, and a copy of a credit is refused.
+fn add_entry(
+  edit ledger: Ledger,
+  edit index: Index,
+  edit summary: Summary,
+  sender: Sender,
+  number: Str,
+  entry: Entry,
+) {
+  match entry {
+    :invoice(sent) => {
+      var invoice = sent
+      document = sender.invoice(number, sent)
+      if index.add_invoice(document) is some(like) {
+        invoice.status = :held(like)
+        summary.held.push(document.suspect(like))
+      }
+
+      ledger.add_invoice(sender.name, number, invoice)
+      summary.invoices += 1
+    }
+    :credit(credit) => {
+      if index.add_credit(sender.credit(number, credit)) is some(like) {
+        fail Problem.like_credit(like)
+      }
+
+      ledger.add_credit(sender.name, number, credit)
+      summary.credits += 1
+    }
+  }
 }

@@ -1,4 +1,4 @@
-import ./account { Status }
+import ./account { Id, Status }
 import ./helpers { chars_where, day, header }
 import ./names { supplier_key }
 

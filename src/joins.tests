@@ -1,4 +1,4 @@
-import ./account { Credit, Money, SameNumber }
+import ./account { Credit, Id, Money, SameNumber }
 import ./helpers { day }
 
 fn Ledger.bill(edit self, supplier: Str, number: Str, status: Status = :open) {
@@ -39,7 +39,7 @@ test "a held invoice is reported just if its number is like a settled one's on t
   is_reported = is_like and status is :settled(_)
   like: Text = if is_reported { "INV-1001 from Acme" } else { "X from Y" }
   expect found.map(one => one.like) == if is_reported { [like] } else { [] }
-  expect ledger.account("Bolt")?.any_invoice(number, had => had.status == :held(like)) == true
+  expect ledger.account("Bolt")?.invoices.get(Id { number })?.status == :held(like)
 }
 
 test "an invoice's number can be on both sides only if both are settled" {
