@@ -39,10 +39,10 @@ pub fn open(path: Path) -> Books {
   if not handoff.has_intent(folder) {
     if folder.exists(handoff.staged_file(number)) {
       _outbox_lock = handoff.lock_outbox(folder, number)
-      handoff.clear_staged_file(folder, number)
+      handoff.discard_staged_file(folder, number)
     }
 
-    handoff.clear_staged(folder, number)
+    handoff.discard_staged_notices_and_ledger(folder, number)
     return Books { folder, _lock: lock, ledger }
   }
 
@@ -56,7 +56,7 @@ pub fn open(path: Path) -> Books {
   run = next.make_run(date)
   outbox_lock = handoff.lock_outbox(folder, number)
   if handoff.is_staged(folder, number) {
-    if next == intent { handoff.check_staged_owner(folder, run) }
+    if next == intent { handoff.check_receipt_while_staged(folder, run) }
     return Books { folder, outbox_lock, _lock: lock, ledger, waiting: date }
   }
 
@@ -66,7 +66,7 @@ pub fn open(path: Path) -> Books {
     }
   }
 
-  if run.total > 0 { handoff.check_receipt(folder, run) }
+  if run.total > 0 { handoff.check_receipt_once_gone(folder, run) }
 
   if not handoff.has_released_notices(folder, number) {
     handoff.mend_notices(folder, run)
@@ -103,7 +103,7 @@ pub fn Books.pay(take self, today: Date) -> Run? {
 
   if @outbox_lock is none { @outbox_lock = handoff.lock_outbox(@folder, run.number) }
   handoff.check_destinations(@folder, run.number)
-  if last_release is some(number) { handoff.check_same_outbox(@folder, number) }
+  if last_release is some(number) { handoff.check_receipt_before_new_run(@folder, number) }
   handoff.stage(@folder, run, next)
   {
     handoff.record_intent(@folder)
@@ -157,8 +157,8 @@ pub fn Books.cancel(take self) -> Int {
 
   number = @ledger.next_run()
   handoff.withdraw_intent(@folder, number)
-  handoff.clear_staged_file(@folder, number)
-  handoff.clear_staged(@folder, number)
+  handoff.discard_staged_file(@folder, number)
+  handoff.discard_staged_notices_and_ledger(@folder, number)
   number
 }
 

@@ -12,7 +12,7 @@
 // looking for it in the right folder, and later that the next run is going there too.
 //
 // Other books may have the same outbox, and the same run numbers. So a staged file is touched only
-// under the outbox's lock, it's cleared away only if it has no receipt, and a receipt answers only
+// under the outbox's lock, it's discarded only if it has no receipt, and a receipt answers only
 // for the file whose digest it has.
 //
 // Everything is staged in the folder that it's for. On some disks, a power cut during a move
@@ -205,9 +205,35 @@ fn digest(file: [u8]) -> Text { "{codec.hex(sha256.sha256(file))}\n" }
 
 fn receipt_text(run: Run) -> Text? { documents.payment_file(run).map(file => digest(file)) }
 
-// The folder under a mount, or an older copy of the outbox, has no staged file either, and it may
-// well have a marker. A blank receipt is from an earlier build, or was made by hand.
-pub fn check_receipt(folder: io.Folder, run: Run) {
+// Before a new run, this refuses an outbox that isn't the one that the last file went to.
+pub fn check_receipt_before_new_run(folder: io.Folder, last_release: Int) {
+  if not folder.exists(receipt(last_release)) {
+    fail Refusal {
+      reason: "{folder.name_of(receipt(last_release))}, the last file's receipt, is missing, as if the outbox isn't mounted",
+    }
+  }
+}
+
+// While there's an intent and a staged file, this refuses the file if it has its own receipt and
+// isn't the intended run's.
+pub fn check_receipt_while_staged(folder: io.Folder, run: Run) {
+  if not folder.exists(receipt(run.number)) { return }
+  staged = digest(folder.read(staged_file(run.number)))
+  if folder.read(receipt(run.number)) == staged.bytes and receipt_text(run) != staged {
+    fail staged_by_others(folder, run.number)
+  }
+}
+
+fn staged_by_others(folder: io.Folder, run: Int) -> Refusal {
+  Refusal {
+    reason: "these books have no record of {folder.name_of(staged_file(run))}, so pay it or cancel it from the books that staged it",
+  }
+}
+
+// Once the intended run's staged file has gone, this refuses to take that for its release without
+// its receipt. The folder under a mount, or an older copy of the outbox, has no staged file either,
+// and it may well have a marker. A blank receipt is from an earlier build, or was made by hand.
+pub fn check_receipt_once_gone(folder: io.Folder, run: Run) {
   claim if succeeds { io.Folder.exists(_, receipt(run.number)) returned true }
   claim if succeeds {
     any io.Folder.read_text(_, path, _) returned text {
@@ -226,30 +252,6 @@ pub fn check_receipt(folder: io.Folder, run: Run) {
   text = folder.read_text(path)
   if not text.is_blank() and receipt_text(run) != text {
     fail Refusal { reason: "{gone}, but {folder.name_of(path)} is for other books' file" }
-  }
-}
-
-// Refuses a staged file that has its own receipt, and isn't this run's.
-pub fn check_staged_owner(folder: io.Folder, run: Run) {
-  if not folder.exists(receipt(run.number)) { return }
-  staged = digest(folder.read(staged_file(run.number)))
-  if folder.read(receipt(run.number)) == staged.bytes and receipt_text(run) != staged {
-    fail staged_by_others(folder, run.number)
-  }
-}
-
-fn staged_by_others(folder: io.Folder, run: Int) -> Refusal {
-  Refusal {
-    reason: "these books have no record of {folder.name_of(staged_file(run))}, so pay it or cancel it from the books that staged it",
-  }
-}
-
-// Refuses an outbox that isn't the one that this run's file went to.
-pub fn check_same_outbox(folder: io.Folder, run: Int) {
-  if not folder.exists(receipt(run)) {
-    fail Refusal {
-      reason: "{folder.name_of(receipt(run))}, the last file's receipt, is missing, as if the outbox isn't mounted",
-    }
   }
 }
 
@@ -294,7 +296,7 @@ pub fn finish(folder: io.Folder) { folder.rename(intent_file, ledger_file) }
 
 // Removes a file that these books have no intent for. If it has a receipt, other books do, and
 // would take it for released.
-pub fn clear_staged_file(folder: io.Folder, run: Int) {
+pub fn discard_staged_file(folder: io.Folder, run: Int) {
   claim never uses files except [files.read, io.Folder.sync, io.Folder.remove_tree]
   claim before io.Folder.remove_tree(_, _) { last io.Folder.exists(_, receipt(run)) returned false }
 
@@ -304,8 +306,8 @@ pub fn clear_staged_file(folder: io.Folder, run: Int) {
   folder.remove_tree(staged_file(run))
 }
 
-// Removes the rest of what a run left before it recorded its intent.
-pub fn clear_staged(folder: io.Folder, run: Int) {
+// Removes the rest of what was staged for a run that has no intent.
+pub fn discard_staged_notices_and_ledger(folder: io.Folder, run: Int) {
   claim never uses files except [files.read, io.Folder.remove_tree]
   claim before io.Folder.remove_tree(_, removed) {
     removed == staged_notices(run) or removed == staged_ledger

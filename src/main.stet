@@ -172,14 +172,14 @@ claim before handoff.release(_, number) {
 claim before handoff.leave_receipt(_, given) { is_latest_run(given) and is_intended(given.number) }
 
 // Recovery looks for the receipt of the run that it has worked out from the ledger.
-claim before handoff.check_receipt(_, given) { is_latest_run(given) }
+claim before handoff.check_receipt_once_gone(_, given) { is_latest_run(given) }
 
 // The run's file was released, or found gone from the folder that has its receipt, or the run pays
 // nobody.
 spec fn has_gone(number: Int) -> Bool {
   handoff.release(_, number) returned _
     or (handoff.is_staged(_, number) returned false
-      and last handoff.check_receipt(_, given) returned _
+      and last handoff.check_receipt_once_gone(_, given) returned _
       and given.number == number)
     or (last Ledger.make_run returned made and made.number == number and made.total <= 0)
 }
@@ -198,14 +198,14 @@ spec fn has_no_intent() -> Bool {
     and (last handoff.has_intent returned false or handoff.withdraw_intent returned _)
 }
 
-// Nothing that's staged is cleared away while there's an intent, since it would look released.
-claim before handoff.clear_staged_file(_, _) { has_no_intent() }
-claim before handoff.clear_staged(_, _) { has_no_intent() }
+// Nothing that's staged is discarded while there's an intent, since it would look released.
+claim before handoff.discard_staged_file(_, _) { has_no_intent() }
+claim before handoff.discard_staged_notices_and_ledger(_, _) { has_no_intent() }
 
-// No command stages a file, looks for it or clears it away before it has locked the outbox.
+// No command stages a file, looks for it or discards it before it has locked the outbox.
 claim before handoff.stage(_, _, _) { handoff.lock_outbox returned _ }
 claim before handoff.is_staged(_, _) { handoff.lock_outbox returned _ }
-claim before handoff.clear_staged_file(_, _) { handoff.lock_outbox returned _ }
+claim before handoff.discard_staged_file(_, _) { handoff.lock_outbox returned _ }
 
 // The intent of a released run is never withdrawn, since its invoices would be paid again.
 claim before handoff.withdraw_intent(_, number) {
@@ -257,8 +257,8 @@ claim never uses files except [
   handoff.release_notices,
   handoff.finish,
   handoff.withdraw_intent,
-  handoff.clear_staged_file,
-  handoff.clear_staged,
+  handoff.discard_staged_file,
+  handoff.discard_staged_notices_and_ledger,
 ]
 
 // What a command has to say, which is printed even if it then fails.
