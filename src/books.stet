@@ -35,46 +35,57 @@ pub fn open(path: Path) -> Books {
   folder = io.Folder.open_to_edit(path)
   lock = folder.lock()
   ledger = read_ledger(folder)
-  number = ledger.next_run()
-  if not handoff.has_intent(folder) {
-    if folder.exists(handoff.staged_file(number)) {
-      _outbox_lock = handoff.lock_outbox(folder, number)
-      handoff.discard_staged_file(folder, number)
-    }
+  var books = Books { folder, _lock: lock, ledger }
+  if handoff.has_intent(books.folder) { books.recover() } else { books.discard_leftovers() }
+  books
+}
 
-    handoff.discard_staged_notices_and_ledger(folder, number)
-    return Books { folder, _lock: lock, ledger }
+// A run that was interrupted before its intent never happened.
+fn Books.discard_leftovers(self) {
+  number = @ledger.next_run()
+  if @folder.exists(handoff.staged_file(number)) {
+    _outbox_lock = handoff.lock_outbox(@folder, number)
+    handoff.discard_staged_file(@folder, number)
   }
 
-  intent = read_intent(folder)
+  handoff.discard_staged_notices_and_ledger(@folder, number)
+}
+
+// A run that was interrupted after its intent waits if it's still staged, and is finished if not.
+fn Books.recover(edit self) {
+  number = @ledger.next_run()
+  intent = read_intent(@folder)
   if intent.runs.size != number {
-    fail Refusal { reason: "{folder.name_of(intent_file)} doesn't follow from the ledger" }
+    fail Refusal { reason: "{@folder.name_of(intent_file)} doesn't follow from the ledger" }
   }
 
-  date = intent.runs[number - 1].date
-  var next = copy ledger
-  run = next.make_run(date)
-  outbox_lock = handoff.lock_outbox(folder, number)
-  if handoff.is_staged(folder, number) {
-    if next == intent { handoff.check_receipt_while_staged(folder, run) }
-    return Books { folder, outbox_lock, _lock: lock, ledger, waiting: date }
-  }
-
-  if next != intent {
+  var next = copy @ledger
+  run = next.make_run(intent.runs[number - 1].date)
+  outbox_lock = handoff.lock_outbox(@folder, number)
+  if handoff.is_staged(@folder, number) {
+    if next == intent { handoff.check_receipt_while_staged(@folder, run) }
+    @outbox_lock = outbox_lock
+    @waiting = run.date
+  } else if next == intent {
+    finish_released(@folder, run)
+    @ledger = next
+    @was_recovered = true
+  } else {
     fail Refusal {
-      reason: "{run_name(number)} was released, but {folder.name_of(intent_file)} no longer matches the ledger",
+      reason: "{run_name(number)} was released, but {@folder.name_of(intent_file)} no longer matches the ledger",
     }
   }
+}
 
+// Takes whichever steps are left of a run whose staged file has gone.
+fn finish_released(folder: io.Folder, run: Run) {
   if run.total > 0 { handoff.check_receipt_once_gone(folder, run) }
-
-  if not handoff.has_released_notices(folder, number) {
+  if not handoff.has_released_notices(folder, run.number) {
     handoff.mend_notices(folder, run)
-    handoff.release_notices(folder, number)
+    handoff.release_notices(folder, run.number)
   }
 
   handoff.finish(folder)
-  Books { folder, _lock: lock, ledger: next, was_recovered: true }
 }
 
 // Saves what `change` does to the ledger, or nothing if it fails.
@@ -107,13 +118,8 @@ pub fn Books.pay(take self, today: Date) -> Run? {
   handoff.stage(@folder, run, next)
   {
     handoff.record_intent(@folder)
-    if run.total > 0 {
-      handoff.leave_receipt(@folder, run)
-      handoff.release(@folder, run.number)
-    }
-
-    handoff.release_notices(@folder, run.number)
-    handoff.finish(@folder)
+    if run.total > 0 { handoff.leave_receipt(@folder, run) }
+    release_and_finish(@folder, run)
   } catch e {
     fail unfinished(run.number, e)
   }
@@ -136,17 +142,17 @@ pub fn Books.resume(edit self) -> Run? {
   handoff.check_destinations(@folder, run.number)
   handoff.mend_notices(@folder, run)
   handoff.leave_receipt(@folder, run)
-  {
-    handoff.release(@folder, run.number)
-    handoff.release_notices(@folder, run.number)
-    handoff.finish(@folder)
-  } catch e {
-    fail unfinished(run.number, e)
-  }
-
+  release_and_finish(@folder, run) catch e { fail unfinished(run.number, e) }
   @ledger = next
   @waiting = none
   run
+}
+
+// The last steps of a run, once it has its intent, and its receipt if it pays anyone.
+fn release_and_finish(folder: io.Folder, run: Run) {
+  if run.total > 0 { handoff.release(folder, run.number) }
+  handoff.release_notices(folder, run.number)
+  handoff.finish(folder)
 }
 
 // Withdraws the waiting run, and returns its number, which the next run will have instead.
