@@ -327,39 +327,23 @@ fn run(path: Path, command: Command, edit output: Output) {
       correct(open(path, edit output), supplier, number, correction)
     }
     :join(other, supplier, options) => {
-      opened = open(path, edit output)
-      summary = if options.dry_run {
-        opened.preview((edit ledger) => joins.join(edit ledger, other, supplier))
-      } else {
-        opened.change((edit ledger) => joins.join(edit ledger, other, supplier))
-      }
-
+      summary = change_or_preview(
+        open(path, edit output),
+        options.dry_run,
+        (edit ledger) => joins.join(edit ledger, other, supplier),
+      )
       output.text = reports.joined(summary)
     }
     :stop(supplier) => set_stopped(open(path, edit output), supplier, true)
     :allow(supplier) => set_stopped(open(path, edit output), supplier, false)
-    :pay(options) => {
-      date = run_date(options)
-      opened = open(path, edit output)
-      left_out = reports.left_out(opened.ledger, date)
-      if options.dry_run {
-        output.text = reports.preview(opened.preview((edit ledger) => ledger.make_run(date)))
-      } else {
-        pay(opened, date, edit output)
-      }
-
-      output.text += left_out
-      if output.text.is_empty() { output.text = reports.nothing_due }
-    }
+    :pay(options) => pay(path, options, edit output)
     :cancel => output.text = "canceled {run_name(open(path, edit output).cancel())}\n"
     :clear(date, options) => {
-      opened = open(path, edit output)
-      count = if options.dry_run {
-        opened.preview((edit ledger) => ledger.clear(date))
-      } else {
-        opened.change((edit ledger) => ledger.clear(date))
-      }
-
+      count = change_or_preview(
+        open(path, edit output),
+        options.dry_run,
+        (edit ledger) => ledger.clear(date),
+      )
       output.text = reports.cleared(count)
     }
     :status => output.text = reports.status(open(path, edit output))
@@ -380,9 +364,28 @@ fn set_stopped(take opened: Books, supplier: Str, is_stopped: Bool) {
   })
 }
 
-fn pay(take opened: Books, date: Date, edit output: Output) {
-  if opened.resume() is some(earlier) { output.text += reports.released(earlier) }
-  if opened.pay(date) is some(made) { output.text += reports.released(made) }
+fn change_or_preview<T: Owned, E>(
+  take opened: Books,
+  is_dry_run: Bool,
+  change: fn(edit Ledger) -> T fails E,
+) -> T {
+  if is_dry_run { opened.preview(change) } else { opened.change(change) }
+}
+
+// A staged run's release is reported even if the new run then fails.
+fn pay(path: Path, options: PayOptions, edit output: Output) {
+  date = run_date(options)
+  var opened = open(path, edit output)
+  left_out = reports.left_out(opened.ledger, date)
+  if options.dry_run {
+    output.text = reports.preview(opened.preview((edit ledger) => ledger.make_run(date)))
+  } else {
+    if opened.resume() is some(earlier) { output.text += reports.released(earlier) }
+    if opened.pay(date) is some(made) { output.text += reports.released(made) }
+  }
+
+  output.text += left_out
+  if output.text.is_empty() { output.text = reports.nothing_due }
 }
 
 fn open(path: Path, edit output: Output) -> Books {
