@@ -63,204 +63,6 @@ JoinOptions is cli.Cli
 PayOptions is cli.Cli { date as "--date YYYY-MM-DD" }
 ClearOptions is cli.Cli
 
-// This is the ledger on disk: the one that was read, or the intent once that has replaced it.
-spec fn is_current(ledger: Ledger) -> Bool {
-  if handoff.finish called {
-    last books.read_intent returned intent and ledger == intent
-  } else {
-    last books.read_ledger returned saved and identical(saved, ledger)
-  }
-}
-
-// A run is only ever made from the ledger on disk.
-claim before Ledger.make_run(was, _) { is_current(was) }
-
-// The ledger that's staged is the one that made the staged run, as that run left it.
-claim before handoff.stage(_, staged_run, staged_ledger) {
-  last Ledger.make_run(next, _) returned made
-    and identical(made, staged_run)
-    and identical(next, staged_ledger)
-}
-
-// No command records an intent before its run is staged.
-claim before handoff.record_intent(_) { last handoff.stage returned _ }
-
-// A command stages one run at most, and never over an intent that's unfinished.
-claim before handoff.stage(_, _, _) {
-  handoff.stage never called
-    and books.save_ledger never called
-    and (last handoff.has_intent returned false or handoff.finish returned _)
-}
-
-// Of the runs before run `next`, this is the latest that released a file.
-spec fn is_latest_file(ledger: Ledger, number: Int, next: Int) -> Bool {
-  1 <= number < next <= ledger.runs.size
-    and ledger.runs[number - 1].total > 0
-    and every later in number + 1..next { ledger.runs[later - 1].total <= 0 }
-}
-
-// A new run is staged only in the outbox that the last file went to.
-claim before handoff.stage(_, made, next) {
-  every number in 1..made.number {
-    if is_latest_file(next, number, made.number) {
-      io.Folder.exists(_, handoff.receipt(number)) returned true
-    }
-  }
-}
-
-spec fn is_in_reach(date: Date) -> Bool {
-  last today returned now and date.day_number() <= now.day_number() + 31
-}
-
-// No new run is dated more than 31 days ahead.
-claim before handoff.stage(_, made, _) { is_in_reach(made.date) }
-
-// No file is released without an intent, from this command or from one that was interrupted.
-claim before handoff.release(_, number) {
-  (handoff.record_intent returned _
-      and any handoff.stage(_, made, _) returned _ { made.number == number })
-    or (handoff.has_intent returned true and handoff.is_staged(_, number) returned true)
-}
-
-// No file is released over an earlier one, or while its staged name could go missing unnoticed.
-claim before handoff.release(_, number) { handoff.check_destinations(_, number) returned _ }
-
-// The intent on disk is the ledger that the latest run left, and that run has this number.
-spec fn is_intended(number: Int) -> Bool {
-  last Ledger.make_run(next, _) returned made
-    and made.number == number
-    and (last handoff.stage(_, _, staged) returned _ and identical(staged, next)
-      or (handoff.stage never called and last books.read_intent returned intent and next == intent))
-}
-
-// All of the latest run's notices have been staged or mended, by this command.
-spec fn has_staged_notices() -> Bool {
-  last Ledger.make_run returned made
-    and ((last handoff.stage(_, staged, _) returned _ and identical(staged, made))
-      or (last handoff.mend_notices(_, mended) returned _ and identical(mended, made)))
-}
-
-// Even after a crash, a file or notices are released only if the intent records that run, and its
-// notices are ready.
-claim before handoff.release(_, number) { is_intended(number) and has_staged_notices() }
-claim before handoff.release_notices(_, number) { is_intended(number) and has_staged_notices() }
-
-// An intent becomes the ledger only if it's what its run leaves.
-claim before handoff.finish(_) {
-  last Ledger.make_run returned made and is_intended(made.number)
-}
-
-// A file that an earlier command staged is released only if it was read, and found to be that
-// run's.
-claim before handoff.release(_, number) {
-  handoff.stage returned _
-    or (last Ledger.make_run returned made and any io.Folder.read_text(_, path, _) returned text {
-      path == handoff.staged_file(number) and documents.payment_file(made) == text
-    })
-}
-
-spec fn is_latest_run(given: Run) -> Bool {
-  last Ledger.make_run returned made and identical(made, given)
-}
-
-// No file is released without the receipt that recovery will look for, and a receipt is left only
-// for the run that's intended.
-claim before handoff.release(_, number) {
-  last handoff.leave_receipt(_, given) returned _ and given.number == number
-}
-
-claim before handoff.leave_receipt(_, given) { is_latest_run(given) and is_intended(given.number) }
-
-// Recovery looks for the receipt of the run that it has worked out from the ledger.
-claim before handoff.check_receipt_once_gone(_, given) { is_latest_run(given) }
-
-// The run's file was released, or found gone from the folder that has its receipt, or the run pays
-// nobody.
-spec fn has_gone(number: Int) -> Bool {
-  handoff.release(_, number) returned _
-    or (handoff.is_staged(_, number) returned false
-      and last handoff.check_receipt_once_gone(_, given) returned _
-      and given.number == number)
-    or (last Ledger.make_run returned made and made.number == number and made.total <= 0)
-}
-
-// No notice appears before the run's file has gone.
-claim before handoff.release_notices(_, number) { has_gone(number) }
-
-// No invoice is listed as settled before the run's file has gone and its notices have appeared.
-claim before handoff.finish(_) {
-  (last handoff.release_notices(_, number) returned _ and has_gone(number))
-    or (last handoff.has_released_notices(_, number) returned true and has_gone(number))
-}
-
-spec fn has_no_intent() -> Bool {
-  handoff.record_intent never called
-    and (last handoff.has_intent returned false or handoff.withdraw_intent returned _)
-}
-
-// Nothing that's staged is discarded while there's an intent, since it would look released.
-claim before handoff.discard_staged_file(_, _) { has_no_intent() }
-claim before handoff.discard_staged_notices_and_ledger(_, _) { has_no_intent() }
-
-// No command stages a file, looks for it or discards it before it has locked the outbox.
-claim before handoff.stage(_, _, _) { handoff.lock_outbox returned _ }
-claim before handoff.is_staged(_, _) { handoff.lock_outbox returned _ }
-claim before handoff.discard_staged_file(_, _) { handoff.lock_outbox returned _ }
-
-// The intent of a released run is never withdrawn, since its invoices would be paid again.
-claim before handoff.withdraw_intent(_, number) {
-  last handoff.is_staged(_, number) returned true and handoff.release never called
-}
-
-// The ledger isn't saved while there's an intent, which would replace it, or along with a run.
-claim before books.save_ledger(_, _) {
-  handoff.stage never called
-    and books.save_ledger never called
-    and (last handoff.has_intent returned false or handoff.finish returned _)
-}
-
-spec fn edits_clears_or_joins(was: Ledger, now: Ledger) -> Bool {
-  ledger.only_edits(was, now) or ledger.only_clears(was, now) or any from: Text {
-    any into: Text { ledger.is_join(was, now, from, into) }
-  }
-}
-
-// Saving it never alters a settled invoice, except to mark it as cleared. Nor does it give back
-// used credit, or add or forget a run.
-claim before books.save_ledger(_, now) {
-  if handoff.finish called {
-    last Ledger.make_run(was, _) returned _ and edits_clears_or_joins(was, now)
-  } else {
-    last books.read_ledger returned was and edits_clears_or_joins(was, now)
-  }
-}
-
-// No stop lands on an empty account while a near spelling has the entries.
-claim before Ledger.set_stopped(was, supplier, is_stopped) {
-  if is_stopped { not stops.is_misspelling(was, was.key_of(supplier)) }
-}
-
-// Apart from making the books, only these steps change any file.
-claim never uses files except [
-  files.read,
-  io.Folder.open_to_edit,
-  io.Folder.lock,
-  io.Folder.sync,
-  books.create,
-  books.save_ledger,
-  handoff.lock_outbox,
-  handoff.stage,
-  handoff.mend_notices,
-  handoff.record_intent,
-  handoff.leave_receipt,
-  handoff.release,
-  handoff.release_notices,
-  handoff.finish,
-  handoff.withdraw_intent,
-  handoff.discard_staged_file,
-  handoff.discard_staged_notices_and_ledger,
-]
-
 // What a command has to say, which is printed even if it then fails.
 data Output { recovered: Int? = none, text: Text = "" }
 
@@ -431,3 +233,221 @@ fn main() -> u8 {
 
   print(output)
 }
+
+// # What every command's steps keep to
+// These are grouped by the rules in NOTES.md that they serve. A claim on the whole program has to
+// be in main's own file. Those that depend on which command was given are in `run`.
+
+// ## All the rules: there's no other way to change a file
+
+// Apart from making the books, only these steps change any file.
+claim never uses files except [
+  files.read,
+  io.Folder.open_to_edit,
+  io.Folder.lock,
+  io.Folder.sync,
+  books.create,
+  books.save_ledger,
+  handoff.lock_outbox,
+  handoff.stage,
+  handoff.mend_notices,
+  handoff.record_intent,
+  handoff.leave_receipt,
+  handoff.release,
+  handoff.release_notices,
+  handoff.finish,
+  handoff.withdraw_intent,
+  handoff.discard_staged_file,
+  handoff.discard_staged_notices_and_ledger,
+]
+
+// ## Rules 1 and 2: each ledger on disk follows from the one before
+
+// This is the ledger on disk: the one that was read, or the intent once that has replaced it.
+spec fn is_current(ledger: Ledger) -> Bool {
+  if handoff.finish called {
+    last books.read_intent returned intent and ledger == intent
+  } else {
+    last books.read_ledger returned saved and identical(saved, ledger)
+  }
+}
+
+// A run is only ever made from the ledger on disk.
+claim before Ledger.make_run(was, _) { is_current(was) }
+
+// The ledger that's staged is the one that made the staged run, as that run left it.
+claim before handoff.stage(_, staged_run, staged_ledger) {
+  last Ledger.make_run(next, _) returned made
+    and identical(made, staged_run)
+    and identical(next, staged_ledger)
+}
+
+// A command stages one run at most, and never over an intent that's unfinished.
+claim before handoff.stage(_, _, _) {
+  handoff.stage never called
+    and books.save_ledger never called
+    and (last handoff.has_intent returned false or handoff.finish returned _)
+}
+
+// The intent on disk is the ledger that the latest run left, and that run has this number.
+spec fn is_intended(number: Int) -> Bool {
+  last Ledger.make_run(next, _) returned made
+    and made.number == number
+    and (last handoff.stage(_, _, staged) returned _ and identical(staged, next)
+      or (handoff.stage never called and last books.read_intent returned intent and next == intent))
+}
+
+// An intent becomes the ledger only if it's what its run leaves.
+claim before handoff.finish(_) {
+  last Ledger.make_run returned made and is_intended(made.number)
+}
+
+// The ledger isn't saved while there's an intent, which would replace it, or along with a run.
+claim before books.save_ledger(_, _) {
+  handoff.stage never called
+    and books.save_ledger never called
+    and (last handoff.has_intent returned false or handoff.finish returned _)
+}
+
+spec fn edits_clears_or_joins(was: Ledger, now: Ledger) -> Bool {
+  ledger.only_edits(was, now) or ledger.only_clears(was, now) or any from: Text {
+    any into: Text { ledger.is_join(was, now, from, into) }
+  }
+}
+
+// Saving it never alters a settled invoice, except to mark it as cleared. Nor does it give back
+// used credit, or add or forget a run.
+claim before books.save_ledger(_, now) {
+  if handoff.finish called {
+    last Ledger.make_run(was, _) returned _ and edits_clears_or_joins(was, now)
+  } else {
+    last books.read_ledger returned was and edits_clears_or_joins(was, now)
+  }
+}
+
+// ## Rule 1: no run is released twice
+
+// No file is released over an earlier one, or while its staged name could go missing unnoticed.
+claim before handoff.release(_, number) { handoff.check_destinations(_, number) returned _ }
+
+// The intent of a released run is never withdrawn, since its invoices would be paid again.
+claim before handoff.withdraw_intent(_, number) {
+  last handoff.is_staged(_, number) returned true and handoff.release never called
+}
+
+// ## Rules 4 and 6: a file is released only with its run's intent, notices and receipt
+
+// No command records an intent before its run is staged.
+claim before handoff.record_intent(_) { last handoff.stage returned _ }
+
+// No file is released without an intent, from this command or from one that was interrupted.
+claim before handoff.release(_, number) {
+  (handoff.record_intent returned _
+      and any handoff.stage(_, made, _) returned _ { made.number == number })
+    or (handoff.has_intent returned true and handoff.is_staged(_, number) returned true)
+}
+
+// All of the latest run's notices have been staged or mended, by this command.
+spec fn has_staged_notices() -> Bool {
+  last Ledger.make_run returned made
+    and ((last handoff.stage(_, staged, _) returned _ and identical(staged, made))
+      or (last handoff.mend_notices(_, mended) returned _ and identical(mended, made)))
+}
+
+// Even after a crash, a file or notices are released only if the intent records that run, and its
+// notices are ready.
+claim before handoff.release(_, number) { is_intended(number) and has_staged_notices() }
+claim before handoff.release_notices(_, number) { is_intended(number) and has_staged_notices() }
+
+// A file that an earlier command staged is released only if it was read, and found to be that
+// run's.
+claim before handoff.release(_, number) {
+  handoff.stage returned _
+    or (last Ledger.make_run returned made and any io.Folder.read_text(_, path, _) returned text {
+      path == handoff.staged_file(number) and documents.payment_file(made) == text
+    })
+}
+
+spec fn is_latest_run(given: Run) -> Bool {
+  last Ledger.make_run returned made and identical(made, given)
+}
+
+// No file is released without the receipt that recovery will look for, and a receipt is left only
+// for the run that's intended.
+claim before handoff.release(_, number) {
+  last handoff.leave_receipt(_, given) returned _ and given.number == number
+}
+
+claim before handoff.leave_receipt(_, given) { is_latest_run(given) and is_intended(given.number) }
+
+// ## Rule 6: a run counts as released only if its file was
+
+// Recovery looks for the receipt of the run that it has worked out from the ledger.
+claim before handoff.check_receipt_once_gone(_, given) { is_latest_run(given) }
+
+// The run's file was released, or found gone from the folder that has its receipt, or the run pays
+// nobody.
+spec fn has_gone(number: Int) -> Bool {
+  handoff.release(_, number) returned _
+    or (handoff.is_staged(_, number) returned false
+      and last handoff.check_receipt_once_gone(_, given) returned _
+      and given.number == number)
+    or (last Ledger.make_run returned made and made.number == number and made.total <= 0)
+}
+
+// No notice appears before the run's file has gone.
+claim before handoff.release_notices(_, number) { has_gone(number) }
+
+// No invoice is listed as settled before the run's file has gone and its notices have appeared.
+claim before handoff.finish(_) {
+  (last handoff.release_notices(_, number) returned _ and has_gone(number))
+    or (last handoff.has_released_notices(_, number) returned true and has_gone(number))
+}
+
+spec fn has_no_intent() -> Bool {
+  handoff.record_intent never called
+    and (last handoff.has_intent returned false or handoff.withdraw_intent returned _)
+}
+
+// Nothing that's staged is discarded while there's an intent, since it would look released.
+claim before handoff.discard_staged_file(_, _) { has_no_intent() }
+claim before handoff.discard_staged_notices_and_ledger(_, _) { has_no_intent() }
+
+// No command stages a file, looks for it or discards it before it has locked the outbox.
+claim before handoff.stage(_, _, _) { handoff.lock_outbox returned _ }
+claim before handoff.is_staged(_, _) { handoff.lock_outbox returned _ }
+claim before handoff.discard_staged_file(_, _) { handoff.lock_outbox returned _ }
+
+// ## Rule 7: the outbox is the right one
+
+// Of the runs before run `next`, this is the latest that released a file.
+spec fn is_latest_file(ledger: Ledger, number: Int, next: Int) -> Bool {
+  1 <= number < next <= ledger.runs.size
+    and ledger.runs[number - 1].total > 0
+    and every later in number + 1..next { ledger.runs[later - 1].total <= 0 }
+}
+
+// A new run is staged only in the outbox that the last file went to.
+claim before handoff.stage(_, made, next) {
+  every number in 1..made.number {
+    if is_latest_file(next, number, made.number) {
+      io.Folder.exists(_, handoff.receipt(number)) returned true
+    }
+  }
+}
+
+// ## Rule 8: a near spelling doesn't take a stop
+
+// No stop lands on an empty account while a near spelling has the entries.
+claim before Ledger.set_stopped(was, supplier, is_stopped) {
+  if is_stopped { not stops.is_misspelling(was, was.key_of(supplier)) }
+}
+
+// ## Rule 9: a run isn't dated too far ahead
+
+spec fn is_in_reach(date: Date) -> Bool {
+  last today returned now and date.day_number() <= now.day_number() + 31
+}
+
+// No new run is dated more than 31 days ahead.
+claim before handoff.stage(_, made, _) { is_in_reach(made.date) }
