@@ -2,7 +2,7 @@
 import csv
 import time { Date }
 import unicode
-import ./account { Cleared, Id, Money }
+import ./account { Account, Cleared, Id, Invoice, Money }
 import ./books { Books }
 import ./duplicates { Suspect }
 import ./intake
@@ -64,16 +64,15 @@ pub fn left_out(ledger: Ledger, today: Date) -> Text {
   var text = ""
   for _, account in ledger.accounts {
     if not account.is_stopped or not account.has_payable(today) { continue }
-    due = sum_text(account.invoices, invoice => if invoice.is_payable(today) {
-      invoice.amount
-    } else {
-      0
-    })
-
+    due = sum_of_invoices(account, invoice => invoice.is_payable(today))
     text += "left out {due} due to {account.name}, who is stopped\n"
   }
 
   text
+}
+
+fn sum_of_invoices(account: Account, includes: fn(Invoice) -> Bool) -> Text {
+  sum_text(account.invoices, invoice => if includes(invoice) { invoice.amount } else { 0 })
 }
 
 // The sum may be more than Money can hold, which is no reason to refuse a list or others' payments.
@@ -97,9 +96,14 @@ pub fn status(books: Books) -> Text {
   if text.is_empty() { "no runs yet\n" } else { text }
 }
 
-pub fn invoices(ledger: Ledger) -> Text {
+fn new_sheet(first_row: [Text]) -> csv.Writer {
   var sheet = csv.Writer.for_people(',', line_ending: :lf)
-  sheet.write_row(["supplier", "number", "date", "due", "amount", "status", "detail"])
+  sheet.write_row(first_row)
+  sheet
+}
+
+pub fn invoices(ledger: Ledger) -> Text {
+  var sheet = new_sheet(["supplier", "number", "date", "due", "amount", "status", "detail"])
   for _, account in ledger.accounts {
     for id, invoice in account.invoices {
       if invoice.is_cleared { continue }
@@ -126,8 +130,7 @@ pub fn invoices(ledger: Ledger) -> Text {
 }
 
 pub fn credits(ledger: Ledger) -> Text {
-  var sheet = csv.Writer.for_people(',', line_ending: :lf)
-  sheet.write_row(["supplier", "number", "date", "amount", "used", "left"])
+  var sheet = new_sheet(["supplier", "number", "date", "amount", "used", "left"])
   for _, account in ledger.accounts {
     for id, credit in account.credits {
       if credit.is_cleared { continue }
@@ -146,40 +149,35 @@ pub fn credits(ledger: Ledger) -> Text {
 }
 
 pub fn suppliers(ledger: Ledger) -> Text {
-  var text = "supplier,status,open,held,credit,other_names\n"
+  var sheet = new_sheet(["supplier", "status", "open", "held", "credit", "other_names"])
+  var text = sheet.take_text()
   for _, account in ledger.accounts {
-    cells: List<Text> = [
+    row: List<Text> = [
       account.name,
       if account.is_stopped { "stopped" } else { "active" },
-      sum_text(account.invoices, invoice => if invoice.status is :open {
-        invoice.amount
-      } else {
-        0
-      }),
-      sum_text(account.invoices, invoice => if invoice.status is :held(_) {
-        invoice.amount
-      } else {
-        0
-      }),
+      sum_of_invoices(account, invoice => invoice.status is :open),
+      sum_of_invoices(account, invoice => invoice.status is :held(_)),
       sum_text(account.credits, credit => credit.left()),
+      account.other_names.join("; "),
     ]
-    text += row_with_names(cells, account.other_names)
+
+    // The sheet would quote every cell for the semicolon between two names, which would hide the
+    // row from a search for ",stopped,".
+    if account.other_names.size > 1 and are_safe_in_spreadsheet(account.names()) {
+      csv.add_exact_row(edit text, row, ',', line_ending: :lf)
+    } else {
+      sheet.append_to(edit text, (edit part) => part.write_row(row))
+    }
   }
 
   text
 }
 
-// A writer for people quotes every cell of a row that has a semicolon, which would hide the row
-// from a search for ",stopped,". So it's used only if a spreadsheet could misread one of the names.
-fn row_with_names(cells: List<Text>, names: List<Text>) -> Text {
-  var for_people = csv.Writer.for_people(',', line_ending: :lf)
-  var plain = csv.Writer.for_programs(',', line_ending: :lf)
-  is_safe = row_text(edit for_people, cells + names) == row_text(edit plain, cells + names)
-  edit sheet = if is_safe { plain } else { for_people }
-  row_text(edit sheet, cells + [names.join("; ")])
-}
-
-fn row_text(edit sheet: csv.Writer, cells: [Text]) -> Text {
-  sheet.write_row(cells)
-  sheet.take_text()
+// Whether a sheet for people leaves these names just as they'd be written for a program.
+fn are_safe_in_spreadsheet(names: [Text]) -> Bool {
+  // This shows a row that's quoted whole, even if each name needs quotes anyway.
+  cells = names + [""]
+  var exact = "", sheet = new_sheet(cells)
+  csv.add_exact_row(edit exact, cells, ',', line_ending: :lf)
+  sheet.take_text() == exact
 }

@@ -209,6 +209,16 @@ test "a list of names is quoted only as need be, and is never a formula" with sc
   })
 }
 
+test "a name that a spreadsheet could misread is noticed, though every name needs quotes"
+    with scenarios {
+  with_empty_books(() => {
+    _ = add(`credit,"Cog, Inc",C-1,2027-01-01,,5`)
+    for name in ["A, B", "C; D, E"] { _ = payrun("join '{name}' 'Cog, Inc'") }
+    expect payrun("suppliers").lines()[1]
+      == `"Cog, Inc","active","0.00","0.00","5.00","A, B; C; D, E"`
+  })
+}
+
 test "whatever fails, suppliers are joined wholly or not at all" with scenarios {
   with_saved_books(
     ledger_to_join,
