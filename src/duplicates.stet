@@ -4,14 +4,17 @@ import unicode
 import ./account { Account, Credit, Invoice, Money }
 import ./names { keep_chars, supplier_key }
 
-// Whom a document is from. It's compared with the others that have its `key`, and shown with
-// `name`.
-pub data Sender { key: Text, name: Text }
+// Whose documents are compared as one supplier's: an account's, or those on both sides of a join.
+type Owner = account(key: Text) | both_sides
 
-// A document that came under `name` is compared as one of this account's.
+// Whom a document is from. It's shown with `name`, which may be any of its owner's names.
+pub type Sender { owner: Owner, pub readonly name: Text }
+
 pub fn Sender.new(account: Account, name: Str) -> Sender {
-  Sender { key: supplier_key(account.name), name }
+  Sender { owner: :account(supplier_key(account.name)), name }
 }
+
+pub fn Sender.in_join(side: Account) -> Sender { Sender { owner: :both_sides, name: side.name } }
 
 // The parts of an invoice or a credit that a copy would be likely to share.
 pub type Document { sender: Sender, number: Text, date: Date, amount: Money, is_settled: Bool }
@@ -46,14 +49,14 @@ type Reading = plain | squeezed
 
 // Two documents look alike if they share a mark, in the same reading.
 type Mark =
-  | number(supplier: Text, number: Text)
-  | digits(supplier: Text, digits: Text, amount: Money)
-  | day(supplier: Text, date: Date, amount: Money)
+  | number(supplier: Owner, number: Text)
+  | digits(supplier: Owner, digits: Text, amount: Money)
+  | day(supplier: Owner, date: Date, amount: Money)
   | any_supplier(number: Text, date: Date, amount: Money)  // The supplier's name may be misspelled.
-  | credit(supplier: Text, number: Text, amount: Money)
+  | credit(supplier: Owner, number: Text, amount: Money)
 
 fn invoice_marks(invoice: Document) -> List<(Reading, Mark)> {
-  supplier = invoice.sender.key
+  supplier = invoice.sender.owner
   var marks: List<(Reading, Mark)> = [(:plain, :day(supplier, invoice.date, invoice.amount))]
   for (reading, number) in loose_forms(invoice.number) {
     marks.push((reading, :number(supplier, number)))
@@ -69,7 +72,7 @@ fn invoice_marks(invoice: Document) -> List<(Reading, Mark)> {
 
 // It takes a closer match than for an invoice, since such a credit is refused and not held.
 fn credit_marks(credit: Document) -> List<(Reading, Mark)> {
-  supplier = credit.sender.key
+  supplier = credit.sender.owner
   loose_forms(credit.number)
     .map(((reading, number)) => (reading, Mark.credit(supplier, number, credit.amount)))
 }
@@ -100,12 +103,14 @@ pub type Index {
 
 pub fn Index.new() -> Index { Index {} }
 
-pub fn Index.remember_invoice(edit self, invoice: Document) {
-  @remember(invoice, invoice_marks(invoice))
+pub fn Index.remember_invoice(edit self, take invoice: Document) {
+  marks = invoice_marks(invoice)
+  @remember(invoice, marks)
 }
 
-pub fn Index.remember_credit(edit self, credit: Document) {
-  @remember(credit, credit_marks(credit))
+pub fn Index.remember_credit(edit self, take credit: Document) {
+  marks = credit_marks(credit)
+  @remember(credit, marks)
 }
 
 // Names the invoice that this one should be held for.
@@ -130,29 +135,30 @@ pub fn Index.any_like_credit(self, credit: Document) -> Text? {
 }
 
 // This is `closest_invoice` and then `remember_invoice`, with the marks worked out once.
-pub fn Index.add_invoice(edit self, invoice: Document) -> Text? {
+pub fn Index.add_invoice(edit self, take invoice: Document) -> Suspect? {
   marks = invoice_marks(invoice)
-  earlier = @closest_match(marks)?.label()
+  suspect = @closest_match(marks).map(earlier => invoice.suspect(earlier.label()))
   @remember(invoice, marks)
-  earlier
+  suspect
 }
 
 // Likewise, this is `any_like_credit` and then `remember_credit`.
-pub fn Index.add_credit(edit self, credit: Document) -> Text? {
+pub fn Index.add_credit(edit self, take credit: Document) -> Text? {
   marks = credit_marks(credit)
   earlier = @first_match(marks)?.label()
   @remember(credit, marks)
   earlier
 }
 
-fn Index.remember(edit self, document: Document, marks: [(Reading, Mark)]) {
+fn Index.remember(edit self, take document: Document, marks: [(Reading, Mark)]) {
+  is_settled = document.is_settled
   @documents.push(document)
   for (reading, mark) in marks {
     is_number = mark is :number(_, _)
     edit place = @best.get_or_insert(mark, [none, none])[Int(reading)]
     is_kept = place is some(at)
       and Int(closeness(is_number, @documents[at].is_settled))
-        <= Int(closeness(is_number, document.is_settled))
+        <= Int(closeness(is_number, is_settled))
     if not is_kept { place = @documents.size - 1 }
   }
 }

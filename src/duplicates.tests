@@ -9,8 +9,8 @@ fn document(supplier: Str, number: Str, day: time.Day, amount: Money) -> Documen
 fn is_suspected(invoice: Document) -> Bool {
   var index = Index()
   expect index.add_invoice(document("Acme", "INV-2027-010", 1, 100)) is none
-  earlier = index.add_invoice(invoice) else return false
-  expect earlier == "INV-2027-010 from Acme"
+  suspect = index.add_invoice(invoice) else return false
+  expect suspect.like == "INV-2027-010 from Acme"
   true
 }
 

@@ -221,10 +221,9 @@ fn add_entry(
   match entry {
     :invoice(sent) => {
       var invoice = sent
-      document = sender.invoice(number, sent)
-      if index.add_invoice(document) is some(like) {
-        invoice.status = :held(like)
-        summary.held.push(document.suspect(like))
+      if index.add_invoice(sender.invoice(number, sent)) is some(suspect) {
+        invoice.status = :held(suspect.like)
+        summary.held.push(suspect)
       }
 
       ledger.add_invoice(sender.name, number, invoice)

@@ -23,10 +23,12 @@ pub fn join(edit ledger: Ledger, typed_other: Str, supplier_name: Str) -> Summar
 
   unopened = Account(other_name)
   other = ledger.account(other_name) else unopened
-  ours = Side { account: supplier, sender: Sender(supplier, supplier.name) }
-  theirs = Side { account: other, sender: Sender(supplier, other.name) }
-  check_credits(ours, theirs)
-  summary = Summary { other: other.name, supplier: supplier.name, suspects: suspects(ours, theirs) }
+  check_credits(supplier, other)
+  summary = Summary {
+    other: other.name,
+    supplier: supplier.name,
+    suspects: suspects(supplier, other),
+  }
 
   to_hold = summary.suspects.filter(suspect => not suspect.is_settled)
   ledger.join(other_name, supplier_name, Map.of(to_hold, held => (held.number, held.like)))
@@ -44,19 +46,17 @@ fn check_new_name(ledger: Ledger, name: Str, supplier_key: Text) {
   }
 }
 
-// One of the two accounts. Both sides' documents are compared as the joined supplier's.
-type Side { account: read Account, sender: Sender }
-
-fn check_credits(ours: Side, theirs: Side) {
+fn check_credits(supplier: Account, other: Account) {
+  (ours, theirs) = (Sender.in_join(supplier), Sender.in_join(other))
   var all = Index(), with_some_left = Index()
-  for id, credit in ours.account.credits {
-    document = ours.sender.credit(id.number, credit)
+  for id, credit in supplier.credits {
+    document = ours.credit(id.number, credit)
     all.remember_credit(document)
     if credit.left() > 0 { with_some_left.remember_credit(document) }
   }
 
-  for id, credit in theirs.account.credits {
-    document = theirs.sender.credit(id.number, credit)
+  for id, credit in other.credits {
+    document = theirs.credit(id.number, credit)
     found = if credit.left() > 0 {
       all.any_like_credit(document)
     } else {
@@ -65,26 +65,26 @@ fn check_credits(ours: Side, theirs: Side) {
 
     if found is some(like) {
       fail Refusal {
-        reason: "credit {id.number} from {theirs.account.name} looks like a copy of {like}, so first remove one that hasn't been used",
+        reason: "credit {id.number} from {other.name} looks like a copy of {like}, so first remove one that hasn't been used",
       }
     }
   }
 }
 
 // They're in the order of the joined supplier's invoices. A pair that are both open or both settled
-// is reported just once, by the one that's theirs.
-fn suspects(ours: Side, theirs: Side) -> List<Suspect> {
-  theirs_settled = theirs.index(invoice => invoice.is_settled())
-  ours_settled = ours.index(invoice => invoice.is_settled())
-  all_ours = ours.index(_ => true)
+// is reported just once, from the other's side.
+fn suspects(supplier: Account, other: Account) -> List<Suspect> {
+  theirs_settled = index_of(other, invoice => invoice.is_settled())
+  ours_settled = index_of(supplier, invoice => invoice.is_settled())
+  all_ours = index_of(supplier, _ => true)
 
-  among_ours = ours.suspects((status, invoice) => match status {
+  among_ours = suspects_in(supplier, (status, invoice) => match status {
     :open => theirs_settled.closest_invoice(invoice)
     :held(_) => theirs_settled.closest_with_like_number(invoice)
     :settled(_) | :rejected => none
   })
 
-  among_theirs = theirs.suspects((status, invoice) => match status {
+  among_theirs = suspects_in(other, (status, invoice) => match status {
     :open => all_ours.closest_invoice(invoice)
     :held(_) => ours_settled.closest_with_like_number(invoice)
     :settled(_) => ours_settled.any_like_invoice(invoice)
@@ -94,18 +94,20 @@ fn suspects(ours: Side, theirs: Side) -> List<Suspect> {
   among_ours + among_theirs
 }
 
-fn Side.index(self, includes: fn(Invoice) -> Bool) -> Index {
+fn index_of(side: Account, includes: fn(Invoice) -> Bool) -> Index {
+  sender = Sender.in_join(side)
   var index = Index()
-  for id, invoice in @account.invoices {
-    if includes(invoice) { index.remember_invoice(@sender.invoice(id.number, invoice)) }
+  for id, invoice in side.invoices {
+    if includes(invoice) { index.remember_invoice(sender.invoice(id.number, invoice)) }
   }
 
   index
 }
 
-fn Side.suspects(self, looks_like: fn(Status, Document) -> Text?) -> List<Suspect> {
-  @account.invoices.filter_map((id, invoice) => {
-    document = @sender.invoice(id.number, invoice)
+fn suspects_in(side: Account, looks_like: fn(Status, Document) -> Text?) -> List<Suspect> {
+  sender = Sender.in_join(side)
+  side.invoices.filter_map((id, invoice) => {
+    document = sender.invoice(id.number, invoice)
     document.suspect(try looks_like(invoice.status, document))
   })
 }
