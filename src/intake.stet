@@ -1,13 +1,15 @@
 // Reads a CSV of invoices and credits into the ledger.
+part splits
+
 import csv
 import system
 import time { Date }
 import unicode
 import ./account { Account, Amount, Credit, Invoice, Money }
 import ./duplicates { Index, Sender, Suspect }
-import ./ledger { Ledger, only_adds }
+import ./ledger { Ledger, adds_to, only_adds }
 import ./names { Flaw, flaw_in }
-import ./spellings { Near, Roster, goes_by }
+import ./spellings { Near, Roster, are_near, goes_by }
 
 type Kind = invoice | credit
 
@@ -53,34 +55,6 @@ pub BadRow is Shown {
   }
 }
 
-// If two suppliers with entries have names that are near spellings, both had entries before.
-spec fn splits_nobody(was: Ledger, now: Ledger) -> Bool {
-  every key, one in now.accounts {
-    every other_key, other in now.accounts {
-      if key != other_key
-          and now.has_entries(key)
-          and now.has_entries(other_key)
-          and (any bare: Text { goes_by(one, bare) and goes_by(other, bare) }) {
-        was.has_entries(key)
-      }
-    }
-  }
-}
-
-// Nobody got their first entries with a name that's so near to another, stopped supplier's.
-spec fn dodges_no_stop(was: Ledger, now: Ledger) -> Bool {
-  every key, one in now.accounts {
-    every other_key, other in was.accounts {
-      if key != other_key
-          and now.has_entries(key)
-          and other.is_stopped
-          and (any bare: Text { goes_by(one, bare) and goes_by(other, bare) }) {
-        was.has_entries(key)
-      }
-    }
-  }
-}
-
 // If this fails, the rows before the bad one have been added, so don't save the ledger.
 pub fn add_rows(edit ledger: Ledger, text: Str) -> Summary {
   claim only_adds(old ledger, ledger)
@@ -97,17 +71,19 @@ pub fn add_rows(edit ledger: Ledger, text: Str) -> Summary {
 
   while reader.next() {
     invariant only_adds(old ledger, ledger)
-    invariant splits_nobody(old ledger, ledger) and dodges_no_stop(old ledger, ledger)
-    invariant roster.knows(ledger)
+    invariant keeps_apart(old ledger, ledger) and roster.knows(ledger)
 
     row = reader.decode<Row>(csv.RecordOptions { trim_cells: true })
     if reader.get("amount") is some(cell) and has_three_places(cell) {
       fail BadRow { line: reader.line, problem: :three_places }
     }
 
+    spec before = ledger
     add_row(edit ledger, edit roster, edit index, edit summary, row) catch problem {
       fail BadRow { line: reader.line, problem }
     }
+
+    proof one_more_row(old ledger, before, ledger)
   }
 
   for at in accounts_before..ledger.accounts.size {
@@ -143,17 +119,9 @@ fn add_row(
   edit summary: Summary,
   row: Row,
 ) {
-  claim only_adds(old ledger, ledger)
+  claim only_adds(old ledger, ledger) and keeps_suppliers(old ledger, ledger)
   claim if succeeds and (old roster).knows(old ledger) {
-    splits_nobody(old ledger, ledger)
-      and dodges_no_stop(old ledger, ledger)
-      and roster.knows(ledger)
-  }
-
-  claim every key, before in (old ledger).accounts {
-    ledger.accounts.get(key) is some(after)
-      and after.name == before.name
-      and after.other_names == before.other_names
+    keeps_apart(old ledger, ledger) and roster.knows(ledger)
   }
 
   (name, number, amount) = checked_cells(row)
@@ -168,8 +136,10 @@ fn add_row(
     return
   }
 
+  spec before = supplier
   sender = Sender(supplier, name)
   add_entry(edit ledger, edit index, edit summary, sender, number, entry)
+  proof one_entry(old ledger, ledger, old roster, roster, its_key, before)
 }
 
 // Gives the supplier's name, the number and the amount.
@@ -186,6 +156,11 @@ fn checked_text(cell: Str) -> Text {
 
 // Refuses a supplier's first entry if one of their names is a near spelling of another's.
 fn check_supplier(edit roster: Roster, key: Text, supplier: Account) {
+  claim roster.keeps(old roster)
+  claim if succeeds and not supplier.has_entries() {
+    (old roster).is_clear_for(key, supplier) and roster.has_names(key, supplier)
+  }
+
   if supplier.has_entries() { return }
   if roster.admit(key, supplier) is some(near) { fail Problem.like_supplier(near) }
 }
@@ -218,6 +193,11 @@ fn add_entry(
   number: Str,
   entry: Entry,
 ) {
+  claim only_adds(old ledger, ledger) and keeps_suppliers(old ledger, ledger)
+  claim if succeeds {
+    adds_to(old ledger, ledger, (old ledger).key_of(sender.name), sender.name)
+  }
+
   match entry {
     :invoice(sent) => {
       var invoice = sent

@@ -88,13 +88,15 @@ pub spec fn only_adds(was: Ledger, now: Ledger) -> Bool {
   }
 }
 
-// Just this account changes, and it keeps its names if it had any.
-spec fn adds_to(was: Ledger, now: Ledger, key: Text, name: Str) -> Bool {
+// Just this account changes, and it keeps any names and stop that it had.
+pub spec fn adds_to(was: Ledger, now: Ledger, key: Text, name: Str) -> Bool {
   now.accounts.get(key) is some(after)
     and (if was.accounts.get(key) is some(before) {
-      after.name == before.name and after.other_names == before.other_names
+      after.name == before.name
+        and after.other_names == before.other_names
+        and after.is_stopped == before.is_stopped
     } else {
-      after.name == name and after.other_names.is_empty()
+      after.name == name and after.other_names.is_empty() and not after.is_stopped
     })
     and every other: Text {
       if other != key { identical(now.accounts.get(other), was.accounts.get(other)) }

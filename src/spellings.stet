@@ -31,6 +31,10 @@ pub spec fn goes_by(supplier: Account, bare: Text) -> Bool {
   bare_name(supplier.name) == bare or any name in supplier.other_names { bare_name(name) == bare }
 }
 
+pub spec fn are_near(one: Account, other: Account) -> Bool {
+  any bare: Text { goes_by(one, bare) and goes_by(other, bare) }
+}
+
 // Gives the first name in the ledger that's near one of `names`, which are for the supplier with
 // this key.
 pub fn find(ledger: Ledger, check: Check, key: Text, names: [Text]) -> Near? {
@@ -59,6 +63,8 @@ data Holder { key: Text, name: Text, has_entries: Bool }
 pub type Roster { holders: Map<Text, List<Holder>> = Map() }
 
 pub spec fn Roster.has(self, bare: Text, key: Text) -> Bool {
+  opaque
+
   @holders.get(bare) is some(found) and any holder in found { holder.key == key }
 }
 
@@ -68,12 +74,16 @@ pub spec fn Roster.has_names(self, key: Text, supplier: Account) -> Bool {
   }
 }
 
+pub spec fn Roster.is_only(self, bare: Text, key: Text) -> Bool {
+  every other: Text {
+    if @has(bare, other) { other == key }
+  }
+}
+
 // No other supplier on the roster has a near spelling of any of this one's names.
 pub spec fn Roster.is_clear_for(self, key: Text, supplier: Account) -> Bool {
   every bare: Text {
-    every other: Text {
-      if goes_by(supplier, bare) and @has(bare, other) { other == key }
-    }
+    if goes_by(supplier, bare) { @is_only(bare, key) }
   }
 }
 
@@ -95,15 +105,28 @@ pub fn Roster.new(ledger: Ledger) -> Roster {
   claim result.knows(ledger)
 
   var roster = Roster {}
-  for key, supplier in ledger.accounts {
-    if Check.first_entry.counts(supplier) {
-      for name in supplier.names() {
-        roster.add(bare_name(name), Holder { key, name, has_entries: supplier.has_entries() })
+  for its_key, supplier in ledger.accounts {
+    invariant every key, done in ledger.accounts {
+      if not _rest.has(key) and (ledger.has_entries(key) or done.is_stopped) {
+        roster.has_names(key, done)
       }
     }
+
+    if Check.first_entry.counts(supplier) { roster.add_names(its_key, supplier) }
   }
 
   roster
+}
+
+fn Roster.add_names(edit self, key: Text, supplier: Account) {
+  claim @has_names(key, supplier) and @keeps(old self)
+
+  names = supplier.names()
+  for at, name in names {
+    invariant @keeps(old self) and every done in names[..at] { @has(bare_name(done), key) }
+
+    @add(bare_name(name), Holder { key, name, has_entries: supplier.has_entries() })
+  }
 }
 
 // Adds a supplier who's about to get their first entry, and gives another's name that's near one of
@@ -114,9 +137,20 @@ pub fn Roster.admit(edit self, key: Text, supplier: Account) -> Near? {
 
   names = supplier.names()
   var others = List<Holder>()
-  for name in names {
+  for at, name in names {
+    invariant every done in names[..at] { @has(bare_name(done), key) }
+    invariant @keeps(old self)
+    invariant every bare: Text {
+      every other: Text {
+        if @has(bare, other) and other != key { (old self).has(bare, other) }
+      }
+    }
+
+    invariant others.is_empty()
+      == every done in names[..at] { (old self).is_only(bare_name(done), key) }
+
     bare = bare_name(name)
-    if @holders.get(bare) is some(found) { others += found.filter(holder => holder.key != key) }
+    others += @others(bare, key)
     @add(bare, Holder { key, name, has_entries: true })
   }
 
@@ -124,6 +158,22 @@ pub fn Roster.admit(edit self, key: Text, supplier: Account) -> Near? {
   near(names, other.name)
 }
 
+// Those who go by this bare name, apart from the supplier with this key.
+fn Roster.others(self, bare: Text, key: Text) -> List<Holder> {
+  claim result.is_empty() == @is_only(bare, key)
+
+  holders = @holders.get(bare) else return []
+  prove every holder in holders { @has(bare, holder.key) }
+  holders.filter(holder => holder.key != key)
+}
+
 fn Roster.add(edit self, take bare: Text, take holder: Holder) {
+  claim every some_bare: Text {
+    every key: Text {
+      @has(some_bare, key)
+        == ((old self).has(some_bare, key) or (some_bare == old bare and key == (old holder).key))
+    }
+  }
+
   @holders.get_or_insert(bare, []).push(holder)
 }

@@ -1,15 +1,14 @@
 // Keeps a stop from landing on a misspelling, while the supplier who was meant is still paid.
 import ./ledger { Ledger }
 import ./refusal { Refusal }
-import ./spellings { goes_by }
+import ./spellings { are_near }
 
 // This account has no entries, and one of its names is a near spelling of another's that has some.
 pub spec fn is_misspelling(ledger: Ledger, key: Text) -> Bool {
   ledger.accounts.get(key) is some(one)
     and not ledger.has_entries(key)
     and any other_key, other in ledger.accounts {
-      ledger.has_entries(other_key)
-        and any bare: Text { goes_by(one, bare) and goes_by(other, bare) }
+      ledger.has_entries(other_key) and are_near(one, other)
     }
 }
 
