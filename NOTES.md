@@ -24,7 +24,8 @@
 ### Adding a file
 - A file needs a header with all six columns, even if it has no rows. Other columns are ignored.
 - One bad row refuses its whole file. Amounts are above zero, even for credits, and are never rounded.
-  Names and numbers may be any length, but can't be blank or have control characters.
+  An amount can't have exactly three digits after the point, but 1.5 and 1.5000 are 1.50. Names and
+  numbers may be any length, but can't be blank or have control characters, such as a direction mark.
 - An invoice or a credit is known by its supplier and its exact number. Adding it again does nothing.
   Adding it with other dates or another amount is refused, until the first is taken out by `remove`.
   So a number that a supplier uses again in a later year has to be entered as another. Only a join
@@ -32,17 +33,17 @@
 
 ### Names
 - Suppliers' names match whatever their case, the spaces between their words, and any characters that
-  can't be seen. The first spelling is the one shown. An account that was saved under a key with a
-  no-break space or the like stays apart, and is found by the spelling that opened it.
-- A supplier isn't reported as new if their account was only emptied.
+  can't be seen. The first spelling is the one shown.
+- The first row that names a supplier opens their account, and `add` says so. It doesn't for an account
+  that was only emptied.
 - Two names are near spellings if they differ only in case, punctuation, symbols, spaces and the dot on
   an i. That never finds an account, so YILMAZ is refused after Yılmaz, and is the same supplier as
   Yilmaz. A near spelling is refused in three places, each of which goes by all the names of both
-  suppliers. Entries that were cleared count, and removed ones don't.
+  suppliers and gives the other spelling. Entries that were cleared count, and removed ones don't.
   - A row for a supplier with no entries, if another supplier is stopped or has entries, even from
     earlier in the file.
-  - A name that `join` brings in with no account, even an empty one, if a supplier other than the one
-    that it joins is stopped or has entries.
+  - A name in `join` that doesn't have even an empty account, if a supplier other than the one that it
+    joins is stopped or has entries.
   - A stop on a supplier with no entries, even one who's stopped already, if another has entries.
 
 ### Copies
@@ -55,17 +56,28 @@
   - A like number with the same date and amount, from any supplier.
 - Of several invoices, a new hold names one of that supplier's with a like number, and a settled one
   first. Among equals, it names the first with its date and amount, if that's one of them.
-- A credit with an earlier one's supplier and amount, and a number like its own, is refused.
+- A credit with an earlier one's supplier and amount, and a number like its own, is refused. There's no
+  `approve` for a credit, so a real one has to be given another number.
 - A rejected invoice can be approved later. A settled invoice or a used credit can't be changed.
 
 ### Joins, stops and clearing
-- A join's hold names only an invoice on the other side that it's held for, and of several, the one that
-  `add` would. An invoice that's held already is reported only for a like number, and not for its digits.
-- A stopped supplier's entries can still be added and corrected.
-- What `pay` says it left out goes by its own date, even if it also released a staged run.
-- `clear` acts once, so what's settled or used up later stays listed until the next, whatever its dates.
-  Only `invoices` and `credits` leave out what's been cleared. A join still compares it, and a message
-  may name it.
+- A joined supplier has SUPPLIER's name and place, and any of their names finds them. All their credits
+  serve all their invoices, and they're stopped if either side was. OTHER may be a name with no account.
+- A join holds an open invoice of OTHER's that looks like any of SUPPLIER's, and one of SUPPLIER's that
+  looks like a settled one of OTHER's, even if it was approved. One that's held already is reported too
+  if its number is like a settled one's on the other side, and then names that one.
+- A join's hold names only an invoice on the other side that it's held for. Of several, it names the one
+  that `add` would.
+- A join is refused if both sides have an invoice's exact number, unless both are settled, or a credit's
+  number or its copy, unless both are used up.
+- A stopped supplier's entries can still be added and corrected. `pay` says how much it left out for
+  them, which goes by its own date, even if it also released a staged run.
+- `clear DATE` takes out the invoices that were settled by a run dated before DATE, and the used-up
+  credits whose own date is before it. DATE may be any day. It acts once, so what's settled or used up
+  later stays listed until the next `clear`, whatever its dates.
+- Only `invoices` and `credits` leave out what's been cleared. Everywhere else it's still a settled
+  invoice or a used credit, so its number stays taken, a message may name it, and ledger.json gets no
+  smaller.
 
 ### Runs
 - An invoice is due on its due date. Today is by the machine's time zone. If that zone is unknown,
@@ -76,6 +88,9 @@
 - A supplier who isn't paid has no rows in the file. A run that pays nobody has notices and no file.
   If nothing is due, there's no run.
 - The payment file has one currency and no bank details, which the collector has to know.
+- A `--date` that's too far ahead is refused before anything is released, even a staged run.
+- Rule 7 applies even to a run that pays nobody, but not to a dry run, "nothing is due" or finishing an
+  interrupted run.
 - `pay` first releases a staged run, with that run's own date, and then pays whatever else is due. While
   a run is staged, changes to the ledger and dry runs are refused. A canceled run's number goes to the
   next run.
@@ -84,18 +99,12 @@
 - An interrupted run's staged notices are mended without a message, and anything else in their folder is
   removed. A notice may be written again after a crash, with the same name and bytes, if its run's
   folder was taken away. So whatever sends the notices should leave that folder.
-- If intent.json isn't what its run makes of ledger.json, a staged run can only be canceled. If the
-  run was released, or the intent isn't one run ahead, every command is refused until the file that
-  was edited or replaced is put back.
-- A run is refused if a receipt, a file or notices exist with its number or a later one, as after an
-  old ledger is restored. Put the latest ledger back. If it's lost, reject the invoices that those
-  runs settled, enter again just what's left of the credits that they used, and once their files have
-  been collected, move their receipts and notices away.
+- If intent.json isn't one run ahead of ledger.json, or its run was released and it isn't what that run
+  makes of the ledger, every command is refused.
+- A run is refused if a receipt, a file or notices exist with its number or a later one.
 - While outbox/.payrun is missing, no run starts, and a missing staged file isn't taken as released.
-  Mend the collector or the mount, and make the file again.
-- If the outbox is lost with a run staged in it, ask the collector. If it got the file, make the receipt,
-  and if it didn't, delete intent.json and any receipt for that run. A run that was released by a build
-  from before receipts, and not finished, needs its receipt made too.
+- A receipt holds its file's SHA-256. A staged file that has gone counts as released only if its receipt
+  is there, and has that digest or is blank. Otherwise every command is refused.
 - Books that find their next run's file staged with its receipt refuse every command but `init`, and
   change nothing, if they have no intent or it's for another file.
 - A command locks outbox/.payrun while it makes a run, or deals with a staged or interrupted one, so
